@@ -1,0 +1,30 @@
+// Qualifying years. Each is named by the calendar year in which it starts.
+import time { Date }
+
+// Dates run from the year 0 to 9999. A standing looks back to the start of a day's qualifying year,
+// and ahead to the end of the second one after it, so days in the outermost years are refused.
+pub type Day = Date where 1 <= it.year <= 9996, "must be in the years 1 to 9996"
+
+pub type Year = Int where 0 <= it <= 9998
+
+pub data Calendar { first_month: time.Month }
+
+pub fn Calendar.year_of(self, date: Date) -> Int {
+  if date.month >= @first_month { date.year } else { date.year - 1 }
+}
+
+pub fn Calendar.first_day(self, year: Year) -> Date {
+  claim @year_of(result) == year
+  claim every date: Date { (date >= result) == (@year_of(date) >= year) }
+
+  Date { year, month: @first_month, day: 1 }
+}
+
+pub fn Calendar.last_day(self, year: Year) -> Date {
+  claim @year_of(result) == year
+  claim every date: Date { (date <= result) == (@year_of(date) <= year) }
+
+  if @first_month == 1 { return Date { year, month: 12, day: 31 } }
+  month = @first_month - 1
+  Date { year: year + 1, month, day: time.days_in_month(year + 1, month) }
+}
