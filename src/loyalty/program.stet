@@ -1,0 +1,82 @@
+// The operator's ladder of tiers.
+import json { Json }
+import time
+import ./calendar { Calendar }
+import ./credit { Target }
+
+pub type Name = Text where not it.is_blank(), "can't be blank"
+
+pub data TierTerms {
+  name: Name,
+  yearly: Target,            // earns the tier, if it's reached within one qualifying year
+  lifetime: Target? = none,  // earns the tier for good, if it's reached over all years
+}
+
+pub data Terms is Json {
+  base: Name = "Member",        // the tier of a member who has no claim
+  tiers: List<TierTerms>,       // lowest first
+  first_month: time.Month = 1,  // when a qualifying year starts
+}
+
+// The base tier is level 0, and the first of the terms' tiers is level 1.
+pub data Tier is Json { level: Size, name: Text }
+
+pub type TermsError = repeated_name(Text) | not_harder(tier: Text, than: Text)
+
+TermsError is Shown {
+  fn text(self) -> Text {
+    match self {
+      :repeated_name(name) => "two tiers are named {name}"
+      :not_harder(tier, than) => "{tier} is listed after {than}, so it must be harder to reach"
+    }
+  }
+}
+
+// Terms that have been checked.
+pub type Program { terms: Frozen<Terms> }
+
+// Refuses a ladder that's out of order, since a review could then drop a member to a tier that's
+// harder to earn than the one they had.
+pub fn Program.new(take terms: Terms) -> Program fails TermsError {
+  for at, tier in terms.tiers {
+    if tier.name == terms.base { fail :repeated_name(tier.name) }
+    for lower in terms.tiers[..at] {
+      if tier.name == lower.name { fail :repeated_name(tier.name) }
+      if not tier.is_harder_than(lower) { fail :not_harder(tier.name, lower.name) }
+    }
+  }
+
+  Program { terms: Frozen.of(terms) }
+}
+
+fn TierTerms.is_harder_than(self, lower: TierTerms) -> Bool {
+  if @lifetime is some(own) and lower.lifetime is some(other) and not asks_more(own, other) {
+    return false
+  }
+
+  asks_more(@yearly, lower.yearly)
+}
+
+fn asks_more(target: Target, than: Target) -> Bool { target.meets(than) and target != than }
+
+pub fn Program.calendar(self) -> Calendar { Calendar { first_month: @terms.first_month } }
+
+pub fn Program.top_level(self) -> Size { @terms.tiers.size }
+
+pub fn Program.tier(self, level: Size) -> Tier {
+  require level <= @top_level()
+
+  Tier { level, name: if level == 0 { @terms.base } else { @terms_of(level).name } }
+}
+
+pub fn Program.terms_of(self, level: Size) -> read TierTerms {
+  require 1 <= level <= @top_level()
+
+  @terms.tiers[level - 1]
+}
+
+// Finds a tier above the base.
+pub fn Program.find_tier(self, name: Str) -> Tier? {
+  at = try @terms.tiers.find_where(tier => tier.name == name)
+  @tier(at + 1)
+}
