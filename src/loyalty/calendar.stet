@@ -7,6 +7,11 @@ pub type Day = Date where 1 <= it.year <= 9996, "must be in the years 1 to 9996"
 
 pub type Year = Int where 0 <= it <= 9998
 
+// A run of days that includes both its ends.
+pub data Period { first: Date, last: Date }
+
+pub fn Period.has(self, date: Date) -> Bool { @first <= date <= @last }
+
 pub data Calendar { first_month: time.Month }
 
 pub fn Calendar.year_of(self, date: Date) -> Int {
@@ -27,4 +32,10 @@ pub fn Calendar.last_day(self, year: Year) -> Date {
   if @first_month == 1 { return Date { year, month: 12, day: 31 } }
   month = @first_month - 1
   Date { year: year + 1, month, day: time.days_in_month(year + 1, month) }
+}
+
+pub fn Calendar.period(self, year: Year) -> Period {
+  claim every date: Date { result.has(date) == (@year_of(date) == year) }
+
+  Period { first: @first_day(year), last: @last_day(year) }
 }

@@ -1,0 +1,109 @@
+// One member's purchases and refunds. A purchase earns its amount and one visit, on its own date. A
+// refund only marks its purchase, so it has no credit of its own that could land in another year.
+import time { Date }
+import ./calendar { Day, Period }
+import ./credit { Amount, Credit }
+
+pub data Purchase { date: Day, amount: Amount }
+
+data Entry { purchase: Purchase, refunded: Day? = none }
+
+fn Entry.counts_on(self, today: Date) -> Bool {
+  @purchase.date <= today and not (@refunded is some(refunded) and refunded <= today)
+}
+
+pub table LedgerError    | message: Str {
+  repeated_purchase      | "the member already has a purchase with this id"
+  total_too_large        | "the member's purchases add up to more than can be counted"
+  unknown_purchase       | "the member has no purchase with this id"
+  already_refunded       | "the purchase has already been refunded"
+  refund_before_purchase | "the refund is dated before its purchase"
+}
+
+LedgerError is Shown {
+  fn text(self) -> Text { @message }
+}
+
+// `gross` includes refunded purchases. It's kept so that no sum of purchases can overflow.
+pub type Ledger { entries: Map<Text, Entry>, gross: Amount }
+  claim @gross.units == @entries.values().sum(entry => entry.purchase.amount.units)
+
+pub fn Ledger.new() -> Ledger { Ledger { entries: Map(), gross: 0 } }
+
+// The cents and the visits that a period has to its credit, as things stand on `today`.
+spec fn Ledger.cents(self, period: Period, today: Date) -> Int {
+  @entries.values().sum(entry => {
+    if entry.counts_on(today) and period.has(entry.purchase.date) {
+      entry.purchase.amount.units
+    } else {
+      0
+    }
+  })
+}
+
+spec fn Ledger.visits(self, period: Period, today: Date) -> Int {
+  @entries.values().count(entry => entry.counts_on(today) and period.has(entry.purchase.date))
+}
+
+pub fn Ledger.add(edit self, id: Str, purchase: Purchase) fails LedgerError {
+  claim fails
+    == ((old @entries).has(id) or (old @gross).units + purchase.amount.units > Int.max_value())
+  claim if fails { identical(self, old self) }
+  claim if succeeds { @entries.get(id) == Entry { purchase } }
+
+  // From its date on, a purchase adds its amount and one visit to the periods that it falls in.
+  claim if succeeds {
+    every period: Period, today: Date {
+      is_affected = purchase.date <= today and period.has(purchase.date)
+      @cents(period, today)
+          == (old self).cents(period, today) + if is_affected { purchase.amount.units } else { 0 }
+        and @visits(period, today)
+          == (old self).visits(period, today) + if is_affected { 1 } else { 0 }
+    }
+  }
+
+  if @entries.has(id) { fail :repeated_purchase }
+  @gross = @gross.checked_add(purchase.amount) else fail :total_too_large
+  @entries[id] = Entry { purchase }
+}
+
+pub fn Ledger.refund(edit self, id: Str, date: Day) fails LedgerError {
+  claim succeeds
+    == ((old @entries).get(id) is some(entry)
+      and entry.refunded is none
+      and entry.purchase.date <= date)
+  claim if fails { identical(self, old self) }
+  claim if succeeds { @entries[id].refunded == date }
+
+  // From its date on, a refund takes the same away from the same periods, and changes no other.
+  claim if succeeds {
+    every period: Period, today: Date {
+      purchase = (old @entries)[id].purchase
+      is_affected = date <= today and period.has(purchase.date)
+      @cents(period, today)
+          == (old self).cents(period, today) - if is_affected { purchase.amount.units } else { 0 }
+        and @visits(period, today)
+          == (old self).visits(period, today) - if is_affected { 1 } else { 0 }
+    }
+  }
+
+  edit entry = @entries.get(id) else fail :unknown_purchase
+  if entry.refunded is not none { fail :already_refunded }
+  if date < entry.purchase.date { fail :refund_before_purchase }
+  entry.refunded = date
+}
+
+// Returns what a period has to its credit, as things stand on `today`.
+pub fn Ledger.credit(self, period: Period, today: Date) -> Credit {
+  claim result.spend.units == @cents(period, today) and result.visits == @visits(period, today)
+
+  var total = Credit {}
+  for _, entry in @entries {
+    if entry.counts_on(today) and period.has(entry.purchase.date) {
+      total.spend += entry.purchase.amount
+      total.visits += 1
+    }
+  }
+
+  total
+}
