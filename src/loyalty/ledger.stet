@@ -107,3 +107,8 @@ pub fn Ledger.credit(self, period: Period, today: Date) -> Credit {
 
   total
 }
+
+// Returns the purchases that count on `today`, in no particular order.
+pub fn Ledger.kept_purchases(self, today: Date) -> List<Purchase> {
+  @entries.values().filter(entry => entry.counts_on(today)).map(entry => entry.purchase)
+}
