@@ -1,7 +1,10 @@
 // Helpers that the library's tests share.
 import time { Date }
 import ./credit { Amount, Credit, Visits }
-import ./program { Terms, TierTerms }
+import ./ledger { Purchase }
+import ./member { Member }
+import ./program { Program, Terms, TierTerms }
+import ./standing { Standing }
 
 pub fn day(text: Str) -> Date { Date.parse(text) else panic("a test's date is valid") }
 
@@ -16,3 +19,14 @@ pub fn sample_terms() -> Terms {
     ],
   }
 }
+
+// A member on the sample terms. Each purchase has its date for an id.
+pub fn member_with(purchases: [(Str, Amount)]) -> Member {
+  var member = Member.new(Program.new(sample_terms()))
+  for (date, amount) in purchases { member.purchase(date, Purchase { date: day(date), amount }) }
+  member
+}
+
+pub fn standing_on(member: Member, date: Str) -> Standing { Standing.new(member, day(date)) }
+
+pub fn tier_on(member: Member, date: Str) -> Text { standing_on(member, date).tier.name }

@@ -1,5 +1,5 @@
 // A member's purchases in order of date, for finding the day on which a target was reached.
-import ./calendar { Day, Period }
+import ./calendar { Calendar, Day, Period }
 import ./credit { Credit, Target }
 import ./ledger { Purchase }
 
@@ -27,4 +27,11 @@ pub fn Timeline.day_reached(self, period: Period, target: Target) -> Day? {
   }
 
   none
+}
+
+// Returns the qualifying years that have a purchase, in order.
+pub fn Timeline.years(self, calendar: Calendar) -> List<Int> {
+  var years = @purchases.map(purchase => calendar.year_of(purchase.date))
+  years.dedup()
+  years
 }

@@ -1,0 +1,52 @@
+// A claim is one reason for a member to hold a tier. A member can have many at once.
+import time { Date }
+import ./calendar { Year }
+import ./program { Tier }
+
+pub type Basis =
+  | qualified(Year)  // reached the tier's yearly threshold in this qualifying year
+
+pub data Claim {
+  tier: Tier,
+  basis: Basis,
+  starts: Date,
+  ends: Date?,  // the last day on which it holds, or none if it never ends
+}
+
+pub fn Claim.holds_on(self, date: Date) -> Bool { @starts <= date and not @ends_before(date) }
+
+pub fn Claim.ends_before(self, date: Date) -> Bool { @ends is some(last) and last < date }
+
+fn Claim.outlasts(self, other: Claim) -> Bool {
+  if @ends is some(last) { other.ends_before(last) } else { other.ends is not none }
+}
+
+fn Claim.outranks(self, other: Claim) -> Bool {
+  if @tier.level != other.tier.level { return @tier.level > other.tier.level }
+  @outlasts(other)
+}
+
+// Returns the claim that decides the member's tier on a date, or none if no claim holds then.
+pub fn strongest(claims: [Claim], date: Date) -> Claim? {
+  claim (result is not none) == claims.any(each => each.holds_on(date))
+  claim if result is some(best) { claims.has(best) and best.holds_on(date) }
+
+  // No claim that holds is to a higher tier, or to the same tier for longer.
+  claim if result is some(best) {
+    every other in claims {
+      if other.holds_on(date) {
+        other.tier.level < best.tier.level
+          or (other.tier.level == best.tier.level and not other.outlasts(best))
+      }
+    }
+  }
+
+  var leader: Claim? = none
+  for candidate in claims {
+    if not candidate.holds_on(date) { continue }
+    if leader is some(rival) and not candidate.outranks(rival) { continue }
+    leader = candidate
+  }
+
+  leader
+}

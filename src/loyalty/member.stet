@@ -1,0 +1,40 @@
+// One member's history, and the claims that follow from it. Claims are never stored. They're worked
+// out afresh for each date, so that a late refund or a late record needs nothing undone.
+import ./calendar { Day, Year }
+import ./claims { Claim }
+import ./ledger { Ledger, LedgerError, Purchase }
+import ./program { Program }
+import ./timeline { Timeline }
+
+pub type Member { pub readonly program: Program, pub readonly ledger: Ledger }
+
+pub fn Member.new(program: Program) -> Member { Member { program, ledger: Ledger.new() } }
+
+// Purchases may be recorded in any order.
+pub fn Member.purchase(edit self, id: Str, purchase: Purchase) fails LedgerError {
+  @ledger.add(id, purchase)
+}
+
+// Refunds the whole of a purchase that has been recorded.
+pub fn Member.refund(edit self, purchase_id: Str, date: Day) fails LedgerError {
+  @ledger.refund(purchase_id, date)
+}
+
+// Returns every claim that has started by `today`, including those that have ended.
+pub fn Member.claims(self, today: Day) -> List<Claim> {
+  timeline = Timeline.new(@ledger.kept_purchases(today))
+  timeline.years(@program.calendar()).flat_map(year => yearly_claims(@program, timeline, year))
+}
+
+// A tier holds from the day that its threshold is reached to the end of the following year.
+fn yearly_claims(program: Program, timeline: Timeline, year: Year) -> List<Claim> {
+  calendar = program.calendar()
+  var found = List<Claim>()
+  for level in 1..=program.top_level() {
+    starts = timeline.day_reached(calendar.period(year), program.terms_of(level).yearly) else break
+    ends = calendar.last_day(year + 1)
+    found.push(Claim { tier: program.tier(level), basis: :qualified(year), starts, ends })
+  }
+
+  found
+}

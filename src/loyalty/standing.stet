@@ -1,0 +1,42 @@
+// Where a member stands on one day, and why.
+import time { Date }
+import ./calendar { Day, Period }
+import ./claims { Claim, strongest }
+import ./credit { Credit }
+import ./member { Member }
+import ./program { Tier }
+
+pub data Standing {
+  date: Date,
+  tier: Tier,
+  held_by: Claim?,  // the claim that decides the tier, or none for the base tier
+  year: Period,     // the current qualifying year
+  year_credit: Credit,
+  claims: List<Claim>,  // every claim so far, oldest first, including those that have ended
+}
+
+// Anything that's dated after `today` is left out, so a past date gives the standing as it was.
+pub fn Standing.new(member: Member, today: Day) -> Standing {
+  // The tier is the highest that any unexpired claim supports, and otherwise the base tier.
+  claim every each in result.claims {
+    if each.holds_on(today) { each.tier.level <= result.tier.level }
+  }
+
+  claim match result.held_by {
+    some(best) => result.claims.has(best) and best.holds_on(today) and result.tier == best.tier
+    none => result.tier.level == 0
+  }
+
+  claims = member.claims(today)
+  held_by = strongest(claims, today)
+  calendar = member.program.calendar()
+  year = calendar.period(calendar.year_of(today))
+  Standing {
+    date: today,
+    tier: held_by?.tier else member.program.tier(0),
+    held_by,
+    year,
+    year_credit: member.ledger.credit(year, today),
+    claims,
+  }
+}
