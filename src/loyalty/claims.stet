@@ -4,7 +4,8 @@ import ./calendar { Year }
 import ./program { Tier }
 
 pub type Basis =
-  | qualified(Year)  // reached the tier's yearly threshold in this qualifying year
+  | qualified(Year)     // reached the tier's yearly threshold in this qualifying year
+  | soft_landing(Tier)  // dropped one level from this tier at a yearly review
 
 pub data Claim {
   tier: Tier,

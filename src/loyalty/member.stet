@@ -4,6 +4,7 @@ import ./calendar { Day, Year }
 import ./claims { Claim }
 import ./ledger { Ledger, LedgerError, Purchase }
 import ./program { Program }
+import ./review { drops_gently, review_years }
 import ./timeline { Timeline }
 
 pub type Member { pub readonly program: Program, pub readonly ledger: Ledger }
@@ -20,10 +21,18 @@ pub fn Member.refund(edit self, purchase_id: Str, date: Day) fails LedgerError {
   @ledger.refund(purchase_id, date)
 }
 
-// Returns every claim that has started by `today`, including those that have ended.
+// Returns every claim that has started by `today`, oldest first, including those that have ended.
 pub fn Member.claims(self, today: Day) -> List<Claim> {
+  claim every year in 0..@program.calendar().year_of(today) {
+    drops_gently(result, @program.calendar(), year)
+  }
+
   timeline = Timeline.new(@ledger.kept_purchases(today))
-  timeline.years(@program.calendar()).flat_map(year => yearly_claims(@program, timeline, year))
+  calendar = @program.calendar()
+  var claims = timeline.years(calendar).flat_map(year => yearly_claims(@program, timeline, year))
+  review_years(edit claims, @program, calendar.year_of(today))
+  claims.sort_by(each => each.starts)
+  claims
 }
 
 // A tier holds from the day that its threshold is reached to the end of the following year.

@@ -1,0 +1,50 @@
+// The yearly review, which lets a member down one level at a time.
+import ./calendar { Calendar, Year }
+import ./claims { Claim, strongest }
+import ./program { Program }
+
+// Whoever had a tier on the last day of `year` has at least the one below it for all of the next.
+pub spec fn drops_gently(claims: [Claim], calendar: Calendar, year: Year) -> Bool {
+  every held in claims {
+    if held.holds_on(calendar.last_day(year)) and held.tier.level > 1 {
+      any next in claims {
+        next.tier.level >= held.tier.level - 1
+          and next.holds_on(calendar.first_day(year + 1))
+          and next.holds_on(calendar.last_day(year + 1))
+      }
+    }
+  }
+}
+
+// Reviews each year that ended before `this_year`, and adds the soft landings that are due.
+pub fn review_years(edit claims: List<Claim>, program: Program, this_year: Year) {
+  claim every year in 0..this_year { drops_gently(claims, program.calendar(), year) }
+
+  oldest = claims.min_by(each => each.starts) else return
+  for year in program.calendar().year_of(oldest.starts)..this_year {
+    invariant every done in 0..year { drops_gently(claims, program.calendar(), done) }
+
+    if soft_landing(claims, program, year) is some(landing) { claims.push(landing) }
+  }
+}
+
+// Returns a claim for the year after `year`, if the member would otherwise drop two levels or more.
+fn soft_landing(claims: [Claim], program: Program, year: Year) -> Claim? {
+  calendar = program.calendar()
+  review_day = calendar.last_day(year)
+  next_year = calendar.period(year + 1)
+  held = try strongest(claims, review_day)
+  level = held.tier.level - 1
+  is_covered = claims.any(each => {
+    each.tier.level >= level and each.holds_on(review_day) and each.holds_on(next_year.last)
+  })
+
+  if level < 1 or is_covered { return none }
+
+  Claim {
+    tier: program.tier(level),
+    basis: :soft_landing(held.tier),
+    starts: next_year.first,
+    ends: next_year.last,
+  }
+}
