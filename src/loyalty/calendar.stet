@@ -10,6 +10,11 @@ pub type Year = Int where 0 <= it <= 9998
 // A run of days that includes both its ends.
 pub data Period { first: Date, last: Date }
 
+pub const all_time = Period {
+  first: Date { year: 0, month: 1, day: 1 },
+  last: Date { year: 9999, month: 12, day: 31 },
+}
+
 pub fn Period.has(self, date: Date) -> Bool { @first <= date <= @last }
 
 pub data Calendar { first_month: time.Month }

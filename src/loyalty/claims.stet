@@ -6,6 +6,7 @@ import ./program { Tier }
 pub type Basis =
   | qualified(Year)     // reached the tier's yearly threshold in this qualifying year
   | soft_landing(Tier)  // dropped one level from this tier at a yearly review
+  | lifetime            // reached the tier's lifetime threshold
 
 pub data Claim {
   tier: Tier,

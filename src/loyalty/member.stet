@@ -1,6 +1,6 @@
 // One member's history, and the claims that follow from it. Claims are never stored. They're worked
 // out afresh for each date, so that a late refund or a late record needs nothing undone.
-import ./calendar { Day, Year }
+import ./calendar { Day, Year, all_time }
 import ./claims { Claim }
 import ./ledger { Ledger, LedgerError, Purchase }
 import ./program { Program }
@@ -30,6 +30,7 @@ pub fn Member.claims(self, today: Day) -> List<Claim> {
   timeline = Timeline.new(@ledger.kept_purchases(today))
   calendar = @program.calendar()
   var claims = timeline.years(calendar).flat_map(year => yearly_claims(@program, timeline, year))
+  claims += lifetime_claims(@program, timeline)
   review_years(edit claims, @program, calendar.year_of(today))
   claims.sort_by(each => each.starts)
   claims
@@ -43,6 +44,17 @@ fn yearly_claims(program: Program, timeline: Timeline, year: Year) -> List<Claim
     starts = timeline.day_reached(calendar.period(year), program.terms_of(level).yearly) else break
     ends = calendar.last_day(year + 1)
     found.push(Claim { tier: program.tier(level), basis: :qualified(year), starts, ends })
+  }
+
+  found
+}
+
+fn lifetime_claims(program: Program, timeline: Timeline) -> List<Claim> {
+  var found = List<Claim>()
+  for level in 1..=program.top_level() {
+    threshold = program.terms_of(level).lifetime else continue
+    starts = timeline.day_reached(all_time, threshold) else continue
+    found.push(Claim { tier: program.tier(level), basis: :lifetime, starts, ends: none })
   }
 
   found

@@ -1,6 +1,6 @@
 // Where a member stands on one day, and why.
 import time { Date }
-import ./calendar { Day, Period }
+import ./calendar { Day, Period, all_time }
 import ./claims { Claim, strongest }
 import ./credit { Credit }
 import ./member { Member }
@@ -12,6 +12,7 @@ pub data Standing {
   held_by: Claim?,  // the claim that decides the tier, or none for the base tier
   year: Period,     // the current qualifying year
   year_credit: Credit,
+  lifetime_credit: Credit,
   claims: List<Claim>,  // every claim so far, oldest first, including those that have ended
 }
 
@@ -37,6 +38,7 @@ pub fn Standing.new(member: Member, today: Day) -> Standing {
     held_by,
     year,
     year_credit: member.ledger.credit(year, today),
+    lifetime_credit: member.ledger.credit(all_time, today),
     claims,
   }
 }

@@ -38,3 +38,25 @@ test "a refund takes back the tier that its purchase earned, from the refund's d
   expect tier_on(member, "2026-01-14") == "Platinum"
   expect tier_on(member, "2026-01-15") == "Silver"
 }
+
+test "lifetime status adds up over the years, and is a floor under later reviews" {
+  member = member_with([("2019-03-01", 1100), ("2020-03-01", 450), ("2020-04-01", 450)])
+  expect tier_on(member, "2021-12-31") == "Platinum"
+  expect tier_on(member, "2022-01-01") == "Gold"
+
+  standing = standing_on(member, each("2023-01-01", "9996-12-31"))
+  expect standing.lifetime_credit == worth(2000, 3)
+  expect standing.held_by == Claim {
+    tier: Tier { level: 1, name: "Silver" },
+    basis: :lifetime,
+    starts: day("2020-04-01"),
+    ends: none,
+  }
+}
+
+test "a refund can take lifetime status back" {
+  var member = member_with([("2020-03-01", 2000)])
+  member.refund("2020-03-01", day("2030-01-02"))
+  expect tier_on(member, "2030-01-01") == "Silver"
+  expect tier_on(member, "2030-01-02") == "Member"
+}
