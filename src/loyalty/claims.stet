@@ -7,6 +7,8 @@ pub type Basis =
   | qualified(Year)     // reached the tier's yearly threshold in this qualifying year
   | soft_landing(Tier)  // dropped one level from this tier at a yearly review
   | lifetime            // reached the tier's lifetime threshold
+  | trial(Text)         // lent by the trial with this id
+  | won_trial(Text)     // met the target of the trial with this id
 
 pub data Claim {
   tier: Tier,
@@ -14,6 +16,9 @@ pub data Claim {
   starts: Date,
   ends: Date?,  // the last day on which it holds, or none if it never ends
 }
+
+// Every claim but a loan is earned.
+pub fn Claim.is_earned(self) -> Bool { @basis is not :trial(_) }
 
 pub fn Claim.holds_on(self, date: Date) -> Bool { @starts <= date and not @ends_before(date) }
 
@@ -25,7 +30,8 @@ fn Claim.outlasts(self, other: Claim) -> Bool {
 
 fn Claim.outranks(self, other: Claim) -> Bool {
   if @tier.level != other.tier.level { return @tier.level > other.tier.level }
-  @outlasts(other)
+  if @ends != other.ends { return @outlasts(other) }
+  @is_earned() and not other.is_earned()
 }
 
 // Returns the claim that decides the member's tier on a date, or none if no claim holds then.

@@ -5,6 +5,7 @@ import ./ledger { Purchase }
 import ./member { Member }
 import ./program { Program, Terms, TierTerms }
 import ./standing { Standing }
+import ./trial { Offer }
 
 pub fn day(text: Str) -> Date { Date.parse(text) else panic("a test's date is valid") }
 
@@ -30,3 +31,7 @@ pub fn member_with(purchases: [(Str, Amount)]) -> Member {
 pub fn standing_on(member: Member, date: Str) -> Standing { Standing.new(member, day(date)) }
 
 pub fn tier_on(member: Member, date: Str) -> Text { standing_on(member, date).tier.name }
+
+pub fn platinum_offer(starts: Str, ends: Str) -> Offer {
+  Offer { tier: "Platinum", starts: day(starts), ends: day(ends), target: worth(80, 2) }
+}

@@ -6,10 +6,17 @@ import ./ledger { Ledger, LedgerError, Purchase }
 import ./program { Program }
 import ./review { drops_gently, review_years }
 import ./timeline { Timeline }
+import ./trial { Offer, OfferError, Trial }
 
-pub type Member { pub readonly program: Program, pub readonly ledger: Ledger }
+pub type Member {
+  pub readonly program: Program,
+  pub readonly ledger: Ledger,
+  pub readonly trials: Map<Text, Trial>,
+}
 
-pub fn Member.new(program: Program) -> Member { Member { program, ledger: Ledger.new() } }
+pub fn Member.new(program: Program) -> Member {
+  Member { program, ledger: Ledger.new(), trials: Map() }
+}
 
 // Purchases may be recorded in any order.
 pub fn Member.purchase(edit self, id: Str, purchase: Purchase) fails LedgerError {
@@ -19,6 +26,11 @@ pub fn Member.purchase(edit self, id: Str, purchase: Purchase) fails LedgerError
 // Refunds the whole of a purchase that has been recorded.
 pub fn Member.refund(edit self, purchase_id: Str, date: Day) fails LedgerError {
   @ledger.refund(purchase_id, date)
+}
+
+pub fn Member.offer_trial(edit self, id: Str, take offer: Offer) fails OfferError {
+  if @trials.has(id) { fail :repeated_offer }
+  @trials[id] = Trial.new(@program, offer)
 }
 
 // Returns every claim that has started by `today`, oldest first, including those that have ended.
@@ -31,7 +43,15 @@ pub fn Member.claims(self, today: Day) -> List<Claim> {
   calendar = @program.calendar()
   var claims = timeline.years(calendar).flat_map(year => yearly_claims(@program, timeline, year))
   claims += lifetime_claims(@program, timeline)
+  for id, trial in @trials {
+    if trial.prize(id, timeline, calendar) is some(prize) { claims.push(prize) }
+  }
+
   review_years(edit claims, @program, calendar.year_of(today))
+  for id, trial in @trials {
+    if trial.offer.starts <= today { claims.push(trial.loan(id, timeline)) }
+  }
+
   claims.sort_by(each => each.starts)
   claims
 }

@@ -3,12 +3,14 @@ import ./calendar { Calendar, Year }
 import ./claims { Claim, strongest }
 import ./program { Program }
 
-// Whoever had a tier on the last day of `year` has at least the one below it for all of the next.
+// An earned tier on the last day of `year` is followed by at least the one below it, for all of the
+// next year.
 pub spec fn drops_gently(claims: [Claim], calendar: Calendar, year: Year) -> Bool {
   every held in claims {
-    if held.holds_on(calendar.last_day(year)) and held.tier.level > 1 {
+    if held.is_earned() and held.holds_on(calendar.last_day(year)) and held.tier.level > 1 {
       any next in claims {
-        next.tier.level >= held.tier.level - 1
+        next.is_earned()
+          and next.tier.level >= held.tier.level - 1
           and next.holds_on(calendar.first_day(year + 1))
           and next.holds_on(calendar.last_day(year + 1))
       }
@@ -18,14 +20,32 @@ pub spec fn drops_gently(claims: [Claim], calendar: Calendar, year: Year) -> Boo
 
 // Reviews each year that ended before `this_year`, and adds the soft landings that are due.
 pub fn review_years(edit claims: List<Claim>, program: Program, this_year: Year) {
+  // A loan neither gets a soft landing nor stands in for one.
+  proved require every each in claims { each.is_earned() }
+
   claim every year in 0..this_year { drops_gently(claims, program.calendar(), year) }
 
   oldest = claims.min_by(each => each.starts) else return
   for year in program.calendar().year_of(oldest.starts)..this_year {
+    invariant every each in claims { each.is_earned() }
     invariant every done in 0..year { drops_gently(claims, program.calendar(), done) }
 
-    if soft_landing(claims, program, year) is some(landing) { claims.push(landing) }
+    review_year(edit claims, program, year)
   }
+}
+
+fn review_year(edit claims: List<Claim>, program: Program, year: Year) {
+  proved require every each in claims { each.is_earned() }
+
+  claim every each in claims { each.is_earned() }
+  claim drops_gently(claims, program.calendar(), year)
+  claim every done in 0..year {
+    if drops_gently(old claims, program.calendar(), done) {
+      drops_gently(claims, program.calendar(), done)
+    }
+  }
+
+  if soft_landing(claims, program, year) is some(landing) { claims.push(landing) }
 }
 
 // Returns a claim for the year after `year`, if the member would otherwise drop two levels or more.
