@@ -1,9 +1,10 @@
 // One member's history, and the claims that follow from it. Claims are never stored. They're worked
 // out afresh for each date, so that a late refund or a late record needs nothing undone.
+import time { Date }
 import ./calendar { Day, Year, all_time }
-import ./claims { Claim }
+import ./claims { Claim, strongest }
 import ./ledger { Ledger, LedgerError, Purchase }
-import ./program { Program }
+import ./program { Program, Tier }
 import ./review { drops_gently, review_years }
 import ./timeline { Timeline }
 import ./trial { Offer, OfferError, Trial }
@@ -39,6 +40,19 @@ pub fn Member.claims(self, today: Day) -> List<Claim> {
     drops_gently(result, @program.calendar(), year)
   }
 
+  @claims_through(@program.calendar().year_of(today), today)
+}
+
+// Returns the tier that the member will have on a later date, if nothing happens after `today`.
+pub fn Member.tier_if_idle(self, today: Day, later: Date) -> Tier {
+  claims = @claims_through(@program.calendar().year_of(later), today)
+  strongest(claims, later)?.tier else @program.tier(0)
+}
+
+// Returns the claims from what has happened by `today`, with soft landings up to `last_year`.
+fn Member.claims_through(self, last_year: Year, today: Day) -> List<Claim> {
+  claim every year in 0..last_year { drops_gently(result, @program.calendar(), year) }
+
   timeline = Timeline.new(@ledger.kept_purchases(today))
   calendar = @program.calendar()
   var claims = timeline.years(calendar).flat_map(year => yearly_claims(@program, timeline, year))
@@ -47,7 +61,7 @@ pub fn Member.claims(self, today: Day) -> List<Claim> {
     if trial.prize(id, timeline, calendar) is some(prize) { claims.push(prize) }
   }
 
-  review_years(edit claims, @program, calendar.year_of(today))
+  review_years(edit claims, @program, last_year)
   for id, trial in @trials {
     if trial.offer.starts <= today { claims.push(trial.loan(id, timeline)) }
   }

@@ -5,12 +5,16 @@ import ./claims { Claim, strongest }
 import ./credit { Credit }
 import ./member { Member }
 import ./program { Tier }
+import ./review
+import ./routes { Renewal, Route }
 
 pub data Standing {
   date: Date,
   tier: Tier,
-  held_by: Claim?,  // the claim that decides the tier, or none for the base tier
-  year: Period,     // the current qualifying year
+  held_by: Claim?,    // the claim that decides the tier, or none for the base tier
+  renewal: Renewal?,  // none if the tier never ends
+  upgrades: List<Route>,
+  year: Period,  // the current qualifying year
   year_credit: Credit,
   lifetime_credit: Credit,
   claims: List<Claim>,  // every claim so far, oldest first, including those that have ended
@@ -28,14 +32,26 @@ pub fn Standing.new(member: Member, today: Day) -> Standing {
     none => result.tier.level == 0
   }
 
+  // No review so far has dropped an earned tier by more than one level.
+  claim every past in 0..member.program.calendar().year_of(today) {
+    review.drops_gently(result.claims, member.program.calendar(), past)
+  }
+
   claims = member.claims(today)
   held_by = strongest(claims, today)
+  tier = held_by?.tier else member.program.tier(0)
   calendar = member.program.calendar()
   year = calendar.period(calendar.year_of(today))
   Standing {
     date: today,
-    tier: held_by?.tier else member.program.tier(0),
+    tier,
     held_by,
+    renewal: if held_by?.ends is some(ends) {
+      routes.renewal(member, tier, ends, today)
+    } else {
+      none
+    },
+    upgrades: routes.upgrades(member, tier, today),
     year,
     year_credit: member.ledger.credit(year, today),
     lifetime_credit: member.ledger.credit(all_time, today),

@@ -1,4 +1,5 @@
 // Trial offers, which lend a tier until a target is met or the offer runs out.
+import time { Date }
 import ./calendar { Calendar, Day, Period }
 import ./claims { Claim }
 import ./credit { Target }
@@ -46,8 +47,10 @@ pub fn Trial.loan(self, id: Str, timeline: Timeline) -> Claim {
 // Returns the claim that takes the loan's place, if the target has been met.
 pub fn Trial.prize(self, id: Str, timeline: Timeline, calendar: Calendar) -> Claim? {
   starts = try @day_won(timeline)
+  Claim { tier: @tier, basis: :won_trial(id), starts, ends: @prize_ends(calendar) }
+}
 
-  // This counts from the offer's last day, so that winning early never shortens the claim.
-  ends = calendar.last_day(calendar.year_of(@offer.ends) + 1)
-  Claim { tier: @tier, basis: :won_trial(id), starts, ends }
+// This counts from the offer's last day, so that winning early never shortens the claim.
+pub fn Trial.prize_ends(self, calendar: Calendar) -> Date {
+  calendar.last_day(calendar.year_of(@offer.ends) + 1)
 }

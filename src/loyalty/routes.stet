@@ -1,0 +1,74 @@
+// What a member still has to do to keep their tier, or to reach a higher one.
+import time { Date }
+import ./calendar { Day, Year, all_time }
+import ./credit { Credit }
+import ./member { Member }
+import ./program { Tier }
+
+pub type Way = yearly | trial(Text) | lifetime
+
+// One way to a new claim: earn `shortfall` more, on the days from `opens` through `closes`.
+pub data Route { tier: Tier, way: Way, shortfall: Credit, opens: Date, closes: Date? }
+
+pub data Renewal {
+  routes: List<Route>,  // any one of these keeps the tier past its last day
+  falls_to: Tier,       // the tier on the day after, if the member does nothing
+  falls_on: Date,
+}
+
+// Returns what it takes to keep the member's current tier, whose last day is `ends`.
+pub fn renewal(member: Member, tier: Tier, ends: Date, today: Day) -> Renewal {
+  falls_on = ends.plus_days(1) else panic("a claim ends before the last date")
+
+  // A tier that's earned in one year holds through the next, so earlier years don't help.
+  calendar = member.program.calendar()
+  year = max(calendar.year_of(falls_on) - 1, calendar.year_of(today))
+  var routes = trial_routes(member, tier, falls_on, today)
+  routes.push(yearly_route(member, tier, year, today))
+  if lifetime_route(member, tier, today) is some(route) { routes.push(route) }
+
+  // Credit that came later would only win the tier back, after a gap.
+  for edit route in routes { route.closes = min(route.closes else ends, ends) }
+
+  Renewal { routes, falls_to: member.tier_if_idle(today, falls_on), falls_on }
+}
+
+// Returns the routes to each tier above the member's current one, lowest first. An open trial is
+// never among them, since its tier has already been lent.
+pub fn upgrades(member: Member, current: Tier, today: Day) -> List<Route> {
+  year = member.program.calendar().year_of(today)
+  var routes = List<Route>()
+  for level in current.level + 1..=member.program.top_level() {
+    tier = member.program.tier(level)
+    routes.push(yearly_route(member, tier, year, today))
+    if lifetime_route(member, tier, today) is some(route) { routes.push(route) }
+  }
+
+  routes
+}
+
+fn yearly_route(member: Member, tier: Tier, year: Year, today: Day) -> Route {
+  period = member.program.calendar().period(year)
+  threshold = member.program.terms_of(tier.level).yearly
+  shortfall = member.ledger.credit(period, today).shortfall(threshold)
+  Route { tier, way: :yearly, shortfall, opens: max(period.first, today), closes: period.last }
+}
+
+fn lifetime_route(member: Member, tier: Tier, today: Day) -> Route? {
+  threshold = try member.program.terms_of(tier.level).lifetime
+  shortfall = member.ledger.credit(all_time, today).shortfall(threshold)
+  Route { tier, way: :lifetime, shortfall, opens: today, closes: none }
+}
+
+// Returns a route for each open trial of this tier that, if won, would still hold on `needed_on`.
+fn trial_routes(member: Member, tier: Tier, needed_on: Date, today: Day) -> List<Route> {
+  var routes = List<Route>()
+  for id, trial in member.trials {
+    if trial.tier != tier or not trial.period().has(today) { continue }
+    if trial.prize_ends(member.program.calendar()) < needed_on { continue }
+    shortfall = member.ledger.credit(trial.period(), today).shortfall(trial.offer.target)
+    routes.push(Route { tier, way: :trial(id), shortfall, opens: today, closes: trial.offer.ends })
+  }
+
+  routes
+}

@@ -1,0 +1,61 @@
+import ./fixtures { day, member_with, platinum_offer, standing_on }
+import ./ledger { Purchase }
+import ./program { Program, Terms }
+
+fn Route.summary(self) -> Text {
+  closes = if @closes is some(date) { "{date}" } else { "" }
+  "{@tier.name} {@shortfall.spend}/{@shortfall.visits} {@opens}..{closes}"
+}
+
+fn renewal_on(member: Member, date: Str) -> Renewal {
+  standing_on(member, date).renewal else panic("the tier has an end")
+}
+
+test "last year's tier is renewed by this year's shortfall, or by lifetime status" {
+  member = member_with([("2025-03-01", 150), ("2025-04-01", 150), ("2026-02-01", 20)])
+  due = renewal_on(member, "2026-06-01")
+  expect due.routes.map(route => route.way) == [:yearly, :lifetime]
+  expect due.routes.map(route => route.summary())
+    == ["Gold 280.00/1 2026-06-01..2026-12-31", "Gold 3680.00/3 2026-06-01..2026-12-31"]
+  expect due.falls_to.name == "Silver"
+  expect due.falls_on == day("2027-01-01")
+}
+
+test "a tier that was earned this year is renewed by next year's credit" {
+  due = renewal_on(member_with([("2026-03-01", 250)]), "2026-06-01")
+  expect due.routes[0].summary() == "Silver 100.00/1 2027-01-01..2027-12-31"
+}
+
+test "a lent tier is kept by the target or the threshold, before the loan ends" {
+  var member = member_with([("2026-01-10", 100), ("2026-03-02", 30)])
+  member.offer_trial("spring", platinum_offer("2026-03-01", "2026-05-31"))
+  due = renewal_on(member, "2026-04-01")
+  expect due.routes.map(route => route.way) == [:trial("spring"), :yearly]
+  expect due.routes.map(route => route.summary())
+    == ["Platinum 50.00/1 2026-04-01..2026-05-31", "Platinum 770.00/0 2026-04-01..2026-05-31"]
+  expect due.falls_to.name == "Silver"
+}
+
+test "the base tier and lifetime status need no renewal" {
+  expect standing_on(member_with([("2026-01-10", each(1, 2000))]), "2026-06-01").renewal is none
+}
+
+test "each higher tier has its routes" {
+  standing = standing_on(member_with([("2026-03-01", 350)]), "2026-06-01")
+  expect standing.upgrades.map(route => route.summary()) == [
+    "Gold 0.00/1 2026-06-01..2026-12-31",
+    "Gold 3650.00/5 2026-06-01..",
+    "Platinum 550.00/1 2026-06-01..2026-12-31",
+  ]
+}
+
+test "the first and the last day have a renewal, whenever the year starts" {
+  terms = Terms { ..fixtures.sample_terms(), first_month: each(1, 2, 12) }
+  date = each("0001-01-01", "9996-12-31")
+  var member = Member.new(Program.new(terms))
+  for id in ["a", "b"] {
+    member.purchase(id, Purchase { date: day(date), amount: 450 })
+  }
+
+  expect renewal_on(member, date).falls_to.name == "Gold"
+}
