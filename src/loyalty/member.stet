@@ -11,8 +11,8 @@ import ./trial { Offer, OfferError, Trial }
 
 pub type Member {
   pub readonly program: Program,
-  pub readonly ledger: Ledger,
-  pub readonly trials: Map<Text, Trial>,
+  internal readonly ledger: Ledger,
+  internal readonly trials: Map<Text, Trial>,
 }
 
 pub fn Member.new(program: Program) -> Member {
@@ -44,7 +44,7 @@ pub fn Member.claims(self, today: Day) -> List<Claim> {
 }
 
 // Returns the tier that the member will have on a later date, if nothing happens after `today`.
-pub fn Member.tier_if_idle(self, today: Day, later: Date) -> Tier {
+internal fn Member.tier_if_idle(self, today: Day, later: Date) -> Tier {
   claims = @claims_through(@program.calendar().year_of(later), today)
   strongest(claims, later)?.tier else @program.tier(0)
 }

@@ -59,7 +59,7 @@ fn TierTerms.is_harder_than(self, lower: TierTerms) -> Bool {
 
 fn asks_more(target: Target, than: Target) -> Bool { target.meets(than) and target != than }
 
-pub fn Program.calendar(self) -> Calendar { Calendar { first_month: @terms.first_month } }
+internal fn Program.calendar(self) -> Calendar { Calendar { first_month: @terms.first_month } }
 
 pub fn Program.top_level(self) -> Size { @terms.tiers.size }
 

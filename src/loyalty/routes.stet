@@ -22,9 +22,12 @@ pub fn renewal(member: Member, tier: Tier, ends: Date, today: Day) -> Renewal {
 
   // A tier that's earned in one year holds through the next, so earlier years don't help.
   calendar = member.program.calendar()
-  year = max(calendar.year_of(falls_on) - 1, calendar.year_of(today))
+  first_year = max(calendar.year_of(falls_on) - 1, calendar.year_of(today))
   var routes = trial_routes(member, tier, falls_on, today)
-  routes.push(yearly_route(member, tier, year, today))
+  for year in first_year..=calendar.year_of(ends) {
+    routes.push(yearly_route(member, tier, year, today))
+  }
+
   if lifetime_route(member, tier, today) is some(route) { routes.push(route) }
 
   // Credit that came later would only win the tier back, after a gap.

@@ -36,6 +36,16 @@ test "a lent tier is kept by the target or the threshold, before the loan ends" 
   expect due.falls_to.name == "Silver"
 }
 
+test "a loan that spans two years is kept by either year's threshold" {
+  var member = member_with([("2025-06-01", 100)])
+  member.offer_trial("winter", platinum_offer("2025-12-01", "2026-02-28"))
+  expect renewal_on(member, "2025-12-15").routes.map(route => route.summary()) == [
+    "Platinum 80.00/2 2025-12-15..2026-02-28",
+    "Platinum 800.00/1 2025-12-15..2025-12-31",
+    "Platinum 900.00/2 2026-01-01..2026-02-28",
+  ]
+}
+
 test "the base tier and lifetime status need no renewal" {
   expect standing_on(member_with([("2026-01-10", each(1, 2000))]), "2026-06-01").renewal is none
 }
