@@ -1,0 +1,60 @@
+// Reads the command's activity file, which has a JSON object on each line.
+import json { Json }
+import ./loyalty/loyalty { Amount, Day, Member, Name, Offer, Program, Purchase, Target }
+
+type Event = purchase(PurchaseEvent) | refund(RefundEvent) | trial(TrialEvent)
+
+data PurchaseEvent { member: Name, id: Name, date: Day, amount: Amount }
+data RefundEvent { member: Name, purchase: Name, date: Day }
+data TrialEvent { member: Name, id: Name, tier: Text, starts: Day, ends: Day, target: Target }
+
+Event is Json { tag = :member("type") }
+
+pub data BadLine { number: Int, reason: Text }
+
+// Returns each member's history, by name.
+pub fn read_members(program: Program, input: [u8]) -> Map<Text, Member> fails BadLine {
+  var members = Map<Text, Member>(), refunds = List<(Int, RefundEvent)>(), number = 0
+  for line in input.split('\n') {
+    number += 1
+    if line.trim().is_empty() { continue }
+    parsed = parse_event(line, number)
+    {
+      match parsed {
+        :purchase(event) =>
+          event.record(edit members.get_or_insert(event.member, Member.new(program)))
+        :trial(event) => event.record(edit members.get_or_insert(event.member, Member.new(program)))
+        :refund(event) => refunds.push((number, event))
+      }
+    } catch e {
+      fail BadLine { number, reason: "{e}" }
+    }
+  }
+
+  // Refunds go last, so that the lines can come in any order.
+  for (refund_line, event) in refunds {
+    edit member = members.get_or_insert(event.member, Member.new(program))
+    member.refund(event.purchase, event.date) catch e {
+      fail BadLine { number: refund_line, reason: "{e}" }
+    }
+  }
+
+  members
+}
+
+fn parse_event(line: [u8], number: Int) -> Event fails BadLine {
+  json.decode_strict<Event>(line) catch e {
+    // The decoder sees a line at a time, so it calls each of them line 1.
+    why = "{e.reason}"
+    field = if e.path.is_empty() { "" } else { "{json.quote(e.path)}: " }
+    fail BadLine { number, reason: field + why.trim_prefix("line 1: ") }
+  }
+}
+
+fn PurchaseEvent.record(self, edit member: Member) {
+  member.purchase(@id, Purchase { date: @date, amount: @amount })
+}
+
+fn TrialEvent.record(self, edit member: Member) {
+  member.offer_trial(@id, Offer { tier: @tier, starts: @starts, ends: @ends, target: @target })
+}

@@ -1,0 +1,55 @@
+import ./loyalty/fixtures { sample_terms, standing_on, tier_on }
+
+const bought = `{"type":"purchase","member":"ann","id":"p1","date":"2026-01-10","amount":100.50}`
+const refunded = `{"type":"refund","member":"ann","purchase":"p1","date":"2026-02-01"}`
+
+const offered = `{"type":"trial","member":"ann","id":"t1","tier":"Gold",`
+  + `"starts":"2026-03-01","ends":"2026-03-31","target":{"visits":2}}`
+
+fn read_lines(lines: [Text]) -> Map<Text, Member> {
+  read_members(Program.new(sample_terms()), lines.join("\r\n"))
+}
+
+test "lines come in any order, and each member has their own ids" {
+  members = read_lines([refunded, "", offered, bought, bought.replace("ann", "bob")])
+  expect tier_on(members["ann"], "2026-01-31") == "Silver"
+  expect tier_on(members["ann"], "2026-02-01") == "Member"
+  expect tier_on(members["ann"], "2026-03-01") == "Gold"
+  expect tier_on(members["bob"], "2026-03-01") == "Silver"
+}
+
+fn complaint(lines: [Text]) -> Text {
+  _ = read_lines(lines) catch BadLine(e) { return "{e.number}: {e.reason}" }
+  "accepted"
+}
+
+test "a line that conflicts with the history is refused by its number" {
+  expect complaint([bought, "", bought]) == "3: the member already has a purchase with this id"
+  expect complaint([refunded, refunded, bought]) == "2: the purchase has already been refunded"
+  expect complaint([refunded.replace("ann", "bob"), bought])
+    == "1: the member has no purchase with this id"
+  expect complaint([offered.replace("Gold", "Tin")])
+    == "1: the trial's tier isn't one of the tiers above the base"
+}
+
+test "a value that's out of range is refused by its name" {
+  expect complaint([bought.replace("100.50", each("-1", "1.005", "1e30"))])
+    .starts_with(`1: "amount"`)
+  expect complaint([bought.replace("2026-01-10", each("2026-02-30", "9997-01-01", "0000-01-01"))])
+    .starts_with(`1: "date"`)
+  expect complaint([bought.replace("ann", " ")]).starts_with(`1: "member"`)
+  expect complaint([offered.replace(`"visits":2`, "")]).starts_with(`1: "target"`)
+}
+
+test "a partial refund isn't taken for a whole one" {
+  expect complaint([bought, refunded.replace(`"date"`, `"amount":5,"date"`)])
+    .starts_with(`2: "amount"`)
+}
+
+test "damaged input is refused or answered, without a panic" (position: u16, new_byte: u8?) {
+  var input = concat([bought, "\n", refunded, "\n", offered])
+  index = Int(position) % input.size
+  if new_byte is some(byte) { input[index] = byte } else { input.truncate(index) }
+  members = read_members(Program.new(sample_terms()), input) catch _ { return }
+  for _, member in members { _ = standing_on(member, "2026-03-15") }
+}
