@@ -1,0 +1,91 @@
+// Puts a standing into words that a member can read.
+import printf
+import ./loyalty/loyalty { Basis, Claim, Credit, Route, Standing }
+
+pub fn describe(name: Str, standing: Standing, shows_ended: Bool) -> Text {
+  lines = summary_lines(name, standing) + claim_lines(standing, shows_ended) + route_lines(standing)
+
+  // Names and ids come from the input, and mustn't be able to forge a line.
+  lines.map(line => printf.replace_control_chars(line)).join("\n") + "\n"
+}
+
+fn summary_lines(name: Str, standing: Standing) -> List<Text> {
+  why = if standing.held_by is some(held) {
+    reason(held.basis)
+  } else {
+    "no claim to a higher tier"
+  }
+
+  [
+    "{name} is {standing.tier.name} on {standing.date}: {why}",
+    "  This year ({standing.year.first} to {standing.year.last}): {total(standing.year_credit)}",
+    "  Lifetime: {total(standing.lifetime_credit)}",
+  ]
+}
+
+fn claim_lines(standing: Standing, shows_ended: Bool) -> List<Text> {
+  held = standing.claims.filter(each => each.holds_on(standing.date))
+  ended = standing.claims.filter(each => shows_ended and each.ends_before(standing.date))
+  section("Claims", held.map(claim_line)) + section("Ended claims", ended.map(claim_line))
+}
+
+fn route_lines(standing: Standing) -> List<Text> {
+  upgrades = section(
+    "To move up",
+    standing.upgrades.map(route => "{route.tier.name}: {route_line(route, standing)}"),
+  )
+  due = standing.renewal else return ["  {standing.tier.name} needs no renewal."] + upgrades
+  title = "To keep {standing.tier.name}, and not drop to {due.falls_to.name} on {due.falls_on}"
+  var choices = due.routes.map(route => route_line(route, standing))
+  for edit choice in choices[1..] { choice = "or {choice}" }
+  section(title, choices) + upgrades
+}
+
+fn section(title: Str, items: [Text]) -> List<Text> {
+  if items.is_empty() { return [] }
+  ["  {title}:"] + items.map(item => "    {item}")
+}
+
+fn claim_line(held: Claim) -> Text {
+  until = if held.ends is some(last) { "through {last}" } else { "for life" }
+  "{held.tier.name} from {held.starts} {until}: {reason(held.basis)}"
+}
+
+fn reason(basis: Basis) -> Text {
+  match basis {
+    :qualified(year) => "met the threshold in qualifying year {year}"
+    :soft_landing(higher) => "dropped one level from {higher.name} at the yearly review"
+    :lifetime => "met the lifetime threshold"
+    :trial(id) => "lent by trial {id}"
+    :won_trial(id) => "met the target of trial {id}"
+  }
+}
+
+fn route_line(route: Route, standing: Standing) -> Text {
+  opens = if route.opens > standing.date { ", counting from {route.opens}" } else { "" }
+  closes = if route.closes is some(last) { " by {last}" } else { "" }
+  goal = match route.way {
+    :yearly => "yearly threshold"
+    :trial(id) => "target of trial {id}"
+    :lifetime => "lifetime threshold"
+  }
+
+  "{lacking(route.shortfall)}{closes} ({goal}{opens})"
+}
+
+fn total(credit: Credit) -> Text {
+  "spent {credit.spend.text().with_commas()} in {credit.visits.with_noun("visit", "visits")}"
+}
+
+fn lacking(shortfall: Credit) -> Text {
+  var parts = List<Text>()
+  if shortfall.spend > 0 {
+    parts.push("spend {shortfall.spend.text().with_commas()} more")
+  }
+
+  if shortfall.visits > 0 {
+    parts.push("make {shortfall.visits.with_noun("more visit", "more visits")}")
+  }
+
+  parts.join(" and ")
+}
