@@ -3,7 +3,7 @@
 // A small command that drives the library in loyalty/.
 import cli
 import io
-import json
+import json { Json }
 import system
 import time
 import ./activity
@@ -17,11 +17,18 @@ data Options {
   on: Day?,                  // the day to report on (default: today in UTC)
   member: Text?,             // show only this member
   history: Bool,             // also list the claims that have ended
+  as_json: Bool,             // print each whole standing as a line of JSON
 }
 
 Options is cli.Cli {
-  terms as "TERMS", activity as "ACTIVITY", on as "--on DATE", member as "--member NAME"
+  terms as "TERMS",
+  activity as "ACTIVITY",
+  on as "--on DATE",
+  member as "--member NAME",
+  as_json as "--json"
 }
+
+data MemberStanding is Json { member: Text, standing: Standing }
 
 data Refused { message: Text }
 
@@ -52,12 +59,17 @@ fn run(options: Options) {
   members = load_members(load_program(options.terms), options.activity)
   names = chosen_names(members, options.member)
   today: Day = options.on else time.date(Clock.now())
-  io.with_stdout(
-    add => for at, name in names {
-      if at > 0 { add("\n") }
-      add(report.describe(name, Standing.new(members[name], today), options.history))
+  io.with_stdout(add => {
+    for at, name in names {
+      standing = Standing.new(members[name], today)
+      if options.as_json {
+        add(json.encode(MemberStanding { member: name, standing }) + "\n")
+      } else {
+        if at > 0 { add("\n") }
+        add(report.describe(name, standing, options.history))
+      }
     }
-  )
+  })
 }
 
 fn main() -> u8 {

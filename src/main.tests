@@ -45,6 +45,16 @@ test "a won trial, from standard input, for a name that would forge a line" with
   })
 }
 
+test "JSON has a line for each member, with the whole standing" with scenarios {
+  with_tool(() => {
+    shown = run_command("terms activity --on 2026-06-01 --json").stdout
+    rows = shown.lines().map(line => json.decode_strict<MemberStanding>(line))
+    expect rows.map(row => "{row.member} {row.standing.tier.name} {row.standing.claims.size}")
+      == ["ann Silver 3", "bob Platinum 2", "cho Silver 3"]
+    expect shown.contains(`"way":{"trial":"summer"},"shortfall":{"spend":480.00,"visits":1}`)
+  })
+}
+
 test "the date is today unless one is given" with scenarios {
   with_tool(() => {
     expect run_command("terms activity").stdout.contains(" on {time.date(Clock.now())}: ")

@@ -1,4 +1,5 @@
 // Where a member stands on one day, and why.
+import json { Json }
 import time { Date }
 import ./calendar { Day, Period, all_time }
 import ./claims { Claim, strongest }
@@ -8,7 +9,7 @@ import ./program { Tier }
 import ./review
 import ./routes { Renewal, Route }
 
-pub data Standing {
+pub data Standing is Json {
   date: Date,
   tier: Tier,
   held_by: Claim?,    // the claim that decides the tier, or none for the base tier
