@@ -30,6 +30,9 @@ pub fn review_years(edit claims: List<Claim>, program: Program, this_year: Year)
     invariant every each in claims { each.is_earned() }
     invariant every done in 0..year { drops_gently(claims, program.calendar(), done) }
 
+    // With nothing left to expire, no later review can change anything.
+    review_day = program.calendar().last_day(year)
+    if claims.all(each => each.ends is none or each.ends_before(review_day)) { return }
     review_year(edit claims, program, year)
   }
 }
