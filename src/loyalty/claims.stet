@@ -20,7 +20,12 @@ pub data Claim {
 // Every claim but a loan is earned.
 pub fn Claim.is_earned(self) -> Bool { @basis is not :trial(_) }
 
-pub fn Claim.holds_on(self, date: Date) -> Bool { @starts <= date and not @ends_before(date) }
+pub fn Claim.holds_on(self, date: Date) -> Bool {
+  // A claim holds on its first day, on its last and on each day between.
+  claim result == (@starts <= date <= (@ends else date))
+
+  @starts <= date and not @ends_before(date)
+}
 
 pub fn Claim.ends_before(self, date: Date) -> Bool { @ends is some(last) and last < date }
 
