@@ -14,3 +14,17 @@
 4. The shortfall that I'm shown is exact: that much keeps my tier, and no less does.
 5. Buying more never leaves me in a lower tier, and a purchase that I returned gains me nothing.
 6. Time alone never takes my lifetime status away.
+
+## Other rules
+- Each purchase is a visit, even if its amount is 0 or it's the member's second that day. So a refund always has a visit of its own to take back.
+- Amounts are in one currency, with at most two decimal places, and can't be negative. A member's purchases can't add up to more than 92,233,720,368,547,758.07.
+- Dates are whole days in the years 1 to 9996, and a claim or an offer includes its last day.
+- All members share one qualifying year, which is named by the calendar year in which it starts. Surplus credit doesn't carry over.
+- A standing leaves out every purchase, refund and offer that's dated after its day.
+- Tier names are unique. Compared with a lower tier, a higher one has to ask for more of something and less of nothing, both yearly and for life.
+- A purchase counts toward its year, lifetime status and every open trial at once.
+- A trial that lapses gets no soft landing. A won trial does.
+- If several claims support the tier, its basis is the one that lasts longest, and then an earned one before a loan.
+- A renewal's routes close no later than the tier's last day, so that following one leaves no gap.
+- A member can't have two purchases, or two trials, with the same id. Names and ids are compared exactly.
+- One bad line makes the command refuse the whole file. It lists members in the byte order of their names.
