@@ -28,6 +28,8 @@ pub fn review_years(edit claims: List<Claim>, program: Program, this_year: Year)
   oldest = claims.min_by(each => each.starts) else return
   for year in program.calendar().year_of(oldest.starts)..this_year {
     invariant every each in claims { each.is_earned() }
+
+    // A soft landing starts after the year under review, so earlier reviews still stand.
     invariant every done in 0..year { drops_gently(claims, program.calendar(), done) }
 
     // With nothing left to expire, no later review can change anything.
