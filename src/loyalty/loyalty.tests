@@ -1,68 +1,14 @@
 // Tries the whole library on generated histories, against a plain model and the rules in NOTES.md.
-import random
 import time { Date }
-import ./fixtures { sample_terms, worth }
-
-data Bought { date: Day, amount: Amount, refunded: Day? }
-data History { terms: Terms, purchases: List<Bought>, offers: List<Offer> }
-
-// Each of these days begins or ends a year that starts in January or in April.
-fn edge_day(index: Int) -> Day {
-  fixtures.day("{2020 + index / 4}-{["01-01", "03-31", "04-01", "12-31"][index % 4]}")
-}
-
-const busy_days = 16
-const watched_days = 44  // long enough for every claim but a lifetime one to end
-
-fn History.new(seed: u64) -> History {
-  var rng = random.new(seed)
-  terms = Terms { ..sample_terms(), first_month: [1, 4][rng.below(2)] }
-  purchases = List.filled_by(rng.below(14), _ => {
-    at = rng.below(busy_days)
-    Bought {
-      date: edge_day(at),
-      amount: Money([0, 50, 100, 150, 450, 1000][rng.below(6)]),
-      refunded: if rng.below(4) == 0 { edge_day(at + rng.below(12)) } else { none },
-    }
-  })
-
-  offers = List.filled_by(rng.below(4), _ => {
-    at = rng.below(busy_days)
-    Offer {
-      tier: terms.tiers[rng.below(3)].name,
-      starts: edge_day(at),
-      ends: edge_day(at + rng.below(10)),
-      target: worth(Money(50 + 150 * rng.below(4)), rng.below(4)),
-    }
-  })
-
-  History { terms, purchases, offers }
-}
-
-fn History.recorded(self) -> Member { @recorded_by(edge_day(watched_days)) }
-
-// The member as they were on a day, with nothing that came later.
-fn History.recorded_by(self, today: Day) -> Member {
-  var person = Member.new(Program.new(@terms))
-  for id, bought in @purchases {
-    if bought.date > today { continue }
-    person.purchase("{id}", Purchase { date: bought.date, amount: bought.amount })
-    if bought.refunded is some(date) and date <= today { person.refund("{id}", date) }
-  }
-
-  for id, offer in @offers {
-    if offer.starts <= today { person.offer_trial("{id}", offer) }
-  }
-
-  person
-}
+import ./fixtures { worth }
+import ./histories { History, busy_days }
 
 fn level_on(person: Member, date: Day) -> Int { Standing.new(person, date).tier.level }
 
 // The model has no claims. It carries one earned level from each year to the next.
 fn History.model_level(self, today: Date) -> Int {
   var carried = 0, earned = 0
-  for year in 2019..=@year_of(today) {
+  for year in @year_of(@days[0])..=@year_of(today) {
     var qualified = 0
     for at, tier in @terms.tiers {
       has_won = @offers.any(offer => {
@@ -109,9 +55,7 @@ fn History.has_met(self, target: Target, today: Date, counts: fn(Date) -> Bool) 
 test "the tier matches a plain model" (seed: u64) {
   history = History.new(seed)
   person = history.recorded()
-  for at in 0..watched_days {
-    expect level_on(person, edge_day(at)) == history.model_level(edge_day(at))
-  }
+  for date in history.watched_days() { expect level_on(person, date) == history.model_level(date) }
 }
 
 test "another purchase never lowers the tier, and its refund leaves no trace" (
@@ -119,19 +63,19 @@ test "another purchase never lowers the tier, and its refund leaves no trace" (
   cents: u16,
   when: u8,
 ) {
-  plain = History.new(seed).recorded()
-  bought_at = Int(when) % busy_days
-  refunded_at = bought_at + Int(when) / busy_days
+  history = History.new(seed)
+  plain = history.recorded()
+  bought = history.days[Int(when) % busy_days]
+  refunded = history.days[Int(when) % busy_days + Int(when) / busy_days]
   var buyer = copy plain
-  buyer.purchase("extra", Purchase { date: edge_day(bought_at), amount: Money.units(cents) })
+  buyer.purchase("extra", Purchase { date: bought, amount: Money.units(cents) })
   var returner = copy buyer
-  returner.refund("extra", edge_day(refunded_at))
+  returner.refund("extra", refunded)
 
-  for at in 0..watched_days {
-    date = edge_day(at)
+  for date in history.days {
     expect level_on(buyer, date) >= level_on(plain, date)
     expect Standing.new(returner, date)
-      == Standing.new(if at < refunded_at { buyer } else { plain }, date)
+      == Standing.new(if date < refunded { buyer } else { plain }, date)
   }
 }
 
@@ -143,8 +87,8 @@ test "without a refund, an earned tier falls one level at most, and only as a ye
   person = history.recorded()
 
   var earned = 0, for_life = 0
-  for at in 0..watched_days {
-    now = Standing.new(person, edge_day(at))
+  for date in history.watched_days() {
+    now = Standing.new(person, date)
     held = now.claims.filter(each => each.is_earned() and each.holds_on(now.date))
     level = held.map(each => each.tier.level).max() else 0
     expect level >= earned - if now.date == now.year.first { 1 } else { 0 }
@@ -183,9 +127,9 @@ fn completes(more: Credit, date: Date, route: Route) -> Bool {
 
 test "a renewal's shortfall keeps the tier, and less doesn't" (seed: u64) {
   history = History.new(seed)
-  for at in 0..watched_days {
-    person = history.recorded_by(edge_day(at))
-    now = Standing.new(person, edge_day(at))
+  for today in history.days {
+    person = history.recorded_by(today)
+    now = Standing.new(person, today)
     due = now.renewal else continue
     expect due.falls_to.level < now.tier.level
     expect level_on(person, due.falls_on) == due.falls_to.level
@@ -209,8 +153,8 @@ test "a renewal's shortfall keeps the tier, and less doesn't" (seed: u64) {
 test "an upgrade comes exactly when one of its routes is completed" (seed: u64) {
   history = History.new(seed)
   person = history.recorded()
-  for at in 0..busy_days {
-    now = Standing.new(person, edge_day(at))
+  for today in history.days[..busy_days] {
+    now = Standing.new(person, today)
     expect now == Standing.new(history.recorded_by(now.date), now.date)
 
     for route in now.upgrades {
