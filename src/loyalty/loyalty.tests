@@ -1,62 +1,9 @@
-// Tries the whole library on generated histories, against a plain model and the rules in NOTES.md.
+// Tries the whole library on generated histories, against the rules in NOTES.md.
 import time { Date }
 import ./fixtures { worth }
 import ./histories { History, busy_days }
 
 fn level_on(person: Member, date: Day) -> Int { Standing.new(person, date).tier.level }
-
-// The model has no claims. It carries one earned level from each year to the next.
-fn History.model_level(self, today: Date) -> Int {
-  var carried = 0, earned = 0
-  for year in @year_of(@days[0])..=@year_of(today) {
-    var qualified = 0
-    for at, tier in @terms.tiers {
-      has_won = @offers.any(offer => {
-        offer.tier == tier.name and @year_of(offer.ends) == year and @has_won(offer, today)
-      })
-
-      if has_won or @has_met(tier.yearly, today, date => @year_of(date) == year) {
-        qualified = at + 1
-      }
-    }
-
-    earned = max(qualified, carried)
-    carried = max(qualified, earned - 1)
-  }
-
-  var level = earned
-  for at, tier in @terms.tiers {
-    is_for_life = tier.lifetime is some(target) and @has_met(target, today, _ => true)
-    is_offered =
-      @offers.any(offer => offer.tier == tier.name and offer.starts <= today <= offer.ends)
-    if is_for_life or is_offered { level = max(level, at + 1) }
-  }
-
-  level
-}
-
-fn History.year_of(self, date: Date) -> Int {
-  (date.year * 12 + date.month - @terms.first_month) / 12
-}
-
-fn History.has_won(self, offer: Offer, today: Date) -> Bool {
-  @has_met(offer.target, today, date => offer.starts <= date <= offer.ends)
-}
-
-fn History.has_met(self, target: Target, today: Date, counts: fn(Date) -> Bool) -> Bool {
-  kept = @purchases.filter(bought => {
-    is_refunded = bought.refunded is some(date) and date <= today
-    bought.date <= today and counts(bought.date) and not is_refunded
-  })
-
-  kept.size >= target.visits and kept.sum(bought => bought.amount.units) >= target.spend.units
-}
-
-test "the tier matches a plain model" (seed: u64) {
-  history = History.new(seed)
-  person = history.recorded()
-  for date in history.watched_days() { expect level_on(person, date) == history.model_level(date) }
-}
 
 test "another purchase never lowers the tier, and its refund leaves no trace" (
   seed: u64,

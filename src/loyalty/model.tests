@@ -1,0 +1,170 @@
+// Compares standings with a slow, plain model of README.md's table, which calls none of the
+// library's code.
+import time { Date }
+import ./claims { Claim }
+import ./credit { Credit, Money, Target }
+import ./histories { History, shifted }
+import ./program { Tier }
+import ./standing { Standing }
+
+fn History.year_of(self, date: Date) -> Int {
+  (date.year * 12 + date.month - @terms.first_month) / 12
+}
+
+fn History.first_day(self, year: Int) -> Date { Date { year, month: @terms.first_month, day: 1 } }
+
+fn History.last_day(self, year: Int) -> Date { shifted(@first_day(year + 1), -1) }
+
+fn History.tier(self, level: Int) -> Tier {
+  Tier { level, name: ([@terms.base] + @terms.tiers.map(tier => tier.name))[level] }
+}
+
+fn History.credit(self, today: Date, counts: fn(Date) -> Bool) -> Credit {
+  kept = @purchases.filter(bought => {
+    is_refunded = bought.refunded is some(date) and date <= today
+    bought.date <= today and counts(bought.date) and not is_refunded
+  })
+
+  Credit { spend: Money.units(kept.sum(bought => bought.amount.units)), visits: kept.size }
+}
+
+fn History.day_met(self, target: Target, today: Date, counts: fn(Date) -> Bool) -> Date? {
+  @purchases.map(bought => bought.date).sorted().first_where(candidate => {
+    total = @credit(today, date => date <= candidate and counts(date))
+    total.spend >= target.spend and total.visits >= target.visits
+  })
+}
+
+fn History.has_met(self, target: Target, today: Date, counts: fn(Date) -> Bool) -> Bool {
+  total = @credit(today, counts)
+  total.spend >= target.spend and total.visits >= target.visits
+}
+
+// This has no claims. It carries one earned level from each year to the next.
+fn History.model_level(self, today: Date) -> Int {
+  var carried = 0, earned = 0
+  for year in @year_of(@days[0])..=@year_of(today) {
+    var qualified = 0
+    for at, tier in @terms.tiers {
+      has_won = @offers.any(offer => {
+        offer.tier == tier.name
+          and @year_of(offer.ends) == year
+          and @has_met(offer.target, today, date => offer.starts <= date <= offer.ends)
+      })
+
+      if has_won or @has_met(tier.yearly, today, date => @year_of(date) == year) {
+        qualified = at + 1
+      }
+    }
+
+    earned = max(qualified, carried)
+    carried = max(qualified, earned - 1)
+  }
+
+  var level = earned
+  for at, tier in @terms.tiers {
+    is_for_life = tier.lifetime is some(target) and @has_met(target, today, _ => true)
+    is_offered =
+      @offers.any(offer => offer.tier == tier.name and offer.starts <= today <= offer.ends)
+    if is_for_life or is_offered { level = max(level, at + 1) }
+  }
+
+  level
+}
+
+test "the tier matches a plain model" (seed: u64) {
+  history = History.new(seed)
+  person = history.recorded()
+  for date in history.watched_days() {
+    expect Standing.new(person, date).tier == history.tier(history.model_level(date))
+  }
+}
+
+fn History.threshold_claims(self, today: Date) -> List<Claim> {
+  var found = List<Claim>()
+  for at, terms in @terms.tiers {
+    tier = @tier(at + 1)
+    for year in @year_of(@days[0])..=@year_of(today) {
+      starts = @day_met(terms.yearly, today, date => @year_of(date) == year) else continue
+      found.push(Claim { tier, basis: :qualified(year), starts, ends: @last_day(year + 1) })
+    }
+
+    if terms.lifetime is some(target) and @day_met(target, today, _ => true) is some(starts) {
+      found.push(Claim { tier, basis: :lifetime, starts, ends: none })
+    }
+  }
+
+  found
+}
+
+fn History.trial_claims(self, today: Date) -> List<Claim> {
+  var found = List<Claim>()
+  for id, offer in @offers {
+    if offer.starts > today { continue }
+    at = @terms.tiers.find_where(terms => terms.name == offer.tier) else panic("a tier's offered")
+    tier = @tier(at + 1)
+    won = @day_met(offer.target, today, date => offer.starts <= date <= offer.ends)
+    found.push(Claim {
+      tier,
+      basis: :trial("{id}"),
+      starts: offer.starts,
+      ends: won else offer.ends,
+    })
+
+    if won is some(starts) {
+      ends = @last_day(@year_of(offer.ends) + 1)
+      found.push(Claim { tier, basis: :won_trial("{id}"), starts, ends })
+    }
+  }
+
+  found
+}
+
+fn covers(held: Claim, date: Date) -> Bool { held.starts <= date <= (held.ends else date) }
+
+fn earned_level(claims: [Claim], counts: fn(Claim) -> Bool) -> Int {
+  earned = claims.filter(each => each.basis is not :trial(_) and counts(each))
+  earned.map(each => each.tier.level).max() else 0
+}
+
+fn History.model_claims(self, today: Date) -> List<Claim> {
+  var found = @threshold_claims(today) + @trial_claims(today)
+  for year in @year_of(@days[0])..@year_of(today) {
+    // A review doesn't count what's bought on the day after it.
+    (eve, starts) = (@last_day(year), @first_day(year + 1))
+    had = earned_level(found, each => covers(each, eve))
+    left = earned_level(found, each => covers(each, eve) and covers(each, starts))
+    if had - left >= 2 {
+      ends = @last_day(year + 1)
+      found.push(Claim { tier: @tier(had - 1), basis: :soft_landing(@tier(had)), starts, ends })
+    }
+  }
+
+  found
+}
+
+// The basis is the highest claim, then the one that lasts longest, and then an earned one.
+fn rank(held: Claim) -> (Int, Int, Bool) {
+  (held.tier.level, held.ends?.day_number() else Int.max_value(), held.basis is not :trial(_))
+}
+
+test "each claim, its dates, the basis and the credit match a plain model" (seed: u64) {
+  history = History.new(seed)
+  person = history.recorded()
+  for today in history.watched_days() {
+    now = Standing.new(person, today)
+    expected = history.model_claims(today)
+    expect now.claims.filter(each => not expected.has(each)) == []
+    expect expected.filter(each => now.claims.count(other => other == each) != 1) == []
+    expect now.claims.map(each => each.starts).is_sorted()
+
+    held = expected.filter(each => covers(each, today))
+    expect now.held_by.map(best => rank(best)) == held.map(rank).max()
+    expect (now.renewal is none) == (now.held_by?.ends is none)
+
+    year = history.year_of(today)
+    expect (now.year.first, now.year.last) == (history.first_day(year), history.last_day(year))
+    expect now.year_credit == history.credit(today, date => history.year_of(date) == year)
+    expect now.lifetime_credit == history.credit(today, _ => true)
+  }
+}
