@@ -11,7 +11,7 @@
 1. I hold the highest tier that any of my unexpired claims supports.
 2. A yearly review never drops my earned tier by more than one level.
 3. A refund takes back exactly what its purchase earned, from the year that earned it, and only once.
-4. The shortfall that I'm shown is exact: that much keeps my tier, and no less does.
+4. The shortfalls that I'm shown are exact: what I buy by my tier's last day keeps that tier, or gives me a higher one, if it completes one of my renewal's routes, and not otherwise.
 5. Buying more never leaves me in a lower tier, and a purchase that I returned gains me nothing.
 6. Time alone never takes my lifetime status away.
 
@@ -25,6 +25,7 @@
 - A purchase counts toward its year, lifetime status and every open trial at once.
 - A trial that lapses gets no soft landing. A won trial does.
 - If several claims support the tier, its basis is the one that lasts longest, and then an earned one before a loan.
+- A renewal includes a route to a higher tier where that's another way to keep this one: the lowest lifetime threshold above a tier that has none, or a yearly threshold whose soft landing would cover the day of the fall. The report says which tier such a route earns.
 - A renewal's routes close no later than the tier's last day, so that following one leaves no gap.
 - A member can't have two purchases, or two trials, with the same id. Names and ids are compared exactly.
 - One bad line makes the command refuse the whole file. It lists members in the byte order of their names.

@@ -30,6 +30,9 @@ test "one member, whose renewal is a year away" with scenarios {
     shown = run_command("terms activity --on 2026-08-01 --member bob").stdout
     expect shown.starts_with("bob is Silver on 2026-08-01: met the threshold")
     expect shown.contains("by 2027-12-31 (yearly threshold, counting from 2027-01-01)\n")
+    expect shown.contains(
+      "or spend 680.00 more and make 1 more visit by 2026-12-31 (yearly threshold), which earns Gold\n"
+    )
     expect not shown.contains("Ended claims") and not shown.contains("cho is")
   })
 }

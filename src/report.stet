@@ -36,7 +36,7 @@ fn route_lines(standing: Standing) -> List<Text> {
   )
   due = standing.renewal else return ["  {standing.tier.name} needs no renewal."] + upgrades
   title = "To keep {standing.tier.name}, and not drop to {due.falls_to.name} on {due.falls_on}"
-  var choices = due.routes.map(route => route_line(route, standing))
+  var choices = due.routes.map(route => renewal_line(route, standing))
   for edit choice in choices[1..] { choice = "or {choice}" }
   section(title, choices) + upgrades
 }
@@ -59,6 +59,11 @@ fn reason(basis: Basis) -> Text {
     :trial(id) => "lent by trial {id}"
     :won_trial(id) => "met the target of trial {id}"
   }
+}
+
+fn renewal_line(route: Route, standing: Standing) -> Text {
+  line = route_line(route, standing)
+  if route.tier == standing.tier { line } else { "{line}, which earns {route.tier.name}" }
 }
 
 fn route_line(route: Route, standing: Standing) -> Text {

@@ -1,7 +1,7 @@
 // Tries the whole library on generated histories, against the rules in NOTES.md.
-import time { Date }
+import random
 import ./fixtures { worth }
-import ./histories { History, busy_days }
+import ./histories { History, busy_days, shifted }
 
 fn level_on(person: Member, date: Day) -> Int { Standing.new(person, date).tier.level }
 
@@ -49,12 +49,15 @@ test "without a refund, an earned tier falls one level at most, and only as a ye
 }
 
 // Spending takes at least one visit, even if the credit has none.
-fn after_earning(take person: Member, more: Credit, date: Day) -> Member {
-  person.purchase("more", Purchase { date, amount: more.spend })
-  for visit in 1..more.visits {
-    person.purchase("visit {visit}", Purchase { date, amount: 0 })
-  }
+fn purchases_worth(more: Credit, date: Day) -> List<Purchase> {
+  List.filled_by(max(more.visits, 1), at => Purchase {
+    date,
+    amount: if at == 0 { more.spend } else { 0 },
+  })
+}
 
+fn after_buying(take person: Member, more: [Purchase]) -> Member {
+  for id, purchase in more { person.purchase("more {id}", purchase) }
   person
 }
 
@@ -67,9 +70,10 @@ fn near_misses(needed: Credit) -> List<Credit> {
   misses
 }
 
-fn completes(more: Credit, date: Date, route: Route) -> Bool {
-  earned = worth(more.spend, max(more.visits, 1))
-  route.opens <= date <= (route.closes else date) and earned.meets(route.shortfall)
+fn completes(more: [Purchase], route: Route) -> Bool {
+  counted = more.filter(each => route.opens <= each.date <= (route.closes else each.date))
+  counted.size >= route.shortfall.visits
+    and counted.sum(each => each.amount.units) >= route.shortfall.spend.units
 }
 
 test "a renewal's shortfall keeps the tier, and less doesn't" (seed: u64) {
@@ -78,21 +82,46 @@ test "a renewal's shortfall keeps the tier, and less doesn't" (seed: u64) {
     person = history.recorded_by(today)
     now = Standing.new(person, today)
     due = now.renewal else continue
+    ends = shifted(due.falls_on, -1)
+    expect now.held_by?.ends == ends
     expect due.falls_to.level < now.tier.level
-    expect level_on(person, due.falls_on) == due.falls_to.level
+    expect Standing.new(person, due.falls_on).tier == due.falls_to
     expect not due.routes.is_empty()
+    expect due.routes.all(
+      route => route.closes is some(last) and today <= route.opens <= last <= ends
+    )
+    expect due.routes.all(route => route.shortfall != Credit {})
 
-    for route in due.routes {
-      for date in [route.opens, route.closes else panic("a renewal has a deadline")] {
-        expect level_on(after_earning(person, route.shortfall, date), due.falls_on)
-          >= now.tier.level
-        for less in near_misses(route.shortfall) {
-          if due.routes.any(other => completes(less, date, other)) { continue }
-          short = after_earning(person, less, date)
-          has_moved_up = level_on(short, date) > now.tier.level
-          expect has_moved_up or level_on(short, due.falls_on) < now.tier.level
+    // Moving up can keep a tier too, so those routes are tried as well.
+    for route in due.routes + now.upgrades {
+      for date in [route.opens, min(route.closes else ends, ends)] {
+        for credit in near_misses(route.shortfall) + [route.shortfall] {
+          more = purchases_worth(credit, date)
+          is_kept = level_on(after_buying(person, more), due.falls_on) >= now.tier.level
+          expect is_kept == due.routes.any(listed => completes(more, listed))
         }
       }
+    }
+  }
+}
+
+// These purchases owe nothing to the routes, so they can find one that's missing.
+test "any purchases keep the tier exactly when they complete a renewal's route" (seed: u64) {
+  history = History.new(seed)
+  var rng = random.new(~seed)
+  for today in history.days {
+    person = history.recorded_by(today)
+    now = Standing.new(person, today)
+    due = now.renewal else continue
+    dates = history.days.filter(date => today <= date < due.falls_on)
+    for _ in 0..8 {
+      more = List.filled_by(rng.between(1, 8), _ => Purchase {
+        date: dates[rng.below(dates.size)],
+        amount: Money(50 * rng.below(7)),
+      })
+
+      is_kept = level_on(after_buying(person, more), due.falls_on) >= now.tier.level
+      expect is_kept == due.routes.any(route => completes(more, route))
     }
   }
 }
@@ -105,10 +134,10 @@ test "an upgrade comes exactly when one of its routes is completed" (seed: u64) 
     expect now == Standing.new(history.recorded_by(now.date), now.date)
 
     for route in now.upgrades {
-      for more in near_misses(route.shortfall) + [route.shortfall] {
-        best =
-          now.upgrades.last_where(other => completes(more, now.date, other))?.tier else now.tier
-        expect level_on(after_earning(person, more, now.date), now.date) == best.level
+      for credit in near_misses(route.shortfall) + [route.shortfall] {
+        more = purchases_worth(credit, today)
+        best = now.upgrades.last_where(other => completes(more, other))?.tier else now.tier
+        expect level_on(after_buying(person, more), today) == best.level
       }
     }
   }

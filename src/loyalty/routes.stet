@@ -11,7 +11,7 @@ pub type Way = yearly | trial(Text) | lifetime
 pub data Route { tier: Tier, way: Way, shortfall: Credit, opens: Date, closes: Date? }
 
 pub data Renewal {
-  routes: List<Route>,  // any one of these keeps the tier past its last day
+  routes: List<Route>,  // any one of these keeps the tier past its last day, or gives a higher one
   falls_to: Tier,       // the tier on the day after, if the member does nothing
   falls_on: Date,
 }
@@ -20,15 +20,9 @@ pub data Renewal {
 pub fn renewal(member: Member, tier: Tier, ends: Date, today: Day) -> Renewal {
   falls_on = ends.plus_days(1) else panic("a claim ends before the last date")
 
-  // A tier that's earned in one year holds through the next, so earlier years don't help.
-  calendar = member.program.calendar()
-  first_year = max(calendar.year_of(falls_on) - 1, calendar.year_of(today))
   var routes = trial_routes(member, tier, falls_on, today)
-  for year in first_year..=calendar.year_of(ends) {
-    routes.push(yearly_route(member, tier, year, today))
-  }
-
-  if lifetime_route(member, tier, today) is some(route) { routes.push(route) }
+  routes += yearly_renewals(member, tier, ends, falls_on, today)
+  if lifetime_renewal(member, tier, today) is some(route) { routes.push(route) }
 
   // Credit that came later would only win the tier back, after a gap.
   for edit route in routes { route.closes = min(route.closes else ends, ends) }
@@ -48,6 +42,43 @@ pub fn upgrades(member: Member, current: Tier, today: Day) -> List<Route> {
   }
 
   routes
+}
+
+// Returns a route for each year whose credit could still support the tier on `falls_on`.
+fn yearly_renewals(
+  member: Member,
+  tier: Tier,
+  ends: Date,
+  falls_on: Date,
+  today: Day,
+) -> List<Route> {
+  calendar = member.program.calendar()
+  this_year = calendar.year_of(today)
+
+  // A tier that's earned in one year holds through the next.
+  year_before = calendar.year_of(falls_on) - 1
+  var routes = List<Route>()
+  for year in max(year_before, this_year)..=calendar.year_of(ends) {
+    routes.push(yearly_route(member, tier, year, today))
+  }
+
+  // After that it drops a level a year, so each earlier year has to earn one level more.
+  for level in tier.level + 1..=member.program.top_level() {
+    year = year_before - (level - tier.level)
+    if year < this_year { break }
+    routes.push(yearly_route(member, member.program.tier(level), year, today))
+  }
+
+  routes
+}
+
+// Lifetime status in a higher tier keeps this one too. The lowest that has it is the easiest.
+fn lifetime_renewal(member: Member, tier: Tier, today: Day) -> Route? {
+  for level in tier.level..=member.program.top_level() {
+    if lifetime_route(member, member.program.tier(level), today) is some(route) { return route }
+  }
+
+  none
 }
 
 fn yearly_route(member: Member, tier: Tier, year: Year, today: Day) -> Route {

@@ -1,6 +1,6 @@
-import ./fixtures { day, member_with, platinum_offer, standing_on }
+import ./fixtures { day, member_with, platinum_offer, standing_on, worth }
 import ./ledger { Purchase }
-import ./program { Program, Terms }
+import ./program { Program, Terms, TierTerms }
 
 fn Route.summary(self) -> Text {
   closes = if @closes is some(date) { "{date}" } else { "" }
@@ -44,6 +44,31 @@ test "a loan that spans two years is kept by either year's threshold" {
     "Platinum 800.00/1 2025-12-15..2025-12-31",
     "Platinum 900.00/2 2026-01-01..2026-02-28",
   ]
+}
+
+test "a tier with no lifetime threshold is kept by the next one up that has one" {
+  tiers = [
+    TierTerms { name: "Silver", yearly: worth(250, 0) },
+    TierTerms { name: "Gold", yearly: worth(6000, 0), lifetime: worth(5000, 0) },
+    TierTerms { name: "Platinum", yearly: worth(9000, 0), lifetime: worth(20_000, 0) },
+  ]
+
+  var member = Member.new(Program.new(Terms { tiers }))
+  member.purchase("car", Purchase { date: day("2025-03-01"), amount: 4990 })
+  expect renewal_on(member, "2026-06-01").routes.map(route => route.summary())
+    == ["Silver 250.00/0 2026-06-01..2026-12-31", "Gold 10.00/0 2026-06-01..2026-12-31"]
+}
+
+test "a tier that was earned this year is also kept by the soft landing from the one above" {
+  var member = member_with([("2026-03-01", 290)])
+  expect renewal_on(member, "2026-06-01").routes.map(route => route.summary()) == [
+    "Silver 100.00/1 2027-01-01..2027-12-31",
+    "Gold 10.00/1 2026-06-01..2026-12-31",
+    "Silver 1710.00/0 2026-06-01..2027-12-31",
+  ]
+
+  member.purchase("gum", Purchase { date: day("2026-12-31"), amount: 10 })
+  expect standing_on(member, "2028-01-01").tier.name == "Silver"
 }
 
 test "the base tier and lifetime status need no renewal" {
