@@ -28,10 +28,14 @@ LedgerError is Shown {
 pub type Ledger { entries: Map<Text, Entry>, gross: Amount }
   claim @gross.units == @entries.values().sum(entry => entry.purchase.amount.units)
 
-pub fn Ledger.new() -> Ledger { Ledger { entries: Map(), gross: 0 } }
+pub fn Ledger.new() -> Ledger {
+  claim result.is_empty()
+
+  Ledger { entries: Map(), gross: 0 }
+}
 
 // The cents and the visits that a period has to its credit, as things stand on `today`.
-spec fn Ledger.cents(self, period: Period, today: Date) -> Int {
+pub spec fn Ledger.cents(self, period: Period, today: Date) -> Int {
   @entries.values().sum(entry => {
     if entry.counts_on(today) and period.has(entry.purchase.date) {
       entry.purchase.amount.units
@@ -41,26 +45,60 @@ spec fn Ledger.cents(self, period: Period, today: Date) -> Int {
   })
 }
 
-spec fn Ledger.visits(self, period: Period, today: Date) -> Int {
+pub spec fn Ledger.visits(self, period: Period, today: Date) -> Int {
   @entries.values().count(entry => entry.counts_on(today) and period.has(entry.purchase.date))
 }
 
-pub fn Ledger.add(edit self, id: Str, purchase: Purchase) fails LedgerError {
-  claim fails
-    == ((old @entries).has(id) or (old @gross).units + purchase.amount.units > Int.max_value())
-  claim if fails { identical(self, old self) }
-  claim if succeeds { @entries.get(id) == Entry { purchase } }
-
-  // From its date on, a purchase adds its amount and one visit to the periods that it falls in.
-  claim if succeeds {
-    every period: Period, today: Date {
-      is_affected = purchase.date <= today and period.has(purchase.date)
-      @cents(period, today)
-          == (old self).cents(period, today) + if is_affected { purchase.amount.units } else { 0 }
-        and @visits(period, today)
-          == (old self).visits(period, today) + if is_affected { 1 } else { 0 }
-    }
+pub spec fn Ledger.is_empty(self) -> Bool {
+  @entries.is_empty() and every period: Period, today: Date {
+    @cents(period, today) == 0 and @visits(period, today) == 0
   }
+}
+
+pub spec fn Ledger.can_add(self, id: Str, purchase: Purchase) -> Bool {
+  not @entries.has(id) and @gross.units + purchase.amount.units <= Int.max_value()
+}
+
+pub spec fn Ledger.can_refund(self, id: Str, date: Day) -> Bool {
+  @entries.get(id) is some(entry) and entry.refunded is none and entry.purchase.date <= date
+}
+
+// From `date` on, each period that the purchase falls in has its amount and its visit more in this
+// ledger than in `other`. All other credit is the same in both.
+pub spec fn Ledger.exceeds(self, other: Ledger, purchase: Purchase, date: Date) -> Bool {
+  every period: Period, today: Date {
+    is_affected = date <= today and period.has(purchase.date)
+    @cents(period, today)
+        == other.cents(period, today) + if is_affected { purchase.amount.units } else { 0 }
+      and @visits(period, today) == other.visits(period, today) + if is_affected { 1 } else { 0 }
+  }
+}
+
+// This ledger is `before` with one more purchase, which counts from its own date.
+pub spec fn Ledger.has_added(self, before: Ledger, id: Str, purchase: Purchase) -> Bool {
+  @entries.get(id) == Entry { purchase }
+    and @exceeds(before, purchase, purchase.date)
+    and @agrees_except(before, id)
+}
+
+// This ledger is `before` without what one purchase earned, from the refund's date on.
+pub spec fn Ledger.has_refunded(self, before: Ledger, id: Str, date: Day) -> Bool {
+  before.entries.get(id) is some(entry)
+    and @entries.get(id) == Entry { purchase: entry.purchase, refunded: date }
+    and before.exceeds(self, entry.purchase, date)
+    and @agrees_except(before, id)
+}
+
+spec fn Ledger.agrees_except(self, before: Ledger, id: Str) -> Bool {
+  every other: Text {
+    other == id or @entries.get(other) == before.entries.get(other)
+  }
+}
+
+pub fn Ledger.add(edit self, id: Str, purchase: Purchase) fails LedgerError {
+  claim succeeds == (old self).can_add(id, purchase)
+  claim if fails { identical(self, old self) }
+  claim if succeeds { @has_added(old self, id, purchase) }
 
   if @entries.has(id) { fail :repeated_purchase }
   @gross = @gross.checked_add(purchase.amount) else fail :total_too_large
@@ -68,24 +106,9 @@ pub fn Ledger.add(edit self, id: Str, purchase: Purchase) fails LedgerError {
 }
 
 pub fn Ledger.refund(edit self, id: Str, date: Day) fails LedgerError {
-  claim succeeds
-    == ((old @entries).get(id) is some(entry)
-      and entry.refunded is none
-      and entry.purchase.date <= date)
+  claim succeeds == (old self).can_refund(id, date)
   claim if fails { identical(self, old self) }
-  claim if succeeds { @entries[id].refunded == date }
-
-  // From its date on, a refund takes the same away from the same periods, and changes no other.
-  claim if succeeds {
-    every period: Period, today: Date {
-      purchase = (old @entries)[id].purchase
-      is_affected = date <= today and period.has(purchase.date)
-      @cents(period, today)
-          == (old self).cents(period, today) - if is_affected { purchase.amount.units } else { 0 }
-        and @visits(period, today)
-          == (old self).visits(period, today) - if is_affected { 1 } else { 0 }
-    }
-  }
+  claim if succeeds { @has_refunded(old self, id, date) }
 
   edit entry = @entries.get(id) else fail :unknown_purchase
   if entry.refunded is not none { fail :already_refunded }

@@ -14,22 +14,52 @@ pub type Member {
   internal readonly ledger: Ledger,
   internal readonly trials: Map<Text, Trial>,
 }
+  claim every _, trial in @trials { @program.has_tier(trial.tier) }
 
 pub fn Member.new(program: Program) -> Member {
+  claim identical(result.program, program) and result.ledger.is_empty() and result.trials.is_empty()
+
   Member { program, ledger: Ledger.new(), trials: Map() }
 }
 
 // Purchases may be recorded in any order.
 pub fn Member.purchase(edit self, id: Str, purchase: Purchase) fails LedgerError {
+  claim succeeds == (old @ledger).can_add(id, purchase)
+  claim if succeeds { @ledger.has_added(old @ledger, id, purchase) }
+  claim if fails { identical(self, old self) }
+  claim identical(self, Member { ..old self, ledger: @ledger })
+
   @ledger.add(id, purchase)
 }
 
 // Refunds the whole of a purchase that has been recorded.
 pub fn Member.refund(edit self, purchase_id: Str, date: Day) fails LedgerError {
+  claim succeeds == (old @ledger).can_refund(purchase_id, date)
+  claim if succeeds { @ledger.has_refunded(old @ledger, purchase_id, date) }
+  claim if fails { identical(self, old self) }
+  claim identical(self, Member { ..old self, ledger: @ledger })
+
   @ledger.refund(purchase_id, date)
 }
 
 pub fn Member.offer_trial(edit self, id: Str, take offer: Offer) fails OfferError {
+  claim succeeds
+    == (not (old @trials).has(id)
+      and offer.starts <= offer.ends
+      and @program.find_tier(offer.tier) is not none)
+  claim if succeeds {
+    @trials.get(id) is some(trial)
+      and trial.offer == offer
+      and @program.find_tier(offer.tier) == trial.tier
+  }
+
+  claim every other: Text {
+    other == id or @trials.get(other) == (old @trials).get(other)
+  }
+
+  claim if fails { identical(self, old self) }
+  claim identical(self, Member { ..old self, trials: @trials })
+
   if @trials.has(id) { fail :repeated_offer }
   @trials[id] = Trial.new(@program, offer)
 }

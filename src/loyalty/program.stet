@@ -75,8 +75,16 @@ pub fn Program.terms_of(self, level: Size) -> read TierTerms {
   @terms.tiers[level - 1]
 }
 
+// This is one of the tiers above the base, under its own name.
+pub spec fn Program.has_tier(self, tier: Tier) -> Bool {
+  1 <= tier.level <= @terms.tiers.size and tier.name == @terms.tiers[tier.level - 1].name
+}
+
 // Finds a tier above the base.
 pub fn Program.find_tier(self, name: Str) -> Tier? {
+  claim (result is not none) == @terms.tiers.any(tier => tier.name == name)
+  claim if result is some(tier) { @has_tier(tier) and tier.name == name }
+
   at = try @terms.tiers.find_where(tier => tier.name == name)
   @tier(at + 1)
 }
