@@ -17,6 +17,8 @@ pub const all_time = Period {
 
 pub fn Period.has(self, date: Date) -> Bool { @first <= date <= @last }
 
+pub spec fn Period.until(self, last: Date) -> Period { Period { first: @first, last } }
+
 pub data Calendar { first_month: time.Month }
 
 pub fn Calendar.year_of(self, date: Date) -> Int {

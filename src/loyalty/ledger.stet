@@ -49,6 +49,39 @@ pub spec fn Ledger.visits(self, period: Period, today: Date) -> Int {
   @entries.values().count(entry => entry.counts_on(today) and period.has(entry.purchase.date))
 }
 
+pub spec fn Ledger.meets(self, target: Credit, period: Period, today: Date) -> Bool {
+  @cents(period, today) >= target.spend.units and @visits(period, today) >= target.visits
+}
+
+// The period's credit meets the target by `date`, and by no earlier day.
+pub spec fn Ledger.first_meets(
+  self,
+  target: Credit,
+  period: Period,
+  today: Date,
+  date: Date,
+) -> Bool {
+  period.has(date) and @meets(target, period.until(date), today) and every earlier: Date {
+    earlier >= date or not @meets(target, period.until(earlier), today)
+  }
+}
+
+// The purchases give each period just the credit that it has on `today`.
+pub spec fn Ledger.adds_up_to(self, purchases: [Purchase], today: Date) -> Bool {
+  (every purchase in purchases { purchase.date <= today }) and every period: Period {
+    cents_in(purchases, period) == @cents(period, today)
+      and visits_in(purchases, period) == @visits(period, today)
+  }
+}
+
+pub spec fn cents_in(purchases: [Purchase], period: Period) -> Int {
+  purchases.sum(purchase => if period.has(purchase.date) { purchase.amount.units } else { 0 })
+}
+
+pub spec fn visits_in(purchases: [Purchase], period: Period) -> Int {
+  purchases.count(purchase => period.has(purchase.date))
+}
+
 pub spec fn Ledger.is_empty(self) -> Bool {
   @entries.is_empty() and every period: Period, today: Date {
     @cents(period, today) == 0 and @visits(period, today) == 0
@@ -133,5 +166,7 @@ pub fn Ledger.credit(self, period: Period, today: Date) -> Credit {
 
 // Returns the purchases that count on `today`, in no particular order.
 pub fn Ledger.kept_purchases(self, today: Date) -> List<Purchase> {
+  claim @adds_up_to(result, today)
+
   @entries.values().filter(entry => entry.counts_on(today)).map(entry => entry.purchase)
 }

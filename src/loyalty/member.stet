@@ -83,7 +83,7 @@ internal fn Member.tier_if_idle(self, today: Day, later: Date) -> Tier {
 fn Member.claims_through(self, last_year: Year, today: Day) -> List<Claim> {
   claim every year in 0..last_year { drops_gently(result, @program.calendar(), year) }
 
-  timeline = Timeline.new(@ledger.kept_purchases(today))
+  timeline = Timeline.new(@ledger, today)
   calendar = @program.calendar()
   var claims = timeline.years(calendar).flat_map(year => yearly_claims(@program, timeline, year))
   claims += lifetime_claims(@program, timeline)

@@ -1,29 +1,51 @@
 // A member's purchases in order of date, for finding the day on which a target was reached.
-import ./calendar { Calendar, Day, Period }
+import time { Date }
+import ./calendar { Calendar, Day, Period, Year }
 import ./credit { Credit, Target }
-import ./ledger { Purchase }
+import ./ledger { Ledger, Purchase, cents_in, visits_in }
 
-pub type Timeline { purchases: List<Purchase> }
+// It remembers where its purchases came from, so that its claims can be about the ledger's credit.
+pub type Timeline {
+  purchases: List<Purchase>,
+  pub readonly ledger: ProofOnly<Ledger>,
+  pub readonly today: ProofOnly<Date>,
+}
+  claim @ledger.adds_up_to(@purchases, @today)
   claim every later in 0..@purchases.size {
     every earlier in 0..later { @purchases[earlier].date <= @purchases[later].date }
   }
 
-pub fn Timeline.new(take purchases: List<Purchase>) -> Timeline {
+pub fn Timeline.new(ledger: Ledger, today: Date) -> Timeline {
+  claim identical(result.ledger, ledger) and result.today == today
+
+  var purchases = ledger.kept_purchases(today)
   purchases.sort_by(purchase => purchase.date)
-  Timeline { purchases }
+  Timeline { purchases, ledger: proof_only(ledger), today: proof_only(today) }
 }
 
 // Returns the first day on which the purchases within a period add up to the target.
 pub fn Timeline.day_reached(self, period: Period, target: Target) -> Day? {
-  claim if result is some(date) { period.has(date) }
+  claim (result is not none) == @ledger.meets(target, period, @today)
+  claim if result is some(date) {
+    date <= @today and @ledger.first_meets(target, period, @today, date)
+  }
 
   start = @purchases.partition_point(purchase => purchase.date < period.first)
   var total = Credit {}
-  for purchase in @purchases[start..] {
+  for at in start..@purchases.size {
+    invariant every done in @purchases[start..at] { period.has(done.date) }
+    invariant total.spend.units == cents_in(@purchases[..at], period)
+    invariant total.visits == visits_in(@purchases[..at], period)
+    invariant not total.meets(target)
+
+    purchase = @purchases[at]
     if purchase.date > period.last { break }
     total.spend += purchase.amount
     total.visits += 1
-    if total.meets(target) { return purchase.date }
+    if total.meets(target) {
+      proof splits_credit(@purchases, at, period)
+      return purchase.date
+    }
   }
 
   none
@@ -31,7 +53,31 @@ pub fn Timeline.day_reached(self, period: Period, target: Target) -> Day? {
 
 // Returns the qualifying years that have a purchase, in order.
 pub fn Timeline.years(self, calendar: Calendar) -> List<Int> {
+  claim every year in result { 0 <= year <= calendar.year_of(@today) }
+  claim every year: Year {
+    result.has(year) or @ledger.visits(calendar.period(year), @today) == 0
+  }
+
   var years = @purchases.map(purchase => calendar.year_of(purchase.date))
   years.dedup()
   years
+}
+
+// By a purchase's day, the credit includes it and all before it in the list. By an earlier day, it
+// includes no more than those before it.
+proof fn splits_credit(purchases: [Purchase], at: Int, period: Period) {
+  require 0 <= at < purchases.size and period.has(purchases[at].date)
+  require every later in 0..purchases.size {
+    every earlier in 0..later { purchases[earlier].date <= purchases[later].date }
+  }
+
+  spec date = purchases[at].date
+  claim cents_in(purchases, period.until(date)) >= cents_in(purchases[..at + 1], period)
+  claim visits_in(purchases, period.until(date)) >= visits_in(purchases[..at + 1], period)
+  claim every earlier: Date {
+    if earlier < date {
+      cents_in(purchases, period.until(earlier)) <= cents_in(purchases[..at], period)
+        and visits_in(purchases, period.until(earlier)) <= visits_in(purchases[..at], period)
+    }
+  }
 }

@@ -1,13 +1,12 @@
 import ./fixtures { day, worth }
-import ./ledger { Ledger }
 
 test "only purchases inside the period count toward its target" {
-  timeline = Timeline.new(
-    ["2026-04-01", "2026-03-31", "2026-02-28", "2026-03-01"].map(date => Purchase {
-      date: day(date),
-      amount: 50,
-    })
-  )
+  var ledger = Ledger.new()
+  for date in ["2026-04-01", "2026-03-31", "2026-02-28", "2026-03-01"] {
+    ledger.add(date, Purchase { date: day(date), amount: 50 })
+  }
+
+  timeline = Timeline.new(ledger, day("2026-04-01"))
   march = Period { first: day("2026-03-01"), last: day("2026-03-31") }
   expect timeline.day_reached(march, worth(50, 1)) == day("2026-03-01")
   expect timeline.day_reached(march, worth(50, 2)) == day("2026-03-31")
@@ -36,6 +35,6 @@ test "a target is reached on the first day that the ledger's credit meets it" (
     ledger.credit(Period { first: may(first), last: date }, may(9)).meets(target)
   })
 
-  timeline = Timeline.new(ledger.kept_purchases(may(9)))
+  timeline = Timeline.new(ledger, may(9))
   expect timeline.day_reached(Period { first: may(first), last: may(last) }, target) == expected
 }
