@@ -17,11 +17,16 @@ pub const all_time = Period {
 
 pub fn Period.has(self, date: Date) -> Bool { @first <= date <= @last }
 
+claim every date: Date { all_time.has(date) }
+
 pub spec fn Period.until(self, last: Date) -> Period { Period { first: @first, last } }
 
 pub data Calendar { first_month: time.Month }
 
 pub fn Calendar.year_of(self, date: Date) -> Int {
+  // A year is the twelve months from its first.
+  claim 0 <= (date.year - result) * 12 + date.month - @first_month < 12
+
   if date.month >= @first_month { date.year } else { date.year - 1 }
 }
 

@@ -34,10 +34,34 @@ TermsError is Shown {
 
 // Terms that have been checked.
 pub type Program { terms: Frozen<Terms> }
+  claim is_ladder(@terms)
+
+// No two tiers share a name, and each asks for more of something than a lower one and less of
+// nothing.
+pub spec fn is_ladder(terms: Terms) -> Bool {
+  every at, tier in terms.tiers {
+    tier.name != terms.base and every below in 0..at { is_step_up(terms.tiers[below], tier) }
+  }
+}
+
+spec fn is_step_up(lower: TierTerms, higher: TierTerms) -> Bool {
+  lower.name != higher.name
+    and rises(lower.yearly, higher.yearly)
+    and if lower.lifetime is some(low) and higher.lifetime is some(high) { rises(low, high) }
+}
+
+spec fn rises(low: Target, high: Target) -> Bool {
+  low.spend <= high.spend
+    and low.visits <= high.visits
+    and (low.spend < high.spend or low.visits < high.visits)
+}
 
 // Refuses a ladder that's out of order, since a review could then drop a member to a tier that's
 // harder to earn than the one they had.
 pub fn Program.new(take terms: Terms) -> Program fails TermsError {
+  claim succeeds == is_ladder(terms)
+  claim if succeeds { result.terms == terms }
+
   for at, tier in terms.tiers {
     if tier.name == terms.base { fail :repeated_name(tier.name) }
     for lower in terms.tiers[..at] {
