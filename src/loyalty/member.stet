@@ -6,6 +6,7 @@ import ./claims { Claim, strongest }
 import ./ledger { Ledger, LedgerError, Purchase }
 import ./program { Program, Tier }
 import ./review { drops_gently, review_years }
+import ./rules
 import ./timeline { Timeline }
 import ./trial { Offer, OfferError, Trial }
 
@@ -70,6 +71,12 @@ pub fn Member.claims(self, today: Day) -> List<Claim> {
     drops_gently(result, @program.calendar(), year)
   }
 
+  claim every each in result {
+    each.basis is :soft_landing(_) or rules.is_backed(each, self, today)
+  }
+
+  claim rules.lists_earned(result, self, today) and rules.lists_loans(result, self, today)
+
   @claims_through(@program.calendar().year_of(today), today)
 }
 
@@ -82,43 +89,124 @@ internal fn Member.tier_if_idle(self, today: Day, later: Date) -> Tier {
 // Returns the claims from what has happened by `today`, with soft landings up to `last_year`.
 fn Member.claims_through(self, last_year: Year, today: Day) -> List<Claim> {
   claim every year in 0..last_year { drops_gently(result, @program.calendar(), year) }
+  claim every each in result {
+    each.basis is :soft_landing(_) or rules.is_backed(each, self, today)
+  }
+
+  claim rules.lists_earned(result, self, today) and rules.lists_loans(result, self, today)
 
   timeline = Timeline.new(@ledger, today)
-  calendar = @program.calendar()
-  var claims = timeline.years(calendar).flat_map(year => yearly_claims(@program, timeline, year))
-  claims += lifetime_claims(@program, timeline)
-  for id, trial in @trials {
-    if trial.prize(id, timeline, calendar) is some(prize) { claims.push(prize) }
-  }
-
+  var claims = @earned_claims(timeline)
   review_years(edit claims, @program, last_year)
-  for id, trial in @trials {
-    if trial.offer.starts <= today { claims.push(trial.loan(id, timeline)) }
-  }
-
+  claims += @loans(timeline, today)
   claims.sort_by(each => each.starts)
   claims
 }
 
-// A tier holds from the day that its threshold is reached to the end of the following year.
-fn yearly_claims(program: Program, timeline: Timeline, year: Year) -> List<Claim> {
-  calendar = program.calendar()
+// Returns the claims that purchases have earned, before any review.
+fn Member.earned_claims(self, timeline: Timeline) -> List<Claim> {
+  proved require identical(timeline.ledger, @ledger)
+
+  claim every each in result {
+    each.is_earned() and rules.is_backed(each, self, timeline.today)
+  }
+
+  claim rules.lists_earned(result, self, timeline.today)
+
+  @yearly_claims(timeline) + @lifetime_claims(timeline) + @prizes(timeline)
+}
+
+fn Member.yearly_claims(self, timeline: Timeline) -> List<Claim> {
+  proved require identical(timeline.ledger, @ledger)
+
+  claim every each in result {
+    each.is_earned() and rules.is_backed(each, self, timeline.today)
+  }
+
+  claim every year: Year { rules.lists_year(result, self, year, timeline.today) }
+
+  years = timeline.years(@program.calendar())
   var found = List<Claim>()
-  for level in 1..=program.top_level() {
-    starts = timeline.day_reached(calendar.period(year), program.terms_of(level).yearly) else break
-    ends = calendar.last_day(year + 1)
-    found.push(Claim { tier: program.tier(level), basis: :qualified(year), starts, ends })
+  for at, year in years {
+    invariant every each in found {
+      each.is_earned() and rules.is_backed(each, self, timeline.today)
+    }
+
+    invariant every done in years[..at] { rules.lists_year(found, self, done, timeline.today) }
+
+    found += @claims_of_year(timeline, year)
   }
 
   found
 }
 
-fn lifetime_claims(program: Program, timeline: Timeline) -> List<Claim> {
+// A tier holds from the day that its threshold is reached to the end of the following year.
+fn Member.claims_of_year(self, timeline: Timeline, year: Year) -> List<Claim> {
+  proved require identical(timeline.ledger, @ledger)
+  proved require year <= @program.calendar().year_of(timeline.today)
+
+  claim every each in result {
+    each.is_earned() and rules.is_backed(each, self, timeline.today)
+  }
+
+  claim rules.lists_year(result, self, year, timeline.today)
+
+  calendar = @program.calendar()
   var found = List<Claim>()
-  for level in 1..=program.top_level() {
-    threshold = program.terms_of(level).lifetime else continue
+  for level in 1..=@program.top_level() {
+    starts = timeline.day_reached(calendar.period(year), @program.terms_of(level).yearly) else break
+    ends = calendar.last_day(year + 1)
+    found.push(Claim { tier: @program.tier(level), basis: :qualified(year), starts, ends })
+  }
+
+  found
+}
+
+fn Member.lifetime_claims(self, timeline: Timeline) -> List<Claim> {
+  proved require identical(timeline.ledger, @ledger)
+
+  claim every each in result {
+    each.is_earned() and rules.is_backed(each, self, timeline.today)
+  }
+
+  claim rules.lists_lifetime(result, self, timeline.today)
+
+  var found = List<Claim>()
+  for level in 1..=@program.top_level() {
+    threshold = @program.terms_of(level).lifetime else continue
     starts = timeline.day_reached(all_time, threshold) else continue
-    found.push(Claim { tier: program.tier(level), basis: :lifetime, starts, ends: none })
+    found.push(Claim { tier: @program.tier(level), basis: :lifetime, starts, ends: none })
+  }
+
+  found
+}
+
+fn Member.prizes(self, timeline: Timeline) -> List<Claim> {
+  proved require identical(timeline.ledger, @ledger)
+
+  claim every each in result {
+    each.is_earned() and rules.is_backed(each, self, timeline.today)
+  }
+
+  claim rules.lists_prizes(result, self, timeline.today)
+
+  var found = List<Claim>()
+  for id, trial in @trials {
+    if trial.prize(id, timeline, @program.calendar()) is some(prize) { found.push(prize) }
+  }
+
+  found
+}
+
+fn Member.loans(self, timeline: Timeline, today: Day) -> List<Claim> {
+  proved require identical(timeline.ledger, @ledger) and timeline.today == today
+
+  claim every each in result { not each.is_earned() and rules.is_backed(each, self, today) }
+  claim rules.lists_loans(result, self, today)
+
+  var found = List<Claim>()
+  for id, trial in @trials {
+    if trial.offer.starts <= today { found.push(trial.loan(id, timeline)) }
   }
 
   found

@@ -24,10 +24,15 @@ pub fn review_years(edit claims: List<Claim>, program: Program, this_year: Year)
   proved require every each in claims { each.is_earned() }
 
   claim every year in 0..this_year { drops_gently(claims, program.calendar(), year) }
+  claim every each in old claims { claims.has(each) }
+  claim every each in claims { (old claims).has(each) or each.basis is :soft_landing(_) }
 
   oldest = claims.min_by(each => each.starts) else return
   for year in program.calendar().year_of(oldest.starts)..this_year {
     invariant every each in claims { each.is_earned() }
+
+    invariant every each in old claims { claims.has(each) }
+    invariant every each in claims { (old claims).has(each) or each.basis is :soft_landing(_) }
 
     // A soft landing starts after the year under review, so earlier reviews still stand.
     invariant every done in 0..year { drops_gently(claims, program.calendar(), done) }
@@ -43,6 +48,8 @@ fn review_year(edit claims: List<Claim>, program: Program, year: Year) {
   proved require every each in claims { each.is_earned() }
 
   claim every each in claims { each.is_earned() }
+  claim every each in old claims { claims.has(each) }
+  claim every each in claims { (old claims).has(each) or each.basis is :soft_landing(_) }
   claim drops_gently(claims, program.calendar(), year)
   claim every done in 0..year {
     if drops_gently(old claims, program.calendar(), done) {

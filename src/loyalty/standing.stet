@@ -8,6 +8,7 @@ import ./member { Member }
 import ./program { Tier }
 import ./review
 import ./routes { Renewal, Route }
+import ./rules
 
 pub data Standing is Json {
   date: Date,
@@ -31,6 +32,16 @@ pub fn Standing.new(member: Member, today: Day) -> Standing {
   claim match result.held_by {
     some(best) => result.claims.has(best) and best.holds_on(today) and result.tier == best.tier
     none => result.tier.level == 0
+  }
+
+  // Each threshold or target that has been met has its claim, and so does each offer that has
+  // begun.
+  claim rules.lists_earned(result.claims, member, today)
+  claim rules.lists_loans(result.claims, member, today)
+
+  // Apart from soft landings, there's no other claim, and each has the right dates.
+  claim every each in result.claims {
+    each.basis is :soft_landing(_) or rules.is_backed(each, member, today)
   }
 
   // No review so far has dropped an earned tier by more than one level.

@@ -8,14 +8,14 @@ import ./ledger { Ledger, Purchase, cents_in, visits_in }
 pub type Timeline {
   purchases: List<Purchase>,
   pub readonly ledger: ProofOnly<Ledger>,
-  pub readonly today: ProofOnly<Date>,
+  pub readonly today: ProofOnly<Day>,
 }
   claim @ledger.adds_up_to(@purchases, @today)
   claim every later in 0..@purchases.size {
     every earlier in 0..later { @purchases[earlier].date <= @purchases[later].date }
   }
 
-pub fn Timeline.new(ledger: Ledger, today: Date) -> Timeline {
+pub fn Timeline.new(ledger: Ledger, today: Day) -> Timeline {
   claim identical(result.ledger, ledger) and result.today == today
 
   var purchases = ledger.kept_purchases(today)

@@ -3,6 +3,7 @@ import time { Date }
 import ./calendar { Calendar, Day, Period }
 import ./claims { Claim }
 import ./credit { Target }
+import ./ledger { Ledger }
 import ./program { Program, Tier }
 import ./timeline { Timeline }
 
@@ -31,6 +32,35 @@ pub fn Trial.new(program: Program, take offer: Offer) -> Trial fails OfferError 
 
 pub fn Trial.period(self) -> Period { Period { first: @offer.starts, last: @offer.ends } }
 
+pub spec fn Trial.is_won(self, ledger: Ledger, today: Day) -> Bool {
+  ledger.meets(@offer.target, Period { first: @offer.starts, last: @offer.ends }, today)
+}
+
+spec fn Trial.is_won_on(self, date: Date, ledger: Ledger, today: Day) -> Bool {
+  ledger.first_meets(@offer.target, Period { first: @offer.starts, last: @offer.ends }, today, date)
+}
+
+// A loan runs from the offer's first day until it's won, or else through the offer's last day.
+pub spec fn Trial.lends(self, loan: Claim, ledger: Ledger, today: Day) -> Bool {
+  loan.tier == @tier
+    and loan.starts == @offer.starts
+    and loan.ends is some(last)
+    and if @is_won(ledger, today) { @is_won_on(last, ledger, today) } else { last == @offer.ends }
+}
+
+// A prize runs from the day it's won through the year after the one in which the offer ends.
+pub spec fn Trial.awards(
+  self,
+  prize: Claim,
+  ledger: Ledger,
+  calendar: Calendar,
+  today: Day,
+) -> Bool {
+  prize.tier == @tier
+    and @is_won_on(prize.starts, ledger, today)
+    and prize.ends == calendar.last_day(calendar.year_of(@offer.ends) + 1)
+}
+
 fn Trial.day_won(self, timeline: Timeline) -> Day? {
   timeline.day_reached(@period(), @offer.target)
 }
@@ -39,6 +69,7 @@ fn Trial.day_won(self, timeline: Timeline) -> Day? {
 pub fn Trial.loan(self, id: Str, timeline: Timeline) -> Claim {
   claim not result.is_earned()
   claim result.ends is some(last) and @period().has(last)
+  claim result.basis == :trial(id) and @lends(result, timeline.ledger, timeline.today)
 
   ends = @day_won(timeline) else @offer.ends
   Claim { tier: @tier, basis: :trial(id), starts: @offer.starts, ends }
@@ -46,6 +77,13 @@ pub fn Trial.loan(self, id: Str, timeline: Timeline) -> Claim {
 
 // Returns the claim that takes the loan's place, if the target has been met.
 pub fn Trial.prize(self, id: Str, timeline: Timeline, calendar: Calendar) -> Claim? {
+  claim (result is not none) == @is_won(timeline.ledger, timeline.today)
+  claim if result is some(prize) {
+    prize.basis == :won_trial(id)
+      and prize.starts <= timeline.today
+      and @awards(prize, timeline.ledger, calendar, timeline.today)
+  }
+
   starts = try @day_won(timeline)
   Claim { tier: @tier, basis: :won_trial(id), starts, ends: @prize_ends(calendar) }
 }

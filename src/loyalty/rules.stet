@@ -1,0 +1,68 @@
+// README.md's table of claims, stated for proofs in terms of the ledger's credit. None of this
+// runs.
+import ./calendar { Day, Year, all_time }
+import ./claims { Basis, Claim }
+import ./member { Member }
+
+// The member's history gives them this claim, with just these dates.
+pub spec fn is_backed(held: Claim, member: Member, today: Day) -> Bool {
+  if not member.program.has_tier(held.tier) or held.starts > today { return false }
+  terms = member.program.terms_of(held.tier.level)
+  calendar = member.program.calendar()
+  match held.basis {
+    :qualified(year) => year <= calendar.year_of(today)
+      and member.ledger.first_meets(terms.yearly, calendar.period(year), today, held.starts)
+      and held.ends == calendar.last_day(year + 1)
+    :lifetime => terms.lifetime is some(threshold)
+      and member.ledger.first_meets(threshold, all_time, today, held.starts)
+      and held.ends is none
+    :trial(id) => member.trials.get(id) is some(trial) and trial.lends(held, member.ledger, today)
+    :won_trial(id) =>
+      member.trials.get(id) is some(trial) and trial.awards(held, member.ledger, calendar, today)
+    :soft_landing(_) => false
+  }
+}
+
+spec fn has_claim(claims: [Claim], level: Int, basis: Basis) -> Bool {
+  any each in claims { each.tier.level == level and each.basis == basis }
+}
+
+// Each yearly threshold that the year's credit meets has its claim.
+pub spec fn lists_year(claims: [Claim], member: Member, year: Year, today: Day) -> Bool {
+  period = member.program.calendar().period(year)
+  every level in 1..=member.program.top_level() {
+    if member.ledger.meets(member.program.terms_of(level).yearly, period, today) {
+      has_claim(claims, level, :qualified(year))
+    }
+  }
+}
+
+// Each lifetime threshold that has been met has its claim.
+pub spec fn lists_lifetime(claims: [Claim], member: Member, today: Day) -> Bool {
+  every level in 1..=member.program.top_level() {
+    if member.program.terms_of(level).lifetime is some(threshold)
+        and member.ledger.meets(threshold, all_time, today) {
+      has_claim(claims, level, :lifetime)
+    }
+  }
+}
+
+// Each trial whose target has been met has its claim.
+pub spec fn lists_prizes(claims: [Claim], member: Member, today: Day) -> Bool {
+  every id, trial in member.trials {
+    if trial.is_won(member.ledger, today) { has_claim(claims, trial.tier.level, :won_trial(id)) }
+  }
+}
+
+// Each trial that has started has its loan.
+pub spec fn lists_loans(claims: [Claim], member: Member, today: Day) -> Bool {
+  every id, trial in member.trials {
+    if trial.offer.starts <= today { has_claim(claims, trial.tier.level, :trial(id)) }
+  }
+}
+
+pub spec fn lists_earned(claims: [Claim], member: Member, today: Day) -> Bool {
+  (every year: Year { lists_year(claims, member, year, today) })
+    and lists_lifetime(claims, member, today)
+    and lists_prizes(claims, member, today)
+}
