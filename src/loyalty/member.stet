@@ -71,10 +71,7 @@ pub fn Member.claims(self, today: Day) -> List<Claim> {
     drops_gently(result, @program.calendar(), year)
   }
 
-  claim every each in result {
-    each.basis is :soft_landing(_) or rules.is_backed(each, self, today)
-  }
-
+  claim rules.are_justified(result, self, today, @program.calendar().year_of(today))
   claim rules.lists_earned(result, self, today) and rules.lists_loans(result, self, today)
 
   @claims_through(@program.calendar().year_of(today), today)
@@ -89,10 +86,7 @@ internal fn Member.tier_if_idle(self, today: Day, later: Date) -> Tier {
 // Returns the claims from what has happened by `today`, with soft landings up to `last_year`.
 fn Member.claims_through(self, last_year: Year, today: Day) -> List<Claim> {
   claim every year in 0..last_year { drops_gently(result, @program.calendar(), year) }
-  claim every each in result {
-    each.basis is :soft_landing(_) or rules.is_backed(each, self, today)
-  }
-
+  claim rules.are_justified(result, self, today, last_year)
   claim rules.lists_earned(result, self, today) and rules.lists_loans(result, self, today)
 
   timeline = Timeline.new(@ledger, today)

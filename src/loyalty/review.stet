@@ -18,6 +18,30 @@ pub spec fn drops_gently(claims: [Claim], calendar: Calendar, year: Year) -> Boo
   }
 }
 
+// The claim is a soft landing for the whole of the year after a review. It's one level below the
+// highest tier that was earned and held at that review, and nothing else earned by then lasts as
+// well.
+pub spec fn is_due(landing: Claim, claims: [Claim], program: Program, this_year: Year) -> Bool {
+  :soft_landing(higher) = landing.basis else return false
+  calendar = program.calendar()
+  year = calendar.year_of(landing.starts)
+  if not (1 <= year <= this_year) { return false }
+  review_day = calendar.last_day(year - 1)
+  program.has_tier(landing.tier)
+    and landing.tier.level == higher.level - 1
+    and landing.starts == calendar.first_day(year)
+    and landing.ends == calendar.last_day(year)
+    and (any held in claims {
+      held.is_earned() and held.holds_on(review_day) and held.tier == higher
+    })
+    and every other in claims {
+      if other.is_earned() and other.holds_on(review_day) {
+        other.tier.level <= higher.level
+          and (other.tier.level < landing.tier.level or not other.holds_on(calendar.last_day(year)))
+      }
+    }
+}
+
 // Reviews each year that ended before `this_year`, and adds the soft landings that are due.
 pub fn review_years(edit claims: List<Claim>, program: Program, this_year: Year) {
   // A loan neither gets a soft landing nor stands in for one.
@@ -25,14 +49,18 @@ pub fn review_years(edit claims: List<Claim>, program: Program, this_year: Year)
 
   claim every year in 0..this_year { drops_gently(claims, program.calendar(), year) }
   claim every each in old claims { claims.has(each) }
-  claim every each in claims { (old claims).has(each) or each.basis is :soft_landing(_) }
+  claim every each in claims {
+    (old claims).has(each) or is_due(each, claims, program, this_year)
+  }
 
   oldest = claims.min_by(each => each.starts) else return
   for year in program.calendar().year_of(oldest.starts)..this_year {
     invariant every each in claims { each.is_earned() }
 
     invariant every each in old claims { claims.has(each) }
-    invariant every each in claims { (old claims).has(each) or each.basis is :soft_landing(_) }
+    invariant every each in claims {
+      (old claims).has(each) or is_due(each, claims, program, min(year, this_year))
+    }
 
     // A soft landing starts after the year under review, so earlier reviews still stand.
     invariant every done in 0..year { drops_gently(claims, program.calendar(), done) }
@@ -49,7 +77,14 @@ fn review_year(edit claims: List<Claim>, program: Program, year: Year) {
 
   claim every each in claims { each.is_earned() }
   claim every each in old claims { claims.has(each) }
-  claim every each in claims { (old claims).has(each) or each.basis is :soft_landing(_) }
+  claim every each in claims {
+    (old claims).has(each) or is_due(each, claims, program, year + 1)
+  }
+
+  claim every each in old claims {
+    if is_due(each, old claims, program, year) { is_due(each, claims, program, year + 1) }
+  }
+
   claim drops_gently(claims, program.calendar(), year)
   claim every done in 0..year {
     if drops_gently(old claims, program.calendar(), done) {

@@ -3,6 +3,7 @@
 import ./calendar { Day, Year, all_time }
 import ./claims { Basis, Claim }
 import ./member { Member }
+import ./review
 
 // The member's history gives them this claim, with just these dates.
 pub spec fn is_backed(held: Claim, member: Member, today: Day) -> Bool {
@@ -65,4 +66,11 @@ pub spec fn lists_earned(claims: [Claim], member: Member, today: Day) -> Bool {
   (every year: Year { lists_year(claims, member, year, today) })
     and lists_lifetime(claims, member, today)
     and lists_prizes(claims, member, today)
+}
+
+// Every claim in the list is backed by the history, or is a soft landing that was due by `year`.
+pub spec fn are_justified(claims: [Claim], member: Member, today: Day, year: Year) -> Bool {
+  every each in claims {
+    is_backed(each, member, today) or review.is_due(each, claims, member.program, year)
+  }
 }

@@ -39,10 +39,8 @@ pub fn Standing.new(member: Member, today: Day) -> Standing {
   claim rules.lists_earned(result.claims, member, today)
   claim rules.lists_loans(result.claims, member, today)
 
-  // Apart from soft landings, there's no other claim, and each has the right dates.
-  claim every each in result.claims {
-    each.basis is :soft_landing(_) or rules.is_backed(each, member, today)
-  }
+  // There's no other claim but the soft landings that were due, and each has the right dates.
+  claim rules.are_justified(result.claims, member, today, member.program.calendar().year_of(today))
 
   // No review so far has dropped an earned tier by more than one level.
   claim every past in 0..member.program.calendar().year_of(today) {
