@@ -3,6 +3,7 @@
 import time { Date }
 import ./calendar { Day, Year, all_time }
 import ./claims { Claim, strongest }
+import ./entitlement { claims_match, is_entitled }
 import ./ledger { Ledger, LedgerError, Purchase }
 import ./program { Program, Tier }
 import ./review { drops_gently, review_years }
@@ -79,7 +80,16 @@ pub fn Member.claims(self, today: Day) -> List<Claim> {
 
 // Returns the tier that the member will have on a later date, if nothing happens after `today`.
 internal fn Member.tier_if_idle(self, today: Day, later: Date) -> Tier {
+  proved require today <= later
+
+  claim every level: Size {
+    if level >= 1 {
+      (result.level >= level) == is_entitled(self, today, level, later)
+    }
+  }
+
   claims = @claims_through(@program.calendar().year_of(later), today)
+  proof claims_match(claims, self, today, later)
   strongest(claims, later)?.tier else @program.tier(0)
 }
 

@@ -18,6 +18,8 @@ pub data Renewal {
 
 // Returns what it takes to keep the member's current tier, whose last day is `ends`.
 pub fn renewal(member: Member, tier: Tier, ends: Date, today: Day) -> Renewal {
+  proved require today <= ends
+
   falls_on = ends.plus_days(1) else panic("a claim ends before the last date")
 
   var routes = trial_routes(member, tier, falls_on, today)

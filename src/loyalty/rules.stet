@@ -74,3 +74,11 @@ pub spec fn are_justified(claims: [Claim], member: Member, today: Day, year: Yea
     is_backed(each, member, today) or review.is_due(each, claims, member.program, year)
   }
 }
+
+// The list has all the claims that it should and no others, with the reviews before `year` done.
+pub spec fn are_right(claims: [Claim], member: Member, today: Day, year: Year) -> Bool {
+  lists_earned(claims, member, today)
+    and lists_loans(claims, member, today)
+    and are_justified(claims, member, today, year)
+    and every past in 0..year { review.drops_gently(claims, member.program.calendar(), past) }
+}

@@ -4,6 +4,7 @@ import time { Date }
 import ./calendar { Day, Period, all_time }
 import ./claims { Claim, strongest }
 import ./credit { Credit }
+import ./entitlement { claims_match, is_entitled }
 import ./member { Member }
 import ./program { Tier }
 import ./review
@@ -47,7 +48,15 @@ pub fn Standing.new(member: Member, today: Day) -> Standing {
     review.drops_gently(result.claims, member.program.calendar(), past)
   }
 
+  // So the member has a level exactly when their credit, or an open trial, entitles them to it.
+  claim every level: Size {
+    if level >= 1 {
+      (result.tier.level >= level) == is_entitled(member, today, level, today)
+    }
+  }
+
   claims = member.claims(today)
+  proof claims_match(claims, member, today, today)
   held_by = strongest(claims, today)
   tier = held_by?.tier else member.program.tier(0)
   calendar = member.program.calendar()

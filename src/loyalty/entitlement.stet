@@ -1,0 +1,173 @@
+// Which tier a member is owed, straight from their credit and with no mention of claims. It's much
+// easier to compare two histories this way. None of this runs.
+import time { Date }
+import ./calendar { Calendar, Day, Year, all_time }
+import ./claims { Claim }
+import ./member { Member }
+import ./review { drops_gently, is_due }
+import ./rules
+
+// What has happened by `today` gives the member at least this level on `date`.
+pub spec fn is_entitled(member: Member, today: Day, level: Int, date: Date) -> Bool {
+  has_earned(member, today, level, member.program.calendar().year_of(date))
+    or is_lent(member, today, level, date)
+}
+
+pub spec fn has_earned(member: Member, today: Day, level: Int, year: Int) -> Bool {
+  by_threshold(member, today, level, year)
+    or by_trial(member, today, level, year)
+    or for_life(member, today, level)
+}
+
+// A level holds through the year after the one that earned it, and then drops by one each year.
+pub spec fn level_left(level: Int, earned_in: Int, year: Int) -> Int {
+  level - max(0, year - earned_in - 1)
+}
+
+pub spec fn qualifies(member: Member, today: Day, level: Int, year: Int) -> Bool {
+  calendar = member.program.calendar()
+  1 <= level <= member.program.top_level()
+    and 0 <= year <= calendar.year_of(today)
+    and member.ledger.meets(member.program.terms_of(level).yearly, calendar.period(year), today)
+}
+
+pub spec fn by_threshold(member: Member, today: Day, level: Int, year: Int) -> Bool {
+  any earned: Size, earned_in: Year {
+    qualifies(member, today, earned, earned_in) and level <= level_left(earned, earned_in, year)
+  }
+}
+
+pub spec fn by_trial(member: Member, today: Day, level: Int, year: Int) -> Bool {
+  any _, trial in member.trials {
+    trial.is_won(member.ledger, today)
+      and level
+        <= level_left(trial.tier.level, member.program.calendar().year_of(trial.offer.ends), year)
+  }
+}
+
+pub spec fn for_life(member: Member, today: Day, level: Int) -> Bool {
+  any earned in 1..=member.program.top_level() {
+    level <= earned
+      and member.program.terms_of(earned).lifetime is some(threshold)
+      and member.ledger.meets(threshold, all_time, today)
+  }
+}
+
+pub spec fn is_lent(member: Member, today: Day, level: Int, date: Date) -> Bool {
+  any _, trial in member.trials {
+    level <= trial.tier.level and trial.offer.starts <= today and date <= trial.offer.ends
+  }
+}
+
+spec fn supports(claims: [Claim], level: Int, date: Date) -> Bool {
+  any each in claims { each.holds_on(date) and each.tier.level >= level }
+}
+
+// A list of claims that follows the rules supports just the levels that the member is entitled to.
+pub proof fn claims_match(claims: [Claim], member: Member, today: Day, date: Date) {
+  spec year = member.program.calendar().year_of(date)
+
+  require today <= date and 0 <= year <= 9998
+  require rules.are_right(claims, member, today, year)
+
+  claim every level: Size {
+    if level >= 1 {
+      supports(claims, level, date) == is_entitled(member, today, level, date)
+    }
+  }
+
+  prove every held in claims {
+    if held.is_earned() and held.holds_on(date) { has_earned(member, today, held.tier.level, year) }
+  } by {
+    claim_is_earned(held, claims, member, today, year, year)
+  }
+
+  prove every level: Size {
+    if level >= 1 and is_entitled(member, today, level, date) { supports(claims, level, date) }
+  } by {
+    entitlement_has_claim(level, claims, member, today, date)
+  }
+}
+
+// A soft landing goes back, a year and a level at a time, to something that was earned.
+proof fn claim_is_earned(
+  held: Claim,
+  claims: [Claim],
+  member: Member,
+  today: Day,
+  last_year: Year,
+  year: Year,
+) {
+  spec calendar = member.program.calendar()
+
+  require rules.are_justified(claims, member, today, last_year)
+    and claims.has(held)
+    and held.is_earned()
+  require calendar.year_of(held.starts) <= year and not held.ends_before(calendar.first_day(year))
+  decreases year
+
+  claim has_earned(member, today, held.tier.level, year)
+
+  if held.basis is :soft_landing(higher) {
+    prove is_due(held, claims, member.program, last_year) and year == calendar.year_of(held.starts)
+    if claims.first_where(
+      each => each.is_earned()
+        and each.holds_on(calendar.last_day(year - 1))
+        and each.tier == higher
+    ) is some(before) {
+      claim_is_earned(before, claims, member, today, last_year, year - 1)
+    }
+  } else if held.basis is :qualified(earned_in) {
+    prove qualifies(member, today, held.tier.level, earned_in)
+  }
+}
+
+proof fn entitlement_has_claim(
+  level: Size,
+  claims: [Claim],
+  member: Member,
+  today: Day,
+  date: Date,
+) {
+  spec calendar = member.program.calendar()
+  spec year = calendar.year_of(date)
+
+  require today <= date and 0 <= year <= 9998
+  require rules.are_right(claims, member, today, year)
+  require level >= 1 and is_entitled(member, today, level, date)
+
+  claim supports(claims, level, date)
+
+  prove every held in claims {
+    if held.is_earned()
+        and held.starts <= today
+        and held.ends is some(last)
+        and 1 <= calendar.year_of(last) <= 9998
+        and last == calendar.last_day(calendar.year_of(last))
+        and level <= level_left(held.tier.level, calendar.year_of(last) - 1, year) {
+      supports(claims, level, date)
+    }
+  } by {
+    if held.ends is some(last) and calendar.year_of(last) < year {
+      lands_each_year(held, claims, calendar, calendar.year_of(last), year)
+    }
+  }
+}
+
+// A tier that's held at the end of one year has dropped at most a level for each year since.
+proof fn lands_each_year(held: Claim, claims: [Claim], calendar: Calendar, from: Year, year: Year) {
+  require from < year and held.tier.level > year - from
+  require claims.has(held) and held.is_earned() and held.holds_on(calendar.last_day(from))
+  require every past in 0..year { drops_gently(claims, calendar, past) }
+  decreases year
+
+  claim any next in claims {
+    next.is_earned()
+      and next.tier.level >= held.tier.level - (year - from)
+      and next.holds_on(calendar.first_day(year))
+      and next.holds_on(calendar.last_day(year))
+  }
+
+  if from < year - 1 { lands_each_year(held, claims, calendar, from, year - 1) }
+  prove drops_gently(claims, calendar, year - 1)
+}
