@@ -59,6 +59,23 @@ pub spec fn is_lent(member: Member, today: Day, level: Int, date: Date) -> Bool 
   }
 }
 
+// More credit, on the same day or a later one, takes nothing away that has been earned.
+pub proof fn credit_keeps_levels(member: Member, today: Day, richer: Member, later: Day) {
+  require today <= later
+  require identical(richer.program, member.program) and identical(richer.trials, member.trials)
+  require richer.ledger.covers(later, member.ledger, today)
+
+  claim every level: Size, year: Year, reviews: Year {
+    if has_earned(member, today, level, year) {
+      has_earned(richer, later, level - reviews, year + reviews)
+    }
+  }
+
+  claim every level: Size {
+    if for_life(member, today, level) { for_life(richer, later, level) }
+  }
+}
+
 spec fn supports(claims: [Claim], level: Int, date: Date) -> Bool {
   any each in claims { each.holds_on(date) and each.tier.level >= level }
 }
@@ -74,6 +91,10 @@ pub proof fn claims_match(claims: [Claim], member: Member, today: Day, date: Dat
     if level >= 1 {
       supports(claims, level, date) == is_entitled(member, today, level, date)
     }
+  }
+
+  claim every held in claims {
+    if held.is_earned() and held.holds_on(date) { has_earned(member, today, held.tier.level, year) }
   }
 
   prove every held in claims {

@@ -49,6 +49,10 @@ pub spec fn Ledger.visits(self, period: Period, today: Date) -> Int {
   @entries.values().count(entry => entry.counts_on(today) and period.has(entry.purchase.date))
 }
 
+pub spec fn Ledger.has_credit(self, credit: Credit, period: Period, today: Date) -> Bool {
+  credit.spend.units == @cents(period, today) and credit.visits == @visits(period, today)
+}
+
 pub spec fn Ledger.meets(self, target: Credit, period: Period, today: Date) -> Bool {
   @cents(period, today) >= target.spend.units and @visits(period, today) >= target.visits
 }
@@ -61,9 +65,12 @@ pub spec fn Ledger.first_meets(
   today: Date,
   date: Date,
 ) -> Bool {
-  period.has(date) and @meets(target, period.until(date), today) and every earlier: Date {
-    earlier >= date or not @meets(target, period.until(earlier), today)
-  }
+  period.has(date)
+    and @meets(target, period, today)
+    and @meets(target, period.until(date), today)
+    and every earlier: Date {
+      earlier >= date or not @meets(target, period.until(earlier), today)
+    }
 }
 
 // The purchases give each period just the credit that it has on `today`.
@@ -128,6 +135,25 @@ spec fn Ledger.agrees_except(self, before: Ledger, id: Str) -> Bool {
   }
 }
 
+// Each period has at least the credit on `later` that it has in `other` on `today`.
+pub spec fn Ledger.covers(self, later: Date, other: Ledger, today: Date) -> Bool {
+  every period: Period {
+    @cents(period, later) >= other.cents(period, today)
+      and @visits(period, later) >= other.visits(period, today)
+  }
+}
+
+// A refund is dated after `today`, and no later than `later`.
+pub spec fn Ledger.has_refund_between(self, today: Date, later: Date) -> Bool {
+  any _, entry in @entries { entry.refunded is some(date) and today < date <= later }
+}
+
+pub proof fn Ledger.credit_only_grows(self, today: Date, later: Date) {
+  require today <= later and not @has_refund_between(today, later)
+
+  claim @covers(later, self, today)
+}
+
 pub fn Ledger.add(edit self, id: Str, purchase: Purchase) fails LedgerError {
   claim succeeds == (old self).can_add(id, purchase)
   claim if fails { identical(self, old self) }
@@ -151,7 +177,7 @@ pub fn Ledger.refund(edit self, id: Str, date: Day) fails LedgerError {
 
 // Returns what a period has to its credit, as things stand on `today`.
 pub fn Ledger.credit(self, period: Period, today: Date) -> Credit {
-  claim result.spend.units == @cents(period, today) and result.visits == @visits(period, today)
+  claim @has_credit(result, period, today)
 
   var total = Credit {}
   for _, entry in @entries {

@@ -4,7 +4,7 @@ import time { Date }
 import ./calendar { Day, Period, all_time }
 import ./claims { Claim, strongest }
 import ./credit { Credit }
-import ./entitlement { claims_match, is_entitled }
+import ./entitlement { claims_match, has_earned, is_entitled }
 import ./member { Member }
 import ./program { Tier }
 import ./review
@@ -54,6 +54,22 @@ pub fn Standing.new(member: Member, today: Day) -> Standing {
       (result.tier.level >= level) == is_entitled(member, today, level, today)
     }
   }
+
+  claim every each in result.claims {
+    if each.is_earned() and each.holds_on(today) {
+      has_earned(member, today, each.tier.level, member.program.calendar().year_of(today))
+    }
+  }
+
+  // The tier has its own name, and the credit that's shown is the ledger's.
+  claim result.tier == member.program.tier(result.tier.level)
+  claim every date: Date {
+    result.year.has(date)
+      == (member.program.calendar().year_of(date) == member.program.calendar().year_of(today))
+  }
+
+  claim member.ledger.has_credit(result.year_credit, result.year, today)
+  claim member.ledger.has_credit(result.lifetime_credit, all_time, today)
 
   claims = member.claims(today)
   proof claims_match(claims, member, today, today)
