@@ -143,6 +143,20 @@ pub spec fn Ledger.covers(self, later: Date, other: Ledger, today: Date) -> Bool
   }
 }
 
+// Each period has the credit on `later` that it has in `before` on `today`, plus that of `more`.
+pub spec fn Ledger.continues(
+  self,
+  later: Date,
+  before: Ledger,
+  today: Date,
+  more: [Purchase],
+) -> Bool {
+  every period: Period {
+    @cents(period, later) == before.cents(period, today) + cents_in(more, period)
+      and @visits(period, later) == before.visits(period, today) + visits_in(more, period)
+  }
+}
+
 // A refund is dated after `today`, and no later than `later`.
 pub spec fn Ledger.has_refund_between(self, today: Date, later: Date) -> Bool {
   any _, entry in @entries { entry.refunded is some(date) and today < date <= later }
@@ -152,6 +166,19 @@ pub proof fn Ledger.credit_only_grows(self, today: Date, later: Date) {
   require today <= later and not @has_refund_between(today, later)
 
   claim @covers(later, self, today)
+}
+
+// No purchase or refund is dated after `today`.
+pub spec fn Ledger.ends_by(self, today: Date) -> Bool {
+  every _, entry in @entries {
+    entry.purchase.date <= today and (entry.refunded else today) <= today
+  }
+}
+
+pub proof fn Ledger.credit_stays(self, today: Date, later: Date) {
+  require today <= later and @ends_by(today)
+
+  claim @continues(later, self, today, [])
 }
 
 pub fn Ledger.add(edit self, id: Str, purchase: Purchase) fails LedgerError {

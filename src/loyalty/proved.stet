@@ -3,6 +3,7 @@
 import ./calendar { Day }
 import ./claims { Claim }
 import ./entitlement { credit_keeps_levels, for_life, has_earned, is_entitled }
+import ./future { Future, completes }
 import ./ledger { Purchase }
 import ./member { Member }
 import ./rules
@@ -80,4 +81,52 @@ pub proof fn a_review_takes_one_level_at_most(member: Member, held: Claim, today
       and held.tier.level > reviews {
     is_entitled(member, later, held.tier.level - reviews, later)
   }
+}
+
+// In the rest of this year, purchases reach a higher level exactly when they complete a route that
+// goes at least that high.
+pub fn an_upgrade_is_exact(
+  member: Member,
+  today: Day,
+  ids: [Text],
+  more: [Purchase],
+  date: Day,
+  level: Size,
+) -> ProofOnly<Bool> {
+  proved require is_up_to_date(member, today) and ids.size == more.size
+  proved require today <= date and every each in more { today <= each.date <= date }
+
+  claim if succeeds { result }
+
+  now = Standing.new(member, today)
+  then = Standing.new(after_buying(member, today, ids, more, date), date)
+  proof_only(
+    if level > now.tier.level and now.year.has(date) {
+      (then.tier.level >= level)
+        == any route in now.upgrades { route.tier.level >= level and completes(more, route) }
+    }
+  )
+}
+
+// The member has no purchase, refund or offer that's dated after `today`.
+pub spec fn is_up_to_date(member: Member, today: Day) -> Bool {
+  member.ledger.ends_by(today) and every _, trial in member.trials { trial.offer.starts <= today }
+}
+
+fn after_buying(member: Member, today: Day, ids: [Text], more: [Purchase], date: Day) -> Member {
+  proved require is_up_to_date(member, today) and ids.size == more.size
+  proved require today <= date and every each in more { today <= each.date <= date }
+
+  claim if succeeds { Future { buyer: result, more, date }.follows(member, today) }
+
+  proof member.ledger.credit_stays(today, date)
+  var buyer = copy member
+  for at, purchase in more {
+    invariant identical(buyer.program, member.program) and identical(buyer.trials, member.trials)
+    invariant buyer.ledger.continues(date, member.ledger, today, more[..at])
+
+    buyer.purchase(ids[at], purchase)
+  }
+
+  buyer
 }

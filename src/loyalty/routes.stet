@@ -1,7 +1,11 @@
 // What a member still has to do to keep their tier, or to reach a higher one.
+part proofs/routes
+
 import time { Date }
-import ./calendar { Day, Year, all_time }
+import ./calendar { Day, Period, Year, all_time }
 import ./credit { Credit }
+import ./entitlement { by_trial, is_entitled, is_lent, level_left, qualifies }
+import ./future { Future, are_exact_upgrades, completes }
 import ./member { Member }
 import ./program { Tier }
 
@@ -35,6 +39,10 @@ pub fn renewal(member: Member, tier: Tier, ends: Date, today: Day) -> Renewal {
 // Returns the routes to each tier above the member's current one, lowest first. An open trial is
 // never among them, since its tier has already been lent.
 pub fn upgrades(member: Member, current: Tier, today: Day) -> List<Route> {
+  proved require not is_entitled(member, today, current.level + 1, today)
+
+  claim are_exact_upgrades(result, current, member, today)
+
   year = member.program.calendar().year_of(today)
   var routes = List<Route>()
   for level in current.level + 1..=member.program.top_level() {
@@ -43,6 +51,7 @@ pub fn upgrades(member: Member, current: Tier, today: Day) -> List<Route> {
     if lifetime_route(member, tier, today) is some(route) { routes.push(route) }
   }
 
+  proof upgrades_are_exact(routes, current, member, today)
   routes
 }
 
@@ -84,6 +93,8 @@ fn lifetime_renewal(member: Member, tier: Tier, today: Day) -> Route? {
 }
 
 fn yearly_route(member: Member, tier: Tier, year: Year, today: Day) -> Route {
+  claim result.tier == tier and result.way == :yearly and is_yearly(result, year, member, today)
+
   period = member.program.calendar().period(year)
   threshold = member.program.terms_of(tier.level).yearly
   shortfall = member.ledger.credit(period, today).shortfall(threshold)
@@ -91,6 +102,9 @@ fn yearly_route(member: Member, tier: Tier, year: Year, today: Day) -> Route {
 }
 
 fn lifetime_route(member: Member, tier: Tier, today: Day) -> Route? {
+  claim (result is none) == (member.program.terms_of(tier.level).lifetime is none)
+  claim if result is some(route) { route.tier == tier and is_lifetime(route, member, today) }
+
   threshold = try member.program.terms_of(tier.level).lifetime
   shortfall = member.ledger.credit(all_time, today).shortfall(threshold)
   Route { tier, way: :lifetime, shortfall, opens: today, closes: none }

@@ -5,6 +5,7 @@ import ./calendar { Day, Period, all_time }
 import ./claims { Claim, strongest }
 import ./credit { Credit }
 import ./entitlement { claims_match, has_earned, is_entitled }
+import ./future { are_exact_upgrades }
 import ./member { Member }
 import ./program { Tier }
 import ./review
@@ -60,6 +61,9 @@ pub fn Standing.new(member: Member, today: Day) -> Standing {
       has_earned(member, today, each.tier.level, member.program.calendar().year_of(today))
     }
   }
+
+  // A higher tier comes with the shortfall that's shown for it, and with nothing less.
+  claim are_exact_upgrades(result.upgrades, result.tier, member, today)
 
   // The tier has its own name, and the credit that's shown is the ledger's.
   claim result.tier == member.program.tier(result.tier.level)

@@ -1,0 +1,48 @@
+// What a member might go on to buy, for claims about their routes. None of this runs.
+import ./calendar { Day, Period, all_time }
+import ./credit { Credit }
+import ./entitlement { is_entitled }
+import ./ledger { Purchase, cents_in, visits_in }
+import ./member { Member }
+import ./program { Tier }
+import ./routes { Route }
+
+// `buyer` is the member as they stand on `date`, having bought `more`.
+pub spec data Future { buyer: Member, more: List<Purchase>, date: Day }
+
+// Nothing but those purchases happens to the member from `today` to the future's date.
+pub spec fn Future.follows(self, member: Member, today: Day) -> Bool {
+  today <= @date
+    and identical(@buyer.program, member.program)
+    and identical(@buyer.trials, member.trials)
+    and (every _, trial in member.trials { trial.offer.starts <= today })
+    and (every purchase in @more { today <= purchase.date <= @date })
+    and @buyer.ledger.continues(@date, member.ledger, today, @more)
+}
+
+pub spec fn Future.meets(self, target: Credit, period: Period) -> Bool {
+  @buyer.ledger.meets(target, period, @date)
+}
+
+pub spec fn Future.has_level(self, level: Int) -> Bool { is_entitled(@buyer, @date, level, @date) }
+
+// The purchases on the route's days add up to its shortfall.
+pub spec fn completes(more: [Purchase], route: Route) -> Bool {
+  days = Period { first: route.opens, last: route.closes else all_time.last }
+  cents_in(more, days) >= route.shortfall.spend.units
+    and visits_in(more, days) >= route.shortfall.visits
+}
+
+// For the rest of this qualifying year, the member reaches a higher level exactly when they
+// complete a route to it, or to one above it.
+pub spec fn are_exact_upgrades(routes: [Route], current: Tier, member: Member, today: Day) -> Bool {
+  calendar = member.program.calendar()
+  every future: Future, level: Size {
+    if future.follows(member, today)
+        and calendar.year_of(future.date) == calendar.year_of(today)
+        and level > current.level {
+      future.has_level(level)
+        == any route in routes { route.tier.level >= level and completes(future.more, route) }
+    }
+  }
+}
