@@ -76,6 +76,13 @@ pub proof fn credit_keeps_levels(member: Member, today: Day, richer: Member, lat
   }
 }
 
+// The member has nothing above this level, and loses it after `ends` if they do nothing.
+pub spec fn runs_out(member: Member, today: Day, level: Int, ends: Date) -> Bool {
+  not is_entitled(member, today, level + 1, today) and every later: Date {
+    later <= ends or not is_entitled(member, today, level, later)
+  }
+}
+
 spec fn supports(claims: [Claim], level: Int, date: Date) -> Bool {
   any each in claims { each.holds_on(date) and each.tier.level >= level }
 }
@@ -191,4 +198,43 @@ proof fn lands_each_year(held: Claim, claims: [Claim], calendar: Calendar, from:
 
   if from < year - 1 { lands_each_year(held, claims, calendar, from, year - 1) }
   prove drops_gently(claims, calendar, year - 1)
+}
+
+// Once the strongest claim has ended, nothing that has happened so far gives the member its level.
+pub proof fn strongest_runs_out(
+  level: Size,
+  ends: Date,
+  claims: [Claim],
+  member: Member,
+  today: Day,
+) {
+  spec calendar = member.program.calendar()
+  spec year = calendar.year_of(today)
+
+  require rules.are_right(claims, member, today, year) and level >= 1 and today <= ends
+  require every other in claims {
+    if other.holds_on(today) {
+      other.tier.level < level
+        or (other.tier.level == level and other.ends is some(last) and last <= ends)
+    }
+  }
+
+  claim runs_out(member, today, level, ends)
+
+  claims_match(claims, member, today, today)
+  prove not is_entitled(member, today, level + 1, today)
+  prove every each in claims { each.starts <= today }
+  prove every later: Date {
+    if later > ends { not is_entitled(member, today, level, later) }
+  } by {
+    if calendar.year_of(later) == year {
+      claims_match(claims, member, today, later)
+      prove not supports(claims, level, later)
+    } else {
+      prove not for_life(member, today, level)
+      prove not is_lent(member, today, level, later)
+      prove not by_trial(member, today, level, calendar.year_of(later))
+      prove not by_threshold(member, today, level, calendar.year_of(later))
+    }
+  }
 }

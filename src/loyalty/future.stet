@@ -1,11 +1,12 @@
 // What a member might go on to buy, for claims about their routes. None of this runs.
+import time { Date }
 import ./calendar { Day, Period, all_time }
 import ./credit { Credit }
 import ./entitlement { is_entitled }
 import ./ledger { Purchase, cents_in, visits_in }
 import ./member { Member }
 import ./program { Tier }
-import ./routes { Route }
+import ./routes { Renewal, Route }
 
 // `buyer` is the member as they stand on `date`, having bought `more`.
 pub spec data Future { buyer: Member, more: List<Purchase>, date: Day }
@@ -26,6 +27,10 @@ pub spec fn Future.meets(self, target: Credit, period: Period) -> Bool {
 
 pub spec fn Future.has_level(self, level: Int) -> Bool { is_entitled(@buyer, @date, level, @date) }
 
+pub spec fn Future.is_in_time_for(self, falls_on: Date) -> Bool {
+  @date == falls_on and every purchase in @more { purchase.date < falls_on }
+}
+
 // The purchases on the route's days add up to its shortfall.
 pub spec fn completes(more: [Purchase], route: Route) -> Bool {
   days = Period { first: route.opens, last: route.closes else all_time.last }
@@ -43,6 +48,16 @@ pub spec fn are_exact_upgrades(routes: [Route], current: Tier, member: Member, t
         and level > current.level {
       future.has_level(level)
         == any route in routes { route.tier.level >= level and completes(future.more, route) }
+    }
+  }
+}
+
+// What the member buys by the tier's last day gives them at least that tier on the day after,
+// exactly when it completes one of the routes.
+pub spec fn is_exact_renewal(due: Renewal, tier: Tier, member: Member, today: Day) -> Bool {
+  every future: Future {
+    if future.follows(member, today) and future.is_in_time_for(due.falls_on) {
+      future.has_level(tier.level) == any route in due.routes { completes(future.more, route) }
     }
   }
 }

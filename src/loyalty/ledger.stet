@@ -181,6 +181,12 @@ pub proof fn Ledger.credit_stays(self, today: Date, later: Date) {
   claim @continues(later, self, today, [])
 }
 
+pub proof fn Ledger.has_no_credit_ahead(self, today: Date) {
+  claim every period: Period {
+    if period.first > today { @has_credit(Credit {}, period, today) }
+  }
+}
+
 pub fn Ledger.add(edit self, id: Str, purchase: Purchase) fails LedgerError {
   claim succeeds == (old self).can_add(id, purchase)
   claim if fails { identical(self, old self) }

@@ -4,15 +4,20 @@ part proofs/routes
 import time { Date }
 import ./calendar { Day, Period, Year, all_time }
 import ./credit { Credit }
-import ./entitlement { by_trial, is_entitled, is_lent, level_left, qualifies }
-import ./future { Future, are_exact_upgrades, completes }
+import ./entitlement { by_trial, for_life, is_entitled, is_lent, level_left, qualifies, runs_out }
+import ./future { Future, are_exact_upgrades, completes, is_exact_renewal }
 import ./member { Member }
 import ./program { Tier }
+import ./trial { Trial }
 
 pub type Way = yearly | trial(Text) | lifetime
 
 // One way to a new claim: earn `shortfall` more, on the days from `opens` through `closes`.
 pub data Route { tier: Tier, way: Way, shortfall: Credit, opens: Date, closes: Date? }
+
+fn Route.closing_by(self, last: Date) -> Route {
+  Route { ..self, closes: min(@closes else last, last) }
+}
 
 pub data Renewal {
   routes: List<Route>,  // any one of these keeps the tier past its last day, or gives a higher one
@@ -22,7 +27,16 @@ pub data Renewal {
 
 // Returns what it takes to keep the member's current tier, whose last day is `ends`.
 pub fn renewal(member: Member, tier: Tier, ends: Date, today: Day) -> Renewal {
-  proved require today <= ends
+  proved require today <= ends and member.program.has_tier(tier)
+  proved require runs_out(member, today, tier.level, ends)
+
+  claim ends.plus_days(1) == result.falls_on and is_exact_renewal(result, tier, member, today)
+  claim every route in result.routes { route.closes is some(last) and last <= ends }
+  claim every level: Size {
+    if level >= 1 {
+      (result.falls_to.level >= level) == is_entitled(member, today, level, result.falls_on)
+    }
+  }
 
   falls_on = ends.plus_days(1) else panic("a claim ends before the last date")
 
@@ -30,8 +44,12 @@ pub fn renewal(member: Member, tier: Tier, ends: Date, today: Day) -> Renewal {
   routes += yearly_renewals(member, tier, ends, falls_on, today)
   if lifetime_renewal(member, tier, today) is some(route) { routes.push(route) }
 
+  prove every date: Date { (date < falls_on) == (date <= ends) }
+  proof renewal_is_exact(routes, tier, ends, falls_on, member, today)
+
   // Credit that came later would only win the tier back, after a gap.
-  for edit route in routes { route.closes = min(route.closes else ends, ends) }
+  proof closing_changes_nothing(routes, ends)
+  routes = routes.map(route => route.closing_by(ends))
 
   Renewal { routes, falls_to: member.tier_if_idle(today, falls_on), falls_on }
 }
@@ -63,6 +81,11 @@ fn yearly_renewals(
   falls_on: Date,
   today: Day,
 ) -> List<Route> {
+  proved require member.program.has_tier(tier) and today <= ends and ends.plus_days(1) == falls_on
+
+  claim every route in result { is_yearly_renewal(route, tier, falls_on, member, today) }
+  claim lists_years(result, tier, ends, falls_on, member, today)
+
   calendar = member.program.calendar()
   this_year = calendar.year_of(today)
 
@@ -70,11 +93,17 @@ fn yearly_renewals(
   year_before = calendar.year_of(falls_on) - 1
   var routes = List<Route>()
   for year in max(year_before, this_year)..=calendar.year_of(ends) {
+    invariant every done in max(year_before, this_year)..year { has_year(routes, done, member) }
+
     routes.push(yearly_route(member, tier, year, today))
   }
 
   // After that it drops a level a year, so each earlier year has to earn one level more.
   for level in tier.level + 1..=member.program.top_level() {
+    invariant every done in this_year..=calendar.year_of(ends) {
+      if level_needed(done, tier, falls_on, member) < level { has_year(routes, done, member) }
+    }
+
     year = year_before - (level - tier.level)
     if year < this_year { break }
     routes.push(yearly_route(member, member.program.tier(level), year, today))
@@ -85,6 +114,18 @@ fn yearly_renewals(
 
 // Lifetime status in a higher tier keeps this one too. The lowest that has it is the easiest.
 fn lifetime_renewal(member: Member, tier: Tier, today: Day) -> Route? {
+  proved require member.program.has_tier(tier)
+
+  claim if result is some(route) {
+    route.tier.level >= tier.level and is_lifetime(route, member, today)
+  }
+
+  claim every level in tier.level..=member.program.top_level() {
+    if member.program.terms_of(level).lifetime is not none {
+      result is some(route) and route.tier.level <= level
+    }
+  }
+
   for level in tier.level..=member.program.top_level() {
     if lifetime_route(member, member.program.tier(level), today) is some(route) { return route }
   }
@@ -93,6 +134,10 @@ fn lifetime_renewal(member: Member, tier: Tier, today: Day) -> Route? {
 }
 
 fn yearly_route(member: Member, tier: Tier, year: Year, today: Day) -> Route {
+  claim if year >= member.program.calendar().year_of(today) {
+    member.program.calendar().year_of(result.opens) == year
+  }
+
   claim result.tier == tier and result.way == :yearly and is_yearly(result, year, member, today)
 
   period = member.program.calendar().period(year)
@@ -112,6 +157,9 @@ fn lifetime_route(member: Member, tier: Tier, today: Day) -> Route? {
 
 // Returns a route for each open trial of this tier that, if won, would still hold on `needed_on`.
 fn trial_routes(member: Member, tier: Tier, needed_on: Date, today: Day) -> List<Route> {
+  claim every route in result { is_trial_renewal(route, tier, needed_on, member, today) }
+  claim lists_trials(result, tier, needed_on, member, today)
+
   var routes = List<Route>()
   for id, trial in member.trials {
     if trial.tier != tier or not trial.period().has(today) { continue }

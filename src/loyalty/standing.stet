@@ -4,8 +4,8 @@ import time { Date }
 import ./calendar { Day, Period, all_time }
 import ./claims { Claim, strongest }
 import ./credit { Credit }
-import ./entitlement { claims_match, has_earned, is_entitled }
-import ./future { are_exact_upgrades }
+import ./entitlement { claims_match, has_earned, is_entitled, strongest_runs_out }
+import ./future { are_exact_upgrades, is_exact_renewal }
 import ./member { Member }
 import ./program { Tier }
 import ./review
@@ -62,6 +62,21 @@ pub fn Standing.new(member: Member, today: Day) -> Standing {
     }
   }
 
+  // A tier that ends is kept by the shortfall that's shown for it, and by nothing less.
+  claim (result.renewal is not none) == (result.held_by?.ends is not none)
+  claim if result.renewal is some(due) and result.held_by?.ends is some(ends) {
+    ends.plus_days(1) == due.falls_on and is_exact_renewal(due, result.tier, member, today)
+  }
+
+  // Doing nothing does lose it, and leaves the tier that's shown.
+  claim if result.renewal is some(due) {
+    due.falls_to.level < result.tier.level and every level: Size {
+      if level >= 1 {
+        (due.falls_to.level >= level) == is_entitled(member, today, level, due.falls_on)
+      }
+    }
+  }
+
   // A higher tier comes with the shortfall that's shown for it, and with nothing less.
   claim are_exact_upgrades(result.upgrades, result.tier, member, today)
 
@@ -86,6 +101,7 @@ pub fn Standing.new(member: Member, today: Day) -> Standing {
     tier,
     held_by,
     renewal: if held_by?.ends is some(ends) {
+      proof strongest_runs_out(tier.level, ends, claims, member, today)
       routes.renewal(member, tier, ends, today)
     } else {
       none

@@ -120,3 +120,204 @@ proof fn upgrade_is_exact(
     prove has_routes(routes, earned, member)
   }
 }
+
+// The level that a year has to earn, for `tier` to be left of it on `falls_on`.
+spec fn level_needed(year: Int, tier: Tier, falls_on: Date, member: Member) -> Int {
+  tier.level + max(0, member.program.calendar().year_of(falls_on) - year - 1)
+}
+
+spec fn is_yearly_renewal(
+  route: Route,
+  tier: Tier,
+  falls_on: Date,
+  member: Member,
+  today: Day,
+) -> Bool {
+  calendar = member.program.calendar()
+  year = calendar.year_of(route.opens)
+  0 <= year <= min(9998, calendar.year_of(falls_on))
+    and route.tier.level == level_needed(year, tier, falls_on, member)
+    and is_yearly(route, year, member, today)
+}
+
+spec fn has_year(routes: [Route], year: Int, member: Member) -> Bool {
+  any route in routes {
+    route.way == :yearly and member.program.calendar().year_of(route.opens) == year
+  }
+}
+
+spec fn lists_years(
+  routes: [Route],
+  tier: Tier,
+  ends: Date,
+  falls_on: Date,
+  member: Member,
+  today: Day,
+) -> Bool {
+  calendar = member.program.calendar()
+  every year in calendar.year_of(today)..=calendar.year_of(ends) {
+    if level_needed(year, tier, falls_on, member) <= member.program.top_level() {
+      has_year(routes, year, member)
+    }
+  }
+}
+
+spec fn can_renew(trial: Trial, tier: Tier, falls_on: Date, member: Member, today: Day) -> Bool {
+  calendar = member.program.calendar()
+  trial.tier == tier
+    and trial.offer.starts <= today <= trial.offer.ends
+    and calendar.year_of(falls_on) <= calendar.year_of(trial.offer.ends) + 1
+}
+
+spec fn is_trial_renewal(
+  route: Route,
+  tier: Tier,
+  falls_on: Date,
+  member: Member,
+  today: Day,
+) -> Bool {
+  route.way is :trial(id)
+    and route.tier == tier
+    and member.trials.get(id) is some(trial)
+    and can_renew(trial, tier, falls_on, member, today)
+    and aims_at(route, trial.offer.target, trial.period(), member, today)
+}
+
+spec fn lists_trials(
+  routes: [Route],
+  tier: Tier,
+  falls_on: Date,
+  member: Member,
+  today: Day,
+) -> Bool {
+  every id, trial in member.trials {
+    if can_renew(trial, tier, falls_on, member, today) {
+      any route in routes { route.way == :trial(id) }
+    }
+  }
+}
+
+spec fn lists_renewals(
+  routes: [Route],
+  tier: Tier,
+  ends: Date,
+  falls_on: Date,
+  member: Member,
+  today: Day,
+) -> Bool {
+  (every route in routes {
+    is_trial_renewal(route, tier, falls_on, member, today)
+      or is_yearly_renewal(route, tier, falls_on, member, today)
+      or (route.tier.level >= tier.level and is_lifetime(route, member, today))
+  })
+    and lists_trials(routes, tier, falls_on, member, today)
+    and lists_years(routes, tier, ends, falls_on, member, today)
+    and every level in 1..=member.program.top_level() {
+      if level >= tier.level and member.program.terms_of(level).lifetime is not none {
+        any route in routes { route.way == :lifetime and route.tier.level <= level }
+      }
+    }
+}
+
+proof fn renewal_is_exact(
+  routes: [Route],
+  tier: Tier,
+  ends: Date,
+  falls_on: Date,
+  member: Member,
+  today: Day,
+) {
+  require member.program.has_tier(tier) and runs_out(member, today, tier.level, ends)
+  require today <= ends and every date: Date { (date < falls_on) == (date <= ends) }
+  require lists_renewals(routes, tier, ends, falls_on, member, today)
+
+  claim every future: Future {
+    if future.follows(member, today) and future.is_in_time_for(falls_on) {
+      future.has_level(tier.level) == any route in routes { completes(future.more, route) }
+    }
+  } by {
+    a_route_keeps_the_tier(future, routes, tier, ends, member, today)
+    nothing_else_keeps_the_tier(future, routes, tier, ends, member, today)
+  }
+}
+
+proof fn a_route_keeps_the_tier(
+  future: Future,
+  routes: [Route],
+  tier: Tier,
+  ends: Date,
+  member: Member,
+  today: Day,
+) {
+  require future.follows(member, today)
+    and lists_renewals(routes, tier, ends, future.date, member, today)
+
+  claim every route in routes {
+    if completes(future.more, route) { future.has_level(tier.level) }
+  } by {
+    spec calendar = member.program.calendar()
+    if route.way == :yearly {
+      prove qualifies(future.buyer, future.date, route.tier.level, calendar.year_of(route.opens))
+    } else if route.way == :lifetime {
+      prove for_life(future.buyer, future.date, tier.level)
+    } else {
+      prove by_trial(future.buyer, future.date, tier.level, calendar.year_of(future.date))
+    }
+  }
+}
+
+proof fn nothing_else_keeps_the_tier(
+  future: Future,
+  routes: [Route],
+  tier: Tier,
+  ends: Date,
+  member: Member,
+  today: Day,
+) {
+  spec calendar = member.program.calendar()
+  spec year = calendar.year_of(future.date)
+  spec is_completed = any route in routes { completes(future.more, route) }
+
+  require member.program.has_tier(tier) and runs_out(member, today, tier.level, ends)
+  require today <= ends < future.date and every purchase in future.more { purchase.date <= ends }
+  require future.follows(member, today)
+    and lists_renewals(routes, tier, ends, future.date, member, today)
+
+  claim if future.has_level(tier.level) { is_completed }
+
+  past_is_settled(future, member, today)
+  prove not is_entitled(member, today, tier.level, future.date)
+  prove not is_lent(future.buyer, future.date, tier.level, future.date)
+  prove if for_life(future.buyer, future.date, tier.level) { is_completed }
+  prove if by_trial(future.buyer, future.date, tier.level, year) { is_completed }
+  prove every earned: Size, earned_in: Year {
+    if qualifies(future.buyer, future.date, earned, earned_in)
+        and tier.level <= level_left(earned, earned_in, year) {
+      is_completed
+    }
+  } by {
+    prove if earned_in < calendar.year_of(today) { qualifies(member, today, earned, earned_in) }
+    member.ledger.has_no_credit_ahead(today)
+    prove earned_in <= calendar.year_of(ends)
+    prove qualifies(
+      future.buyer,
+      future.date,
+      level_needed(earned_in, tier, future.date, member),
+      earned_in,
+    )
+  }
+}
+
+// Purchases that are made by a day complete the same routes if those close on that day.
+proof fn closing_changes_nothing(routes: [Route], last: Date) {
+  claim every future: Future {
+    if every purchase in future.more { purchase.date <= last } {
+      (any route in routes { completes(future.more, route) })
+        == any route in routes.map(each => each.closing_by(last)) { completes(future.more, route) }
+    }
+  } by {
+    prove every route in routes {
+      completes(future.more, route) == completes(future.more, route.closing_by(last))
+    }
+  }
+}
