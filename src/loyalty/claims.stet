@@ -39,17 +39,23 @@ fn Claim.outranks(self, other: Claim) -> Bool {
   @is_earned() and not other.is_earned()
 }
 
+// Of two claims to one tier, the basis is the one that lasts longer, and then the earned one.
+pub spec fn Claim.is_as_good_as(self, other: Claim) -> Bool {
+  if @ends == other.ends { return @basis is not :trial(_) or other.basis is :trial(_) }
+  other.ends is some(last) and last <= (@ends else last)
+}
+
 // Returns the claim that decides the member's tier on a date, or none if no claim holds then.
 pub fn strongest(claims: [Claim], date: Date) -> Claim? {
   claim (result is not none) == claims.any(each => each.holds_on(date))
   claim if result is some(best) { claims.has(best) and best.holds_on(date) }
 
-  // No claim that holds is to a higher tier, or to the same tier for longer.
+  // No claim that holds is to a higher tier, or is a better basis for the same tier.
   claim if result is some(best) {
     every other in claims {
       if other.holds_on(date) {
         other.tier.level < best.tier.level
-          or (other.tier.level == best.tier.level and not other.outlasts(best))
+          or (other.tier.level == best.tier.level and best.is_as_good_as(other))
       }
     }
   }
