@@ -29,6 +29,7 @@ pub data Renewal {
 pub fn renewal(member: Member, tier: Tier, ends: Date, today: Day) -> Renewal {
   proved require today <= ends and member.program.has_tier(tier)
   proved require runs_out(member, today, tier.level, ends)
+  proved require member.program.calendar().year_of(ends) <= 9997
 
   claim ends.plus_days(1) == result.falls_on and is_exact_renewal(result, tier, member, today)
   claim every route in result.routes { route.closes is some(last) and last <= ends }
@@ -134,6 +135,8 @@ fn lifetime_renewal(member: Member, tier: Tier, today: Day) -> Route? {
 }
 
 fn yearly_route(member: Member, tier: Tier, year: Year, today: Day) -> Route {
+  proved require member.program.has_tier(tier)
+
   claim if year >= member.program.calendar().year_of(today) {
     member.program.calendar().year_of(result.opens) == year
   }

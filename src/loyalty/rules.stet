@@ -7,7 +7,10 @@ import ./review
 
 // The member's history gives them this claim, with just these dates.
 pub spec fn is_backed(held: Claim, member: Member, today: Day) -> Bool {
-  if not member.program.has_tier(held.tier) or held.starts > today { return false }
+  if not member.program.has_tier(held.tier) or held.starts.year < 1 or held.starts > today {
+    return false
+  }
+
   terms = member.program.terms_of(held.tier.level)
   calendar = member.program.calendar()
   match held.basis {

@@ -26,6 +26,9 @@ pub data Standing is Json {
 
 // Anything that's dated after `today` is left out, so a past date gives the standing as it was.
 pub fn Standing.new(member: Member, today: Day) -> Standing {
+  // Every member has a standing on every day, so the other claims leave no case out.
+  claim never panics
+
   // The tier is the highest that any unexpired claim supports, and otherwise the base tier.
   claim every each in result.claims {
     if each.holds_on(today) { each.tier.level <= result.tier.level }

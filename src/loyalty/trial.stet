@@ -80,6 +80,7 @@ pub fn Trial.prize(self, id: Str, timeline: Timeline, calendar: Calendar) -> Cla
   claim (result is not none) == @is_won(timeline.ledger, timeline.today)
   claim if result is some(prize) {
     prize.basis == :won_trial(id)
+      and prize.starts.year >= 1
       and prize.starts <= timeline.today
       and @awards(prize, timeline.ledger, calendar, timeline.today)
   }
