@@ -58,6 +58,34 @@ test "JSON has a line for each member, with the whole standing" with scenarios {
   })
 }
 
+test "members are listed in the byte order of their names" with scenarios {
+  lines = ["bob", "ann", "Cho"].map(name => {
+    `{"type":"purchase","id":"p","date":"2026-01-01","amount":1,"member":` + json.quote(name) + "}"
+  })
+
+  with_tool(() => {
+    shown = run_command("terms - --json", input: lines.join("\n")).stdout
+    expect shown.lines().map(line => json.decode_strict<MemberStanding>(line).member)
+      == ["Cho", "ann", "bob"]
+  })
+}
+
+test "terms with a misspelled field or a ladder that's out of order are refused" with scenarios {
+  with_tool(() => {
+    write_file("typo", `{"tiers":[{"name":"Gold","yearly":{"spend":5,"vists":2}}]}`)
+    expect run_command("typo activity") == refusal(
+      1,
+      `typo: "tiers[0].yearly": line 1: vists isn't allowed here. Did you mean visits?`,
+    )
+    write_file(
+      "down",
+      `{"tiers":[{"name":"Gold","yearly":{"spend":5}},{"name":"Tin","yearly":{"spend":1}}]}`,
+    )
+    expect run_command("down activity")
+      == refusal(1, "down: Tin is listed after Gold, so it must be harder to reach")
+  })
+}
+
 test "the date is today unless one is given" with scenarios {
   with_tool(() => {
     expect run_command("terms activity").stdout.contains(" on {time.date(Clock.now())}: ")

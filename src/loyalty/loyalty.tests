@@ -105,6 +105,30 @@ test "a renewal's shortfall keeps the tier, and less doesn't" (seed: u64) {
   }
 }
 
+fn is_earned_by(basis: Basis, way: Way) -> Bool {
+  match way {
+    :yearly => basis is :qualified(_)
+    :lifetime => basis is :lifetime
+    :trial(id) => basis == :won_trial(id)
+  }
+}
+
+test "a route earns the tier that it names, in the way that it names" (seed: u64) {
+  history = History.new(seed)
+  for today in history.days {
+    person = history.recorded_by(today)
+    now = Standing.new(person, today)
+    for route in (now.renewal?.routes else []) + now.upgrades {
+      buyer = after_buying(person, purchases_worth(route.shortfall, route.opens))
+      expect Standing.new(buyer, route.opens).claims.any(each => {
+        each.starts == route.opens
+          and each.tier == route.tier
+          and is_earned_by(each.basis, route.way)
+      })
+    }
+  }
+}
+
 // These purchases owe nothing to the routes, so they can find one that's missing.
 test "any purchases keep the tier exactly when they complete a renewal's route" (seed: u64) {
   history = History.new(seed)
