@@ -145,8 +145,6 @@ proof fn claim_is_earned(
     ) is some(before) {
       claim_is_earned(before, claims, member, today, last_year, year - 1)
     }
-  } else if held.basis is :qualified(earned_in) {
-    prove qualifies(member, today, held.tier.level, earned_in)
   }
 }
 
@@ -197,7 +195,6 @@ proof fn lands_each_year(held: Claim, claims: [Claim], calendar: Calendar, from:
   }
 
   if from < year - 1 { lands_each_year(held, claims, calendar, from, year - 1) }
-  prove drops_gently(claims, calendar, year - 1)
 }
 
 // Once the strongest claim has ended, nothing that has happened so far gives the member its level.

@@ -1,5 +1,5 @@
-// The rules that compare two standings. Each makes the same calls as a user of the library would,
-// and is proved for every member and every date. Nothing calls these.
+// The rules that compare two standings. Each makes the same calls as a user of the library would.
+// They're here to be proved, so nothing calls them.
 import ./calendar { Day }
 import ./claims { Claim }
 import ./entitlement { credit_keeps_levels, for_life, has_earned, is_entitled }
@@ -56,7 +56,6 @@ pub proof fn lifetime_status_lasts(member: Member, held: Claim, today: Day, late
   }
 
   member.ledger.credit_only_grows(today, later)
-  credit_keeps_levels(member, today, member, later)
   prove if rules.is_backed(held, member, today) and held.basis is :lifetime {
     for_life(member, later, held.tier.level) and is_entitled(member, later, held.tier.level, later)
   }
@@ -76,7 +75,6 @@ pub proof fn a_review_takes_one_level_at_most(member: Member, held: Claim, today
   }
 
   member.ledger.credit_only_grows(today, later)
-  credit_keeps_levels(member, today, member, later)
   prove if has_earned(member, today, held.tier.level, calendar.year_of(today))
       and held.tier.level > reviews {
     is_entitled(member, later, held.tier.level - reviews, later)

@@ -47,6 +47,7 @@ pub fn review_years(edit claims: List<Claim>, program: Program, this_year: Year)
   // A loan neither gets a soft landing nor stands in for one.
   proved require every each in claims { each.is_earned() }
 
+  // These keep each year and level in range.
   proved require every each in claims { program.has_tier(each.tier) and each.starts.year >= 1 }
 
   claim every year in 0..this_year { drops_gently(claims, program.calendar(), year) }
@@ -57,8 +58,6 @@ pub fn review_years(edit claims: List<Claim>, program: Program, this_year: Year)
 
   oldest = claims.min_by(each => each.starts) else return
   for year in program.calendar().year_of(oldest.starts)..this_year {
-    invariant every each in claims { each.is_earned() and program.has_tier(each.tier) }
-    invariant every each in old claims { claims.has(each) }
     invariant every each in claims {
       (old claims).has(each) or is_due(each, claims, program, min(year, this_year))
     }

@@ -39,14 +39,14 @@ pub fn Standing.new(member: Member, today: Day) -> Standing {
     none => result.tier.level == 0
   }
 
+  // Its basis is the claim to it that lasts longest, and then an earned one before a loan.
   claim if result.held_by is some(best) {
     every each in result.claims {
       if each.holds_on(today) and each.tier.level == best.tier.level { best.is_as_good_as(each) }
     }
   }
 
-  // Each threshold or target that has been met has its claim, and so does each offer that has
-  // begun.
+  // Each threshold or target that's been met has its claim, and so does each offer that's begun.
   claim rules.lists_earned(result.claims, member, today)
   claim rules.lists_loans(result.claims, member, today)
 

@@ -103,8 +103,6 @@ proof fn upgrade_is_exact(
   past_is_settled(future, member, today)
   prove every route in routes {
     if route.tier.level >= level and completes(future.more, route) { future.has_level(level) }
-  } by {
-    prove if route.way == :yearly { qualifies(future.buyer, future.date, route.tier.level, year) }
   }
 
   prove not is_lent(future.buyer, future.date, level, future.date)
