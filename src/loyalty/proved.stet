@@ -14,6 +14,13 @@ pub fn buying_never_lowers_a_tier(member: Member, id: Str, purchase: Purchase, t
 
   var buyer = copy member
   buyer.purchase(id, purchase) catch _ {}
+
+  // No period has lost credit, so the buyer is entitled to all that they were before.
+  proof credit_keeps_levels(member, today, buyer, today)
+  prove every level: Size {
+    if is_entitled(member, today, level, today) { is_entitled(buyer, today, level, today) }
+  }
+
   Standing.new(buyer, today).tier.level >= Standing.new(member, today).tier.level
 }
 
