@@ -33,6 +33,8 @@ prints
         Gold: spend 910.50 more and make 1 more visit by 2026-12-31 (yearly threshold)
         Platinum: spend 2,910.50 more and make 2 more visits by 2026-12-31 (yearly threshold)
 
+A higher tier can be the easiest way to keep this one, by its lifetime threshold or by the soft landing that follows it. Such a route is listed too, and ends with "which earns Gold".
+
 Without `--member` it shows everyone, and without `--on` it uses today's date in UTC. `--history` adds the claims that have ended, and `--json` prints a line of JSON for each member. It exits with 1 for bad data or an unknown member, and with 2 for a bad command line or a file that can't be read.
 
 The terms, as in [demo/terms.json](demo/terms.json), list the tiers from lowest to highest. `base` (the base tier's name), `first_month` (when a qualifying year starts) and a tier's `lifetime` are optional, and a threshold may leave out `spend` or `visits`.
@@ -51,15 +53,29 @@ Make a `Program` from your terms and a `Member` for each person. Call `purchase`
     stet build demo/example.stet -o tmp/example && tmp/example
 
 ## What's proved, and what's tested
-Proved:
-- The tier in a standing is the highest that any of its unexpired claims supports.
-- Among those claims, a tier that was earned and held at the end of a past year is followed by at least the tier below it, for all of the next year.
-- In the ledger, a refund takes away exactly the amount and the visit that its purchase added, from the purchase's year and from no other. A second refund is refused, and a refused purchase or refund changes nothing.
-- Given some credit and a target, the shortfall is exact: that much more meets the target, and nothing less does.
+Proved of the library, for every ladder, history and date:
+- **Terms** are accepted exactly when their names differ and their thresholds rise.
+- **A purchase** adds its amount and one visit to its own year, from its date on. **A refund** takes just that away, from that year and no other, from the refund's date on. A second refund is refused. A valid purchase, refund or offer is accepted, and a refused one changes nothing.
+- **The claims** in a standing are those in the table above. A threshold or target that's met gives its claim, from the first day on which it's met to the day in the table, and one that isn't met gives none. A soft landing is given when it's due, and only then.
+- **The tier** is the highest that any unexpired claim supports. Its basis is the claim that lasts longest, and then an earned one before a loan. The credit that's shown is that of the purchases that count on the day.
+- **Unless a refund comes between two days,** an earned tier falls by at most one level for each review between them, and lifetime status lasts.
+- **Buying** never lowers the tier. Recording a purchase and then its refund leaves the tier and the credit as they were, from the refund's day on.
+- **A renewal is exact.** What a member buys by their tier's last day keeps that tier, or gives a higher one, exactly when it completes one of the routes. If they do nothing, they fall to the level that's shown.
+- **An upgrade is exact** in the same way, for the rest of the qualifying year.
+- **Working out a standing never panics,** unless memory runs out.
 
-Only tested, on examples and on generated histories, some against a plain model:
-- Which claims a history earns, and their dates.
-- That each route to a renewal or an upgrade uses the right credit, target and deadline.
-- That buying more never lowers a tier, a refunded purchase leaves no trace, and lifetime status doesn't expire.
+Where the proofs stop:
+- The two on routes suppose that nothing else happens after the standing's day: no refund, no new offer, and nothing recorded ahead of its date. They also suppose that the new purchases are accepted, and that the day of the fall is no later than the year 9996.
+- They end at the `Standing`. Nothing in the command is proved.
+- They hold the code to this README as it's restated in [rules.stet](src/loyalty/rules.stet), [review.stet](src/loyalty/review.stet), [trial.stet](src/loyalty/trial.stet) and [future.stet](src/loyalty/future.stet), so they can't show that the spec was read rightly. Those read the terms and compare dates through a few of the code's own one-line helpers, which the model below doesn't use.
 
-Checking the terms and offers, reading the files and wording the report are tested on examples. That years and sums stay in range inside the library is checked at run time.
+The claims to start from are on `Standing.new` and `Member`'s methods, and in [proved.stet](src/loyalty/proved.stet).
+
+Only tested, on generated histories with up to five tiers and any first month:
+- That no claim is listed twice, and that the oldest comes first. A plain model checks this, along with every claim's basis and dates.
+- That a renewal's route names the tier and the threshold or trial that it earns, opens no earlier than the standing's day, and asks for something. The same goes for the way that an upgrade names.
+- That a refunded purchase leaves no trace in the rest of a standing, and nor does anything that's dated after its day.
+
+Only tested on examples: the order of routes, which reason a refusal gives, reading the files, the command line, and the report in words and in JSON.
+
+Checked at run time: that amounts, dates, targets and names are in range as they're made or read, and that a level given to `Program.tier` or `Program.terms_of` exists.
