@@ -73,7 +73,7 @@ The claims to start from are on `Standing.new` and `Member`'s methods, and in [p
 
 Only tested, on generated histories with up to five tiers and any first month:
 - That no claim is listed twice, and that the oldest comes first. A plain model checks this, along with every claim's basis and dates.
-- That a renewal's route names the tier and the threshold or trial that it earns, opens no earlier than the standing's day, and asks for something. The same goes for the way that an upgrade names.
+- That each route names the tier that it earns, and the right threshold or trial. That a renewal's routes open no earlier than the standing's day, and each asks for something.
 - That a refunded purchase leaves no trace in the rest of a standing, and nor does anything that's dated after its day.
 
 Only tested on examples: the order of routes, which reason a refusal gives, reading the files, the command line, and the report in words and in JSON.
