@@ -23,6 +23,10 @@ fn complaint(lines: [Text]) -> Text {
   "accepted"
 }
 
+test "an empty file from a tool that writes a byte-order mark is accepted" {
+  expect complaint(["\u{feff}"]) == "accepted"
+}
+
 test "a line that conflicts with the history is refused by its number" {
   expect complaint([bought, "", bought]) == "3: the member already has a purchase with this id"
   expect complaint([refunded, refunded, bought]) == "2: the purchase has already been refunded"
