@@ -27,6 +27,33 @@ test "an empty file from a tool that writes a byte-order mark is accepted" {
   expect complaint(["\u{feff}"]) == "accepted"
 }
 
+table Content | written: Str {
+  nothing     | ""
+  spaces      | " \t"
+  purchase    | bought
+  junk        | "[]"
+}
+
+// Any line can start with a byte-order mark, since files can be joined.
+data SavedLine { has_mark: Bool, content: Content }
+
+test "a file is read as it looks in an editor, wherever it has marks and blank lines" (
+  saved: List<SavedLine>,
+) {
+  lines = List.filled_by(saved.size, at => {
+    mark = if saved[at].has_mark { "\u{feff}" } else { "" }
+    mark + saved[at].content.written.replace("p1", "p{at}")
+  })
+
+  if saved.find_where(line => line.content == :junk) is some(at) {
+    expect complaint(lines) == "{at + 1}: must be an object"
+  } else {
+    members = read_lines(lines).values()
+    expect members.sum(member => standing_on(member, "2026-01-10").lifetime_credit.visits)
+      == saved.count(line => line.content == :purchase)
+  }
+}
+
 test "a line that conflicts with the history is refused by its number" {
   expect complaint([bought, "", bought]) == "3: the member already has a purchase with this id"
   expect complaint([refunded, refunded, bought]) == "2: the purchase has already been refunded"
