@@ -28,4 +28,5 @@
 - A renewal includes a route to a higher tier where that's another way to keep this one: the lowest lifetime threshold above a tier that has none, or a yearly threshold whose soft landing would cover the day of the fall. The report says which tier such a route earns.
 - A renewal's routes close no later than the tier's last day, so that following one leaves no gap.
 - A member can't have two purchases, or two trials, with the same id. Names and ids are compared exactly.
+- The command skips blank lines, and a byte-order mark at the start of a line.
 - One bad line makes the command refuse the whole file. It lists members in the byte order of their names.

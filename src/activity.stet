@@ -17,7 +17,7 @@ pub fn read_members(program: Program, input: [u8]) -> Map<Text, Member> fails Ba
   var members = Map<Text, Member>(), refunds = List<(Int, RefundEvent)>(), number = 0
   for line in input.split('\n') {
     number += 1
-    if line.trim().is_empty() { continue }
+    if is_blank_line(line) { continue }
     parsed = parse_event(line, number)
     {
       match parsed {
@@ -41,6 +41,9 @@ pub fn read_members(program: Program, input: [u8]) -> Map<Text, Member> fails Ba
 
   members
 }
+
+// A byte-order mark doesn't count, just as it doesn't for the JSON decoder.
+fn is_blank_line(line: [u8]) -> Bool { (line.strip_prefix("\u{feff}") else line).trim().is_empty() }
 
 fn parse_event(line: [u8], number: Int) -> Event fails BadLine {
   json.decode_strict<Event>(line) catch e {
