@@ -26,6 +26,7 @@ pub fn Member.new(program: Program) -> Member {
 
 // Purchases may be recorded in any order.
 pub fn Member.purchase(edit self, id: Str, purchase: Purchase) fails LedgerError {
+  claim never panics
   claim succeeds == (old @ledger).can_add(id, purchase)
   claim if succeeds { @ledger.has_added(old @ledger, id, purchase) }
   claim if fails { identical(self, old self) }
@@ -36,6 +37,7 @@ pub fn Member.purchase(edit self, id: Str, purchase: Purchase) fails LedgerError
 
 // Refunds the whole of a purchase that has been recorded.
 pub fn Member.refund(edit self, purchase_id: Str, date: Day) fails LedgerError {
+  claim never panics
   claim succeeds == (old @ledger).can_refund(purchase_id, date)
   claim if succeeds { @ledger.has_refunded(old @ledger, purchase_id, date) }
   claim if fails { identical(self, old self) }
@@ -45,6 +47,7 @@ pub fn Member.refund(edit self, purchase_id: Str, date: Day) fails LedgerError {
 }
 
 pub fn Member.offer_trial(edit self, id: Str, take offer: Offer) fails OfferError {
+  claim never panics
   claim succeeds
     == (not (old @trials).has(id)
       and offer.starts <= offer.ends

@@ -59,6 +59,7 @@ spec fn rises(low: Target, high: Target) -> Bool {
 // Refuses a ladder that's out of order, since a review could then drop a member to a tier that's
 // harder to earn than the one they had.
 pub fn Program.new(take terms: Terms) -> Program fails TermsError {
+  claim never panics
   claim succeeds == is_ladder(terms)
   claim if succeeds { result.terms == terms }
 
