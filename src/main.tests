@@ -86,6 +86,21 @@ test "terms with a misspelled field or a ladder that's out of order are refused"
   })
 }
 
+test "the terms choose the base tier's name and the first month" with scenarios {
+  with_tool(() => {
+    write_file(
+      "club",
+      `{"base":"Guest","first_month":4,"tiers":[{"name":"Platinum","yearly":{"spend":300}}]}`,
+    )
+    expect run_command("club activity --on 2026-03-31 --member bob").stdout
+      .starts_with("bob is Guest on 2026-03-31: ")
+
+    shown = run_command("club activity --on 2026-06-01 --member bob").stdout
+    expect shown.contains("  This year (2026-04-01 to 2027-03-31): ")
+    expect shown.contains("  To keep Platinum, and not drop to Guest on 2028-04-01:\n")
+  })
+}
+
 test "the date is today unless one is given" with scenarios {
   with_tool(() => {
     expect run_command("terms activity").stdout.contains(" on {time.date(Clock.now())}: ")

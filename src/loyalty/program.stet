@@ -63,6 +63,14 @@ pub fn Program.new(take terms: Terms) -> Program fails TermsError {
   claim succeeds == is_ladder(terms)
   claim if succeeds { result.terms == terms }
 
+  // The other claims read the terms through these methods, just as the code does.
+  claim if succeeds {
+    result.tier(0).name == terms.base
+      and result.calendar().first_month == terms.first_month
+      and result.top_level() == terms.tiers.size
+      and every at, tier in terms.tiers { result.terms_of(at + 1) == tier }
+  }
+
   for at, tier in terms.tiers {
     if tier.name == terms.base { fail :repeated_name(tier.name) }
     for lower in terms.tiers[..at] {
