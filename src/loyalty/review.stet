@@ -4,13 +4,14 @@ import ./claims { Claim, strongest }
 import ./program { Program }
 
 // An earned tier on the last day of `year` is followed by at least the one below it, for all of the
-// next year.
+// next year. The review has to see to that itself, so what's bought on the day after doesn't count.
 pub spec fn drops_gently(claims: [Claim], calendar: Calendar, year: Year) -> Bool {
   every held in claims {
     if held.is_earned() and held.holds_on(calendar.last_day(year)) and held.tier.level > 1 {
       any next in claims {
         next.is_earned()
           and next.tier.level >= held.tier.level - 1
+          and (next.basis is :soft_landing(_) or next.holds_on(calendar.last_day(year)))
           and next.holds_on(calendar.first_day(year + 1))
           and next.holds_on(calendar.last_day(year + 1))
       }
