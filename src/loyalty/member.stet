@@ -85,6 +85,7 @@ pub fn Member.claims(self, today: Day) -> List<Claim> {
 internal fn Member.tier_if_idle(self, today: Day, later: Date) -> Tier {
   proved require today <= later
 
+  claim result == @program.tier(result.level)
   claim every level: Size {
     if level >= 1 {
       (result.level >= level) == is_entitled(self, today, level, later)

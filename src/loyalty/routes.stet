@@ -19,6 +19,19 @@ fn Route.closing_by(self, last: Date) -> Route {
   Route { ..self, closes: min(@closes else last, last) }
 }
 
+// The route is to a higher tier, and is open now. It closes with the year, unless it's for life.
+pub spec fn Route.leads_up(self, current: Tier, member: Member, today: Day) -> Bool {
+  calendar = member.program.calendar()
+  member.program.has_tier(@tier)
+    and @tier.level > current.level
+    and @opens == today
+    and match @way {
+      :yearly => @closes == calendar.last_day(calendar.year_of(today))
+      :lifetime => @closes is none
+      :trial(_) => false
+    }
+}
+
 pub data Renewal {
   routes: List<Route>,  // any one of these keeps the tier past its last day, or gives a higher one
   falls_to: Tier,       // the tier on the day after, if the member does nothing
@@ -33,6 +46,7 @@ pub fn renewal(member: Member, tier: Tier, ends: Date, today: Day) -> Renewal {
 
   claim ends.plus_days(1) == result.falls_on and is_exact_renewal(result, tier, member, today)
   claim every route in result.routes { route.closes is some(last) and last <= ends }
+  claim result.falls_to == member.program.tier(result.falls_to.level)
   claim every level: Size {
     if level >= 1 {
       (result.falls_to.level >= level) == is_entitled(member, today, level, result.falls_on)
@@ -61,6 +75,7 @@ pub fn upgrades(member: Member, current: Tier, today: Day) -> List<Route> {
   proved require not is_entitled(member, today, current.level + 1, today)
 
   claim are_exact_upgrades(result, current, member, today)
+  claim every route in result { route.leads_up(current, member, today) }
 
   year = member.program.calendar().year_of(today)
   var routes = List<Route>()

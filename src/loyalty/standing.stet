@@ -89,7 +89,12 @@ pub fn Standing.new(member: Member, today: Day) -> Standing {
   // A higher tier comes with the shortfall that's shown for it, and with nothing less.
   claim are_exact_upgrades(result.upgrades, result.tier, member, today)
 
-  // The tier has its own name, and the credit that's shown is the ledger's.
+  // That stops at the year's end, so this says which routes stay open after it.
+  claim every route in result.upgrades { route.leads_up(result.tier, member, today) }
+
+  // The date and the tiers' names are right, and the credit that's shown is the ledger's.
+  claim result.date == today
+  claim if result.renewal is some(due) { due.falls_to == member.program.tier(due.falls_to.level) }
   claim result.tier == member.program.tier(result.tier.level)
   claim every date: Date {
     result.year.has(date)
