@@ -35,7 +35,7 @@ prints
 
 A higher tier can be the easiest way to keep this one, by its lifetime threshold or by the soft landing that follows it. Such a route is listed too, and ends with "which earns Gold".
 
-Without `--member` it shows everyone, and without `--on` it uses today's date in UTC. `--history` adds the claims that have ended, and `--json` prints a line of JSON for each member. It exits with 1 for bad data or an unknown member, and with 2 for a bad command line or a file that can't be read.
+Without `--member` it shows everyone, and without `--on` it uses today's date in UTC. `--history` adds the claims that have ended, and `--json` prints a line of JSON for each member. It exits with 1 for bad data or an unknown member, and with 2 for a bad command line, a file that can't be read or output that can't be written.
 
 The terms, as in [demo/terms.json](demo/terms.json), list the tiers from lowest to highest. `base` (the base tier's name), `first_month` (when a qualifying year starts) and a tier's `lifetime` are optional, and a threshold may leave out `spend` or `visits`.
 
@@ -54,22 +54,22 @@ Make a `Program` from your terms and a `Member` for each person. Call `purchase`
 
 ## What's proved, and what's tested
 Proved of the library, for every ladder, history and date:
-- **Terms** are accepted exactly when their names differ and their thresholds rise.
+- **Terms** are accepted exactly when their names differ and their thresholds rise. The program then has just the names, thresholds and first month that it was given.
 - **A purchase** adds its amount and one visit to its own year, from its date on. **A refund** takes just that away, from that year and no other, from the refund's date on. A second refund is refused. A valid purchase, refund or offer is accepted, and a refused one changes nothing.
 - **The claims** in a standing are those in the table above. A threshold or target that's met gives its claim, from the first day on which it's met to the day in the table, and one that isn't met gives none. A soft landing is given when it's due, and only then.
 - **The tier** is the highest that any unexpired claim supports. Its basis is the claim that lasts longest, and then an earned one before a loan. The credit that's shown is that of the purchases that count on the day.
 - **Unless a refund comes between two days,** an earned tier falls by at most one level for each review between them, and lifetime status lasts.
 - **Buying** never lowers the tier. Recording a purchase and then its refund leaves the tier and the credit as they were, from the refund's day on.
-- **A renewal is exact.** What a member buys by their tier's last day keeps that tier, or gives a higher one, exactly when it completes one of the routes. If they do nothing, they fall to the level that's shown.
-- **An upgrade is exact** in the same way, for the rest of the qualifying year.
-- **Working out a standing never panics,** unless memory runs out.
+- **A renewal is exact.** What a member buys by their tier's last day keeps that tier, or gives a higher one, exactly when it completes one of the routes. If they do nothing, they fall to the tier that's shown.
+- **An upgrade is exact** in the same way, for the rest of the qualifying year. Each of its routes is to a higher tier, opens on the standing's day, and closes with the year unless it's for lifetime status.
+- **Checking terms, recording activity and working out a standing never panic,** unless memory runs out.
 
 Where the proofs stop:
 - The two on routes suppose that nothing else happens after the standing's day: no refund, no new offer, and nothing recorded ahead of its date. They also suppose that the new purchases are accepted, and that the day of the fall is no later than the year 9996.
 - They end at the `Standing`. Nothing in the command is proved.
-- They hold the code to this README as it's restated in [rules.stet](src/loyalty/rules.stet), [review.stet](src/loyalty/review.stet), [trial.stet](src/loyalty/trial.stet) and [future.stet](src/loyalty/future.stet), so they can't show that the spec was read rightly. Those read the terms and compare dates through a few of the code's own one-line helpers, which the model below doesn't use.
+- They hold the code to this README as it's restated in [rules.stet](src/loyalty/rules.stet), [review.stet](src/loyalty/review.stet), [trial.stet](src/loyalty/trial.stet) and [future.stet](src/loyalty/future.stet), so they can't show that the spec was read rightly. Those read the terms and compare dates through a few of the code's own one-line helpers. `Program.new`'s claims cover the ones that read the terms, and the model below uses none of them.
 
-The claims to start from are on `Standing.new` and `Member`'s methods, and in [proved.stet](src/loyalty/proved.stet).
+The claims to start from are on `Program.new`, `Standing.new` and `Member`'s methods, and in [proved.stet](src/loyalty/proved.stet).
 
 Only tested, on generated histories with up to five tiers and any first month:
 - That no claim is listed twice, and that the oldest comes first. A plain model checks this, along with every claim's basis and dates.
