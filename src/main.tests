@@ -18,6 +18,17 @@ fn refusal(exit_code: u8, message: Str) -> CommandResult {
   CommandResult { exit_code, stderr: "loyalty: {message}\n" }
 }
 
+fn trial(id: Str, tier: Str, starts: Str, ends: Str, spend: Int) -> Text {
+  `{"type":"trial","member":"m",`
+    + "\"id\":\"{id}\",\"tier\":\"{tier}\",\"starts\":\"{starts}\",\"ends\":\"{ends}\","
+    + "\"target\":\{\"spend\":{spend}}}"
+}
+
+// Returns what the command prints for these lines of activity, on the demo's terms.
+fn shown_for(lines: [Text], options: Str) -> Text {
+  run_command("terms - {options}", input: lines.join("\n")).stdout
+}
+
 test "the demo's whole report" with scenarios {
   with_tool(() => {
     expect run_command("terms activity --on 2026-06-01 --history")
@@ -67,6 +78,24 @@ test "members are listed in the byte order of their names" with scenarios {
     shown = run_command("terms - --json", input: lines.join("\n")).stdout
     expect shown.lines().map(line => json.decode_strict<MemberStanding>(line).member)
       == ["Cho", "ann", "bob"]
+  })
+}
+
+test "two like trials go by their ids, in either order of lines" with scenarios {
+  b = trial("b", "Gold", "2026-05-01", "2026-07-31", 800)
+  a = trial("a", "Gold", "2026-05-01", "2026-07-31", 500)
+  with_tool(() => {
+    shown = shown_for([b, a], "--on 2026-06-01")
+    expect shown == shown_for([a, b], "--on 2026-06-01")
+    expect shown.starts_with("m is Gold on 2026-06-01: lent by trial a\n")
+    expect shown.lines()[3..9] == [
+      "  Claims:",
+      "    Gold from 2026-05-01 through 2026-07-31: lent by trial a",
+      "    Gold from 2026-05-01 through 2026-07-31: lent by trial b",
+      "  To keep Gold, and not drop to Member on 2026-08-01:",
+      "    spend 500.00 more by 2026-07-31 (target of trial a)",
+      "    or spend 800.00 more by 2026-07-31 (target of trial b)",
+    ]
   })
 }
 

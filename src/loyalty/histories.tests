@@ -116,3 +116,24 @@ pub fn History.recorded_by(self, today: Day) -> Member {
 
   person
 }
+
+// The same member as `recorded` gives, with each kind of activity recorded in a random order.
+pub fn History.recorded_shuffled(self, edit rng: Rng) -> Member {
+  var person = Member.new(Program.new(@terms))
+  for id in shuffled_ids(edit rng, @offers.size) { person.offer_trial("{id}", @offers[id]) }
+  for id in shuffled_ids(edit rng, @purchases.size) {
+    person.purchase("{id}", Purchase { date: @purchases[id].date, amount: @purchases[id].amount })
+  }
+
+  for id in shuffled_ids(edit rng, @purchases.size) {
+    if @purchases[id].refunded is some(date) { person.refund("{id}", date) }
+  }
+
+  person
+}
+
+fn shuffled_ids(edit rng: Rng, count: Size) -> List<Int> {
+  var ids = List.filled_by(count, id => id)
+  rng.shuffle(edit ids)
+  ids
+}

@@ -48,6 +48,17 @@ test "without a refund, an earned tier falls one level at most, and only as a ye
   }
 }
 
+test "the order of recording never changes a standing" (seed: u64) {
+  var history = History.new(seed), rng = random.new(~seed)
+
+  // Each offer gets a twin, so that trials tie.
+  history.offers = history.offers + history.offers
+  (person, shuffled) = (history.recorded(), history.recorded_shuffled(edit rng))
+  for date in history.days {
+    expect Standing.new(shuffled, date) == Standing.new(person, date)
+  }
+}
+
 // Spending takes at least one visit, even if the credit has none.
 fn purchases_worth(more: Credit, date: Day) -> List<Purchase> {
   List.filled_by(max(more.visits, 1), at => Purchase {

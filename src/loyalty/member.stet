@@ -69,6 +69,10 @@ pub fn Member.offer_trial(edit self, id: Str, take offer: Offer) fails OfferErro
   @trials[id] = Trial.new(@program, offer)
 }
 
+// Returns the trials' ids in byte order. Where trials tie, this decides between them, so that the
+// order in which they were recorded never shows.
+internal fn Member.trial_ids(self) -> List<Text> { @trials.keys().sorted() }
+
 // Returns every claim that has started by `today`, oldest first, including those that have ended.
 pub fn Member.claims(self, today: Day) -> List<Claim> {
   claim every year in 0..@program.calendar().year_of(today) {
@@ -199,8 +203,8 @@ fn Member.prizes(self, timeline: Timeline) -> List<Claim> {
   claim rules.lists_prizes(result, self, timeline.today)
 
   var found = List<Claim>()
-  for id, trial in @trials {
-    if trial.prize(id, timeline, @program.calendar()) is some(prize) { found.push(prize) }
+  for id in @trial_ids() {
+    if @trials[id].prize(id, timeline, @program.calendar()) is some(prize) { found.push(prize) }
   }
 
   found
@@ -213,7 +217,8 @@ fn Member.loans(self, timeline: Timeline, today: Day) -> List<Claim> {
   claim rules.lists_loans(result, self, today)
 
   var found = List<Claim>()
-  for id, trial in @trials {
+  for id in @trial_ids() {
+    trial = @trials[id]
     if trial.offer.starts <= today { found.push(trial.loan(id, timeline)) }
   }
 

@@ -179,7 +179,8 @@ fn trial_routes(member: Member, tier: Tier, needed_on: Date, today: Day) -> List
   claim lists_trials(result, tier, needed_on, member, today)
 
   var routes = List<Route>()
-  for id, trial in member.trials {
+  for id in member.trial_ids() {
+    trial = member.trials[id]
     if trial.tier != tier or not trial.period().has(today) { continue }
     if trial.prize_ends(member.program.calendar()) < needed_on { continue }
     shortfall = member.ledger.credit(trial.period(), today).shortfall(trial.offer.target)

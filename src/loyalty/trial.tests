@@ -1,6 +1,8 @@
+import ./claims { Basis }
 import ./credit { Amount }
 import ./fixtures { day, member_with, platinum_offer, standing_on, tier_on }
 import ./member { Member }
+import ./routes { Way }
 
 fn on_winter_trial(purchases: [(Str, Amount)]) -> Member {
   var member = member_with(purchases)
@@ -64,4 +66,29 @@ test "an offer needs a new id, a tier above the base and at least one day" {
   ) fails :ends_before_start
   member.offer_trial("june", offer)
   expect tier_on(member, "2026-06-01") == "Platinum"
+}
+
+test "trials that tie go by the byte order of their ids, whether they're lent or won" {
+  var member = member_with([("2026-03-10", 40), ("2026-03-11", 40)])
+  for id in ["b", "a9", "a10", "Z"] {
+    member.offer_trial(id, platinum_offer("2026-03-01", "2026-05-31"))
+  }
+
+  ids = ["Z", "a10", "a9", "b"]
+  lent = standing_on(member, "2026-03-10")
+  expect lent.held_by?.basis == :trial("Z")
+  expect (lent.renewal?.routes else [])[..4].map(route => route.way) == ids.map(id => Way.trial(id))
+
+  won = standing_on(member, "2026-03-11")
+  expect won.held_by?.basis == :won_trial("Z")
+  expect won.claims[..4].map(each => each.basis) == ids.map(id => Basis.trial(id))
+  expect won.claims[4..].map(each => each.basis) == ids.map(id => Basis.won_trial(id))
+}
+
+test "an older trial comes before one with an earlier id" {
+  var member = on_winter_trial([])
+  member.offer_trial("advent", platinum_offer("2025-12-02", "2026-02-28"))
+  standing = standing_on(member, "2026-01-01")
+  expect standing.held_by?.basis == :trial("winter")
+  expect standing.claims.map(each => each.basis) == [:trial("winter"), :trial("advent")]
 }
