@@ -69,3 +69,8 @@ pub fn strongest(claims: [Claim], date: Date) -> Claim? {
 
   leader
 }
+
+// Returns the claim that decides the member's earned tier on a date, which leaves loans out.
+pub fn strongest_earned(claims: [Claim], date: Date) -> Claim? {
+  strongest(claims.filter(each => each.is_earned() and each.holds_on(date)), date)
+}

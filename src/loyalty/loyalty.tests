@@ -1,5 +1,5 @@
 // Tries the whole library on generated histories, against the rules in NOTES.md.
-import random
+import random { Rng }
 import ./fixtures { worth }
 import ./histories { History, busy_days, shifted }
 
@@ -129,7 +129,8 @@ test "a route earns the tier that it names, in the way that it names" (seed: u64
   for today in history.days {
     person = history.recorded_by(today)
     now = Standing.new(person, today)
-    for route in (now.renewal?.routes else []) + now.upgrades {
+    renewals = (now.renewal?.routes else []) + (now.earned_renewal?.routes else [])
+    for route in renewals + now.upgrades {
       buyer = after_buying(person, purchases_worth(route.shortfall, route.opens))
       expect Standing.new(buyer, route.opens).claims.any(each => {
         each.starts == route.opens
@@ -141,6 +142,13 @@ test "a route earns the tier that it names, in the way that it names" (seed: u64
 }
 
 // These purchases owe nothing to the routes, so they can find one that's missing.
+fn random_purchases(edit rng: Rng, dates: [Day]) -> List<Purchase> {
+  List.filled_by(rng.between(1, 8), _ => Purchase {
+    date: dates[rng.below(dates.size)],
+    amount: Money(50 * rng.below(7)),
+  })
+}
+
 test "any purchases keep the tier exactly when they complete a renewal's route" (seed: u64) {
   history = History.new(seed)
   var rng = random.new(~seed)
@@ -150,12 +158,44 @@ test "any purchases keep the tier exactly when they complete a renewal's route" 
     due = now.renewal else continue
     dates = history.days.filter(date => today <= date < due.falls_on)
     for _ in 0..8 {
-      more = List.filled_by(rng.between(1, 8), _ => Purchase {
-        date: dates[rng.below(dates.size)],
-        amount: Money(50 * rng.below(7)),
-      })
-
+      more = random_purchases(edit rng, dates)
       is_kept = level_on(after_buying(person, more), due.falls_on) >= now.tier.level
+      expect is_kept == due.routes.any(route => completes(more, route))
+    }
+  }
+}
+
+test "any purchases keep the earned tier exactly when they complete one of its routes" (seed: u64) {
+  history = History.new(seed)
+  var rng = random.new(~seed)
+  for today in history.days {
+    person = history.recorded_by(today)
+    now = Standing.new(person, today)
+    due = now.earned_renewal else continue
+    ends = shifted(due.falls_on, -1)
+    expect Standing.new(person, ends).earned_tier == now.earned_tier
+    expect Standing.new(person, due.falls_on).earned_tier == due.falls_to
+    expect due.falls_to.level < now.earned_tier.level
+    expect due.routes.all(
+      route => route.closes is some(last) and today <= route.opens <= last <= ends
+    )
+    expect due.routes.all(route => route.shortfall != Credit {})
+
+    // The loan's own routes are tried too, since winning a trial may or may not be enough.
+    var tries = List<List<Purchase>>()
+    for route in due.routes + (now.renewal?.routes else []) + now.upgrades {
+      for date in [min(route.opens, ends), min(route.closes else ends, ends)] {
+        for credit in near_misses(route.shortfall) + [route.shortfall] {
+          tries.push(purchases_worth(credit, date))
+        }
+      }
+    }
+
+    dates = history.days.filter(date => today <= date <= ends)
+    for _ in 0..8 { tries.push(random_purchases(edit rng, dates)) }
+    for more in tries {
+      then = Standing.new(after_buying(person, more), due.falls_on)
+      is_kept = then.earned_tier.level >= now.earned_tier.level
       expect is_kept == due.routes.any(route => completes(more, route))
     }
   }

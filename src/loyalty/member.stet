@@ -2,7 +2,7 @@
 // out afresh for each date, so that a late refund or a late record needs nothing undone.
 import time { Date }
 import ./calendar { Day, Year, all_time }
-import ./claims { Claim, strongest }
+import ./claims { Claim, strongest, strongest_earned }
 import ./entitlement { claims_match, is_entitled }
 import ./ledger { Ledger, LedgerError, Purchase }
 import ./program { Program, Tier }
@@ -99,6 +99,12 @@ internal fn Member.tier_if_idle(self, today: Day, later: Date) -> Tier {
   claims = @claims_through(@program.calendar().year_of(later), today)
   proof claims_match(claims, self, today, later)
   strongest(claims, later)?.tier else @program.tier(0)
+}
+
+// Returns the earned tier that the member will have then, whatever is on loan.
+internal fn Member.earned_tier_if_idle(self, today: Day, later: Date) -> Tier {
+  claims = @claims_through(@program.calendar().year_of(later), today)
+  strongest_earned(claims, later)?.tier else @program.tier(0)
 }
 
 // Returns the claims from what has happened by `today`, with soft landings up to `last_year`.

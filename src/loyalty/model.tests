@@ -41,7 +41,7 @@ fn History.has_met(self, target: Target, today: Date, counts: fn(Date) -> Bool) 
 }
 
 // This has no claims. It carries one earned level from each year to the next.
-fn History.model_level(self, today: Date) -> Int {
+fn History.model_earned_level(self, today: Date) -> Int {
   var carried = 0, earned = 0
   for year in @year_of(@days[0])..=@year_of(today) {
     var qualified = 0
@@ -61,22 +61,40 @@ fn History.model_level(self, today: Date) -> Int {
     carried = max(qualified, earned - 1)
   }
 
-  var level = earned
   for at, tier in @terms.tiers {
     is_for_life = tier.lifetime is some(target) and @has_met(target, today, _ => true)
+
+    // A trial that's won early is earned at once, though its offer's year hasn't come.
+    has_won_early = @offers.any(offer => {
+      offer.tier == tier.name
+        and today <= offer.ends
+        and @has_met(offer.target, today, date => offer.starts <= date)
+    })
+
+    if is_for_life or has_won_early { earned = max(earned, at + 1) }
+  }
+
+  earned
+}
+
+fn History.model_level(self, today: Date) -> Int {
+  var level = @model_earned_level(today)
+  for at, tier in @terms.tiers {
     is_offered =
       @offers.any(offer => offer.tier == tier.name and offer.starts <= today <= offer.ends)
-    if is_for_life or is_offered { level = max(level, at + 1) }
+    if is_offered { level = max(level, at + 1) }
   }
 
   level
 }
 
-test "the tier matches a plain model" (seed: u64) {
+test "the tier and the earned tier match a plain model" (seed: u64) {
   history = History.new(seed)
   person = history.recorded()
   for date in history.watched_days() {
-    expect Standing.new(person, date).tier == history.tier(history.model_level(date))
+    now = Standing.new(person, date)
+    expect now.tier == history.tier(history.model_level(date))
+    expect now.earned_tier == history.tier(history.model_earned_level(date))
   }
 }
 
@@ -161,6 +179,10 @@ test "each claim, its dates, the basis and the credit match a plain model" (seed
     held = expected.filter(each => covers(each, today))
     expect now.held_by.map(best => rank(best)) == held.map(rank).max()
     expect (now.renewal is none) == (now.held_by?.ends is none)
+
+    earned = earned_level(held, _ => true)
+    is_for_life = earned == earned_level(held, each => each.ends is none)
+    expect (now.earned_renewal is none) == (earned == now.tier.level or earned == 0 or is_for_life)
 
     year = history.year_of(today)
     expect (now.year.first, now.year.last) == (history.first_day(year), history.last_day(year))

@@ -53,10 +53,33 @@ pub fn renewal(member: Member, tier: Tier, ends: Date, today: Day) -> Renewal {
     }
   }
 
-  falls_on = ends.plus_days(1) else panic("a claim ends before the last date")
+  falls_on = day_after(ends)
+  routes = renewal_routes(member, tier, ends, falls_on, today)
+  Renewal { routes, falls_to: member.tier_if_idle(today, falls_on), falls_on }
+}
 
+// Returns what it takes to keep the member's earned tier, whatever is on loan.
+pub fn earned_renewal(member: Member, tier: Tier, ends: Date, today: Day) -> Renewal {
+  falls_on = day_after(ends)
+  routes = renewal_routes(member, tier, ends, falls_on, today)
+  Renewal { routes, falls_to: member.earned_tier_if_idle(today, falls_on), falls_on }
+}
+
+fn day_after(ends: Date) -> Date {
+  ends.plus_days(1) else panic("a claim ends before the last date")
+}
+
+// Returns each way to earn, by `ends`, something that leaves at least this tier on `falls_on`.
+fn renewal_routes(
+  member: Member,
+  tier: Tier,
+  ends: Date,
+  falls_on: Date,
+  today: Day,
+) -> List<Route> {
   var routes = trial_routes(member, tier, falls_on, today)
   routes += yearly_renewals(member, tier, ends, falls_on, today)
+  routes.sort_by(route => route.tier.level)
   if lifetime_renewal(member, tier, today) is some(route) { routes.push(route) }
 
   prove every date: Date { (date < falls_on) == (date <= ends) }
@@ -64,9 +87,7 @@ pub fn renewal(member: Member, tier: Tier, ends: Date, today: Day) -> Renewal {
 
   // Credit that came later would only win the tier back, after a gap.
   proof closing_changes_nothing(routes, ends)
-  routes = routes.map(route => route.closing_by(ends))
-
-  Renewal { routes, falls_to: member.tier_if_idle(today, falls_on), falls_on }
+  routes.map(route => route.closing_by(ends))
 }
 
 // Returns the routes to each tier above the member's current one, lowest first. An open trial is
@@ -173,18 +194,25 @@ fn lifetime_route(member: Member, tier: Tier, today: Day) -> Route? {
   Route { tier, way: :lifetime, shortfall, opens: today, closes: none }
 }
 
-// Returns a route for each open trial of this tier that, if won, would still hold on `needed_on`.
+// Returns a route for each open trial that, if won, would leave at least this tier on `needed_on`.
 fn trial_routes(member: Member, tier: Tier, needed_on: Date, today: Day) -> List<Route> {
   claim every route in result { is_trial_renewal(route, tier, needed_on, member, today) }
   claim lists_trials(result, tier, needed_on, member, today)
 
+  calendar = member.program.calendar()
   var routes = List<Route>()
   for id in member.trial_ids() {
     trial = member.trials[id]
-    if trial.tier != tier or not trial.period().has(today) { continue }
-    if trial.prize_ends(member.program.calendar()) < needed_on { continue }
+    if not trial.period().has(today) { continue }
+    if trial.prize_level(calendar, calendar.year_of(needed_on)) < tier.level { continue }
     shortfall = member.ledger.credit(trial.period(), today).shortfall(trial.offer.target)
-    routes.push(Route { tier, way: :trial(id), shortfall, opens: today, closes: trial.offer.ends })
+    routes.push(Route {
+      tier: trial.tier,
+      way: :trial(id),
+      shortfall,
+      opens: today,
+      closes: trial.offer.ends,
+    })
   }
 
   routes

@@ -1,6 +1,7 @@
 import ./fixtures { day, member_with, platinum_offer, standing_on, worth }
 import ./ledger { Purchase }
 import ./program { Program, Terms, TierTerms }
+import ./trial { Offer }
 
 fn Route.summary(self) -> Text {
   closes = if @closes is some(date) { "{date}" } else { "" }
@@ -69,6 +70,42 @@ test "a tier that was earned this year is also kept by the soft landing from the
 
   member.purchase("gum", Purchase { date: day("2026-12-31"), amount: 10 })
   expect standing_on(member, "2028-01-01").tier.name == "Silver"
+}
+
+fn earned_renewal_on(member: Member, date: Str) -> Renewal {
+  standing_on(member, date).earned_renewal else panic("a loan is above an earned tier that ends")
+}
+
+test "a loan that outlasts the earned tier neither keeps it nor breaks its fall" {
+  var member = member_with([("2025-03-01", 150), ("2025-04-01", 150)])
+  member.offer_trial("winter", platinum_offer("2026-11-01", "2027-01-31"))
+  due = earned_renewal_on(member, "2026-12-01")
+  expect (due.falls_to.name, due.falls_on) == ("Silver", day("2027-01-01"))
+  expect due.routes.map(route => route.summary()) == [
+    "Gold 300.00/2 2026-12-01..2026-12-31",
+    "Platinum 80.00/2 2026-12-01..2026-12-31",
+    "Gold 3700.00/4 2026-12-01..2026-12-31",
+  ]
+}
+
+test "a trial is a route to the earned tier only if its prize or a soft landing would keep that" {
+  var member = member_with([("2026-02-01", 150), ("2026-03-01", 150)])
+  summer = platinum_offer("2026-05-01", "2026-07-31")
+  member.offer_trial("higher", summer)
+  member.offer_trial("over", platinum_offer("2026-05-01", "2026-05-31"))
+  member.offer_trial("same", Offer { ..summer, tier: "Gold" })
+  member.offer_trial("same, longer", Offer { ..summer, tier: "Gold", ends: day("2027-01-01") })
+  member.offer_trial("lower", Offer { ..summer, tier: "Silver", ends: day("2029-01-01") })
+  expect earned_renewal_on(member, "2026-06-01").routes.map(route => route.way)
+    == [:trial("same, longer"), :yearly, :trial("higher"), :yearly, :lifetime]
+}
+
+test "a loan of the earned tier itself brings no second renewal" {
+  var member = member_with([("2025-03-01", 450), ("2025-04-01", 450)])
+  member.offer_trial("winter", platinum_offer("2026-11-01", "2027-01-31"))
+  standing = standing_on(member, "2026-12-01")
+  expect standing.held_by?.basis == :trial("winter")
+  expect standing.earned_tier.name == "Platinum" and standing.earned_renewal is none
 }
 
 test "the base tier and lifetime status need no renewal" {

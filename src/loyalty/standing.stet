@@ -2,7 +2,7 @@
 import json { Json }
 import time { Date }
 import ./calendar { Day, Period, all_time }
-import ./claims { Claim, strongest }
+import ./claims { Claim, strongest, strongest_earned }
 import ./credit { Credit }
 import ./entitlement { claims_match, has_earned, is_entitled, strongest_runs_out }
 import ./future { are_exact_upgrades, is_exact_renewal }
@@ -15,8 +15,10 @@ import ./rules
 pub data Standing is Json {
   date: Date,
   tier: Tier,
-  held_by: Claim?,    // the claim that decides the tier, or none for the base tier
-  renewal: Renewal?,  // none if the tier never ends
+  held_by: Claim?,           // the claim that decides the tier, or none for the base tier
+  renewal: Renewal?,         // none if the tier never ends
+  earned_tier: Tier,         // the tier that the member would have without loans
+  earned_renewal: Renewal?,  // none unless a loan is above the earned tier, and that tier ends
   upgrades: List<Route>,
   year: Period,  // the current qualifying year
   year_credit: Credit,
@@ -108,6 +110,8 @@ pub fn Standing.new(member: Member, today: Day) -> Standing {
   proof claims_match(claims, member, today, today)
   held_by = strongest(claims, today)
   tier = held_by?.tier else member.program.tier(0)
+  earned_by = strongest_earned(claims, today)
+  earned_tier = earned_by?.tier else member.program.tier(0)
   calendar = member.program.calendar()
   year = calendar.period(calendar.year_of(today))
   Standing {
@@ -117,6 +121,12 @@ pub fn Standing.new(member: Member, today: Day) -> Standing {
     renewal: if held_by?.ends is some(ends) {
       proof strongest_runs_out(tier.level, ends, claims, member, today)
       routes.renewal(member, tier, ends, today)
+    } else {
+      none
+    },
+    earned_tier,
+    earned_renewal: if earned_tier.level < tier.level and earned_by?.ends is some(ends) {
+      routes.earned_renewal(member, earned_tier, ends, today)
     } else {
       none
     },

@@ -1,6 +1,6 @@
 // Trial offers, which lend a tier until a target is met or the offer runs out.
 import time { Date }
-import ./calendar { Calendar, Day, Period }
+import ./calendar { Calendar, Day, Period, Year }
 import ./claims { Claim }
 import ./credit { Target }
 import ./ledger { Ledger }
@@ -90,6 +90,11 @@ pub fn Trial.prize(self, id: Str, timeline: Timeline, calendar: Calendar) -> Cla
 }
 
 // This counts from the offer's last day, so that winning early never shortens the claim.
-pub fn Trial.prize_ends(self, calendar: Calendar) -> Date {
+fn Trial.prize_ends(self, calendar: Calendar) -> Date {
   calendar.last_day(calendar.year_of(@offer.ends) + 1)
+}
+
+// Returns the level that winning leaves in a year. Once the prize has ended, each review takes one.
+pub fn Trial.prize_level(self, calendar: Calendar, year: Year) -> Int {
+  @tier.level - max(0, year - calendar.year_of(@prize_ends(calendar)))
 }
