@@ -18,6 +18,10 @@ fn refusal(exit_code: u8, message: Str) -> CommandResult {
   CommandResult { exit_code, stderr: "loyalty: {message}\n" }
 }
 
+fn purchase(id: Str, date: Str, amount: Int) -> Text {
+  `{"type":"purchase","member":"m",` + "\"id\":\"{id}\",\"date\":\"{date}\",\"amount\":{amount}}"
+}
+
 fn trial(id: Str, tier: Str, starts: Str, ends: Str, spend: Int) -> Text {
   `{"type":"trial","member":"m",`
     + "\"id\":\"{id}\",\"tier\":\"{tier}\",\"starts\":\"{starts}\",\"ends\":\"{ends}\","
@@ -96,6 +100,65 @@ test "two like trials go by their ids, in either order of lines" with scenarios 
       "    spend 500.00 more by 2026-07-31 (target of trial a)",
       "    or spend 800.00 more by 2026-07-31 (target of trial b)",
     ]
+  })
+}
+
+test "under a higher trial, the earned tier's renewal follows the loan's" with scenarios {
+  dee = [
+    purchase("d1", "2025-03-01", 600),
+    purchase("d2", "2025-09-01", 400),
+    purchase("d3", "2026-02-01", 500),
+    purchase("d4", "2026-06-01", 490),
+    trial("winter", "Platinum", "2026-11-01", "2027-01-31", 800),
+  ]
+
+  with_tool(() => {
+    expect shown_for(dee, "--on 2026-12-30").lines().last_items(7) == [
+      "  To keep Platinum, and not drop to Silver on 2027-02-01:",
+      "    spend 800.00 more by 2027-01-31 (target of trial winter)",
+      "    or spend 2,010.00 more and make 1 more visit by 2026-12-31 (yearly threshold)",
+      "    or spend 3,000.00 more and make 3 more visits by 2027-01-31 (yearly threshold, counting from 2027-01-01)",
+      "  To keep Gold as the earned tier, and not drop to Silver on 2027-01-01:",
+      "    spend 10.00 more by 2026-12-31 (yearly threshold)",
+      "    or spend 800.00 more by 2026-12-31 (target of trial winter), which earns Platinum",
+    ]
+
+    expect shown_for(dee, "--on 2026-12-30 --json").contains(
+      `"earned_tier":{"level":2,"name":"Gold"},"earned_renewal":{"routes":[{"tier":{"level":2,`
+    )
+    before = shown_for(dee, "--on 2026-10-30 --json")
+    expect before.contains(`"earned_tier":{"level":2,"name":"Gold"}`)
+    expect not before.contains("earned_renewal")
+    expect not shown_for(dee, "--on 2026-10-30").contains("earned tier")
+  })
+}
+
+test "a won trial's soft landing is a way to keep the earned tier" with scenarios {
+  dan = [
+    purchase("d1", "2026-02-01", 600),
+    purchase("d2", "2026-03-01", 400),
+    trial("summer", "Platinum", "2026-05-01", "2026-07-31", 800),
+  ]
+
+  with_tool(() => {
+    expect shown_for(dan, "--on 2026-06-01").lines().last_items(4) == [
+      "  To keep Gold as the earned tier, and not drop to Silver on 2028-01-01:",
+      "    spend 1,000.00 more and make 2 more visits by 2027-12-31 (yearly threshold, counting from 2027-01-01)",
+      "    or spend 800.00 more by 2026-07-31 (target of trial summer), which earns Platinum",
+      "    or spend 2,000.00 more and make 1 more visit by 2026-12-31 (yearly threshold), which earns Platinum",
+    ]
+  })
+}
+
+test "an earned tier that's the base, or held for life, has no renewal" with scenarios {
+  (name, date, tier, earned) =
+    each(("bob", "2026-05-05", "Platinum", "Member"), ("cho", "2026-06-01", "Gold", "Silver"))
+  offer = trial("t", "Gold", "2026-05-01", "2026-07-31", 800).replace(`"m"`, `"cho"`)
+  with_tool(() => {
+    shown = shown_for([demo_activity.utf8_lossy(), offer], "--on {date} --member {name} --json")
+    standing = json.decode_strict<MemberStanding>(shown).standing
+    expect (standing.tier.name, standing.earned_tier.name) == (tier, earned)
+    expect standing.earned_renewal is none
   })
 }
 

@@ -1,6 +1,6 @@
 // Puts a standing into words that a member can read.
 import printf
-import ./loyalty/loyalty { Basis, Claim, Credit, Route, Standing }
+import ./loyalty/loyalty { Basis, Claim, Credit, Renewal, Route, Standing, Tier }
 
 pub fn describe(name: Str, standing: Standing, shows_ended: Bool) -> Text {
   lines = summary_lines(name, standing) + claim_lines(standing, shows_ended) + route_lines(standing)
@@ -35,10 +35,20 @@ fn route_lines(standing: Standing) -> List<Text> {
     standing.upgrades.map(route => "{route.tier.name}: {route_line(route, standing)}"),
   )
   due = standing.renewal else return ["  {standing.tier.name} needs no renewal."] + upgrades
-  title = "To keep {standing.tier.name}, and not drop to {due.falls_to.name} on {due.falls_on}"
-  var choices = due.routes.map(route => renewal_line(route, standing))
+  var lines = renewal_lines(standing.tier.name, standing.tier, due, standing)
+  if standing.earned_renewal is some(earned_due) {
+    earned = standing.earned_tier
+    lines += renewal_lines("{earned.name} as the earned tier", earned, earned_due, standing)
+  }
+
+  lines + upgrades
+}
+
+fn renewal_lines(goal: Str, kept: Tier, due: Renewal, standing: Standing) -> List<Text> {
+  title = "To keep {goal}, and not drop to {due.falls_to.name} on {due.falls_on}"
+  var choices = due.routes.map(route => renewal_line(route, kept, standing))
   for edit choice in choices[1..] { choice = "or {choice}" }
-  section(title, choices) + upgrades
+  section(title, choices)
 }
 
 fn section(title: Str, items: [Text]) -> List<Text> {
@@ -61,9 +71,9 @@ fn reason(basis: Basis) -> Text {
   }
 }
 
-fn renewal_line(route: Route, standing: Standing) -> Text {
+fn renewal_line(route: Route, kept: Tier, standing: Standing) -> Text {
   line = route_line(route, standing)
-  if route.tier == standing.tier { line } else { "{line}, which earns {route.tier.name}" }
+  if route.tier == kept { line } else { "{line}, which earns {route.tier.name}" }
 }
 
 fn route_line(route: Route, standing: Standing) -> Text {
