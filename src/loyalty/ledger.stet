@@ -12,6 +12,12 @@ fn Entry.counts_on(self, today: Date) -> Bool {
   @purchase.date <= today and not (@refunded is some(refunded) and refunded <= today)
 }
 
+// A purchase that's refunded on its own day never counts.
+fn Entry.ever_counts(self) -> Bool { @refunded != @purchase.date }
+
+// A purchase, under the day on which it starts to count, or the day on which it stops.
+pub data Posting { day: Day, purchase: Purchase }
+
 pub table LedgerError    | message: Str {
   repeated_purchase      | "the member already has a purchase with this id"
   total_too_large        | "the member's purchases add up to more than can be counted"
@@ -228,4 +234,28 @@ pub fn Ledger.kept_purchases(self, today: Date) -> List<Purchase> {
   claim @adds_up_to(result, today)
 
   @entries.values().filter(entry => entry.counts_on(today)).map(entry => entry.purchase)
+}
+
+// Returns each purchase that ever counts, under its own date.
+pub fn Ledger.purchase_postings(self) -> List<Posting> {
+  counted = @entries.values().filter(entry => entry.ever_counts())
+  counted.map(entry => Posting { day: entry.purchase.date, purchase: entry.purchase })
+}
+
+// Returns those of them that have a refund, under the refund's date.
+pub fn Ledger.refund_postings(self) -> List<Posting> {
+  counted = @entries.values().filter(entry => entry.ever_counts())
+  counted.filter_map(entry => Posting { day: try entry.refunded, purchase: entry.purchase })
+}
+
+// Returns the ids of the purchases that stopped counting, for each day up to `today` that has any.
+pub fn Ledger.refunds_by_day(self, today: Date) -> Map<Day, List<Text>> {
+  var found = Map<Day, List<Text>>()
+  for id, entry in @entries {
+    if entry.refunded is some(date) and date <= today and entry.ever_counts() {
+      found.get_or_insert(date, []).push(id)
+    }
+  }
+
+  found
 }

@@ -9,6 +9,7 @@ import ./calendar
 import ./claims
 import ./credit
 import ./ledger
+import ./losses
 import ./member
 import ./program
 import ./routes
@@ -36,6 +37,7 @@ pub type Basis = claims.Basis
 pub type Renewal = routes.Renewal
 pub type Route = routes.Route
 pub type Way = routes.Way
+pub type RefundLoss = losses.RefundLoss
 
 // Plain values
 pub type Name = program.Name

@@ -5,7 +5,7 @@ import ./histories { History, busy_days, shifted }
 
 fn level_on(person: Member, date: Day) -> Int { Standing.new(person, date).tier.level }
 
-test "another purchase never lowers the tier, and its refund leaves no trace" (
+test "another purchase never lowers the tier, and its refund leaves no trace but in the losses" (
   seed: u64,
   cents: u16,
   when: u8,
@@ -21,8 +21,16 @@ test "another purchase never lowers the tier, and its refund leaves no trace" (
 
   for date in history.days {
     expect level_on(buyer, date) >= level_on(plain, date)
-    expect Standing.new(returner, date)
-      == Standing.new(if date < refunded { buyer } else { plain }, date)
+    now = Standing.new(returner, date)
+    expected = Standing.new(if date < refunded { buyer } else { plain }, date)
+    if date < refunded or bought == refunded {
+      expect now == expected
+    } else {
+      // Only the days on which the purchase counted, and that of its refund, can differ.
+      expect Standing { ..now, refund_losses: expected.refund_losses } == expected
+      expect now.refund_losses.filter(loss => not (bought <= loss.date <= refunded))
+        == expected.refund_losses.filter(loss => not (bought <= loss.date <= refunded))
+    }
   }
 }
 

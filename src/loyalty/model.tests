@@ -4,6 +4,7 @@ import time { Date }
 import ./claims { Claim }
 import ./credit { Credit, Money, Target }
 import ./histories { History, shifted }
+import ./losses { RefundLoss }
 import ./program { Tier }
 import ./standing { Standing }
 
@@ -95,6 +96,31 @@ test "the tier and the earned tier match a plain model" (seed: u64) {
     now = Standing.new(person, date)
     expect now.tier == history.tier(history.model_level(date))
     expect now.earned_tier == history.tier(history.model_earned_level(date))
+  }
+}
+
+fn History.model_loss(self, date: Date) -> RefundLoss? {
+  var unrefunded = copy self, purchases = List<Text>()
+  for id, edit bought in unrefunded.purchases {
+    if bought.refunded == date and bought.date < date {
+      bought.refunded = none
+      purchases.push("{id}")
+    }
+  }
+
+  (from, to) = (unrefunded.model_level(date), @model_level(date))
+  if to >= from { return none }
+  RefundLoss { date, purchases: purchases.sorted(), from: @tier(from), to: @tier(to) }
+}
+
+test "the losses match a plain model, and later activity never changes one" (seed: u64) {
+  history = History.new(seed)
+  person = history.recorded()
+  var expected = List<RefundLoss>()
+  for today in history.watched_days() {
+    if history.model_loss(today) is some(loss) { expected.push(loss) }
+    expect Standing.new(person, today).refund_losses == expected
+    expect Standing.new(history.recorded_by(today), today).refund_losses == expected
   }
 }
 

@@ -6,6 +6,7 @@ import ./claims { Claim, strongest, strongest_earned }
 import ./credit { Credit }
 import ./entitlement { claims_match, has_earned, is_entitled, strongest_runs_out }
 import ./future { are_exact_upgrades, is_exact_renewal }
+import ./losses { RefundLoss, refund_losses }
 import ./member { Member }
 import ./program { Tier }
 import ./review
@@ -24,6 +25,7 @@ pub data Standing is Json {
   year_credit: Credit,
   lifetime_credit: Credit,
   claims: List<Claim>,  // every claim so far, oldest first, including those that have ended
+  refund_losses: List<RefundLoss>,  // every day so far on which refunds lowered the tier
 }
 
 // Anything that's dated after `today` is left out, so a past date gives the standing as it was.
@@ -135,5 +137,6 @@ pub fn Standing.new(member: Member, today: Day) -> Standing {
     year_credit: member.ledger.credit(year, today),
     lifetime_credit: member.ledger.credit(all_time, today),
     claims,
+    refund_losses: refund_losses(member, today),
   }
 }
