@@ -16,7 +16,7 @@ data Options {
   activity: cli.FileOrDash,  // purchases, refunds and trials, as lines of JSON
   on: Day?,                  // the day to report on (default: today in UTC)
   member: Text?,             // show only this member
-  history: Bool,             // also list the claims that have ended
+  history: Bool,             // also list the claims that have ended, and older losses to refunds
   as_json: Bool,             // print each whole standing as a line of JSON
 }
 

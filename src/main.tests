@@ -22,6 +22,10 @@ fn purchase(id: Str, date: Str, amount: Int) -> Text {
   `{"type":"purchase","member":"m",` + "\"id\":\"{id}\",\"date\":\"{date}\",\"amount\":{amount}}"
 }
 
+fn refund(id: Str, date: Str) -> Text {
+  `{"type":"refund","member":"m",` + "\"purchase\":\"{id}\",\"date\":\"{date}\"}"
+}
+
 fn trial(id: Str, tier: Str, starts: Str, ends: Str, spend: Int) -> Text {
   `{"type":"trial","member":"m",`
     + "\"id\":\"{id}\",\"tier\":\"{tier}\",\"starts\":\"{starts}\",\"ends\":\"{ends}\","
@@ -159,6 +163,55 @@ test "an earned tier that's the base, or held for life, has no renewal" with sce
     standing = json.decode_strict<MemberStanding>(shown).standing
     expect (standing.tier.name, standing.earned_tier.name) == (tier, earned)
     expect standing.earned_renewal is none
+  })
+}
+
+// Eve earns Gold with two purchases.
+fn eve_with(refunds: [Text]) -> List<Text> {
+  [purchase("e1", "2026-02-01", 600), purchase("e2", "2026-03-01", 500)] + refunds
+}
+
+test "a refund that cost a tier is told of, after the claims" with scenarios {
+  eve = eve_with([refund("e2", "2026-04-10")])
+  lost = "  Lost to refunds:\n    2026-04-10: Silver in place of Gold, after the refund of e2\n"
+  with_tool(() => {
+    for date in ["2026-04-10", "2027-12-31"] {
+      expect shown_for(eve, "--on {date}")
+        .contains("in qualifying year 2026\n{lost}  To keep Silver")
+    }
+
+    for options in ["2026-04-09", "2026-04-09 --history", "2028-01-01"] {
+      expect not shown_for(eve, "--on {options}").contains("refund")
+    }
+
+    expect shown_for(eve, "--on 2028-01-01 --history").contains(
+      "  Ended claims:\n    Silver from 2026-02-01 through 2027-12-31: "
+        + "met the threshold in qualifying year 2026\n{lost}"
+    )
+    expect shown_for(eve, "--on 2028-01-01 --json").contains(
+      `"refund_losses":[{"date":"2026-04-10","purchases":["e2"],`
+        + `"from":{"level":2,"name":"Gold"},"to":{"level":1,"name":"Silver"}}]`
+    )
+  })
+}
+
+test "two refunds on one day are one loss" with scenarios {
+  eve = eve_with([refund("e2", "2026-04-10"), refund("e1", "2026-04-10")])
+  with_tool(() => {
+    expect shown_for(eve, "--on 2026-04-10").lines()[3..6] == [
+      "  Lost to refunds:",
+      "    2026-04-10: Member in place of Gold, after the refund of e1, e2",
+      "  Member needs no renewal.",
+    ]
+  })
+}
+
+test "a refund on the purchase's own day, or one that leaves the tier, is no loss" with scenarios {
+  with_tool(() => {
+    expect shown_for(eve_with([refund("e2", "2026-03-01")]), "--on 2026-06-01 --json")
+      .contains(`"refund_losses":[]`)
+    expect run_command("terms activity --on 2026-06-01 --member ann --json").stdout
+      .contains(`"refund_losses":[]`)
   })
 }
 

@@ -1,9 +1,15 @@
 // Puts a standing into words that a member can read.
 import printf
-import ./loyalty/loyalty { Basis, Claim, Credit, Renewal, Route, Standing, Tier }
+import time { Date }
+import ./loyalty/loyalty {
+  Basis, Claim, Credit, Period, RefundLoss, Renewal, Route, Standing, Tier,
+}
 
-pub fn describe(name: Str, standing: Standing, shows_ended: Bool) -> Text {
-  lines = summary_lines(name, standing) + claim_lines(standing, shows_ended) + route_lines(standing)
+pub fn describe(name: Str, standing: Standing, shows_history: Bool) -> Text {
+  lines = summary_lines(name, standing)
+    + claim_lines(standing, shows_history)
+    + loss_lines(standing, shows_history)
+    + route_lines(standing)
 
   // Names and ids come from the input, and mustn't be able to forge a line.
   lines.map(line => printf.replace_control_chars(line)).join("\n") + "\n"
@@ -23,10 +29,21 @@ fn summary_lines(name: Str, standing: Standing) -> List<Text> {
   ]
 }
 
-fn claim_lines(standing: Standing, shows_ended: Bool) -> List<Text> {
+fn claim_lines(standing: Standing, shows_history: Bool) -> List<Text> {
   held = standing.claims.filter(each => each.holds_on(standing.date))
-  ended = standing.claims.filter(each => shows_ended and each.ends_before(standing.date))
+  ended = standing.claims.filter(each => shows_history and each.ends_before(standing.date))
   section("Claims", held.map(claim_line)) + section("Ended claims", ended.map(claim_line))
+}
+
+fn loss_lines(standing: Standing, shows_history: Bool) -> List<Text> {
+  shown =
+    standing.refund_losses.filter(loss => shows_history or is_recent(loss.date, standing.year))
+  section("Lost to refunds", shown.map(loss_line))
+}
+
+// The date is in this qualifying year or the one before. Each starts on the first of a month.
+fn is_recent(date: Date, this_year: Period) -> Bool {
+  (date.year + 1, date.month) >= (this_year.first.year, this_year.first.month)
 }
 
 fn route_lines(standing: Standing) -> List<Text> {
@@ -59,6 +76,11 @@ fn section(title: Str, items: [Text]) -> List<Text> {
 fn claim_line(held: Claim) -> Text {
   until = if held.ends is some(last) { "through {last}" } else { "for life" }
   "{held.tier.name} from {held.starts} {until}: {reason(held.basis)}"
+}
+
+fn loss_line(loss: RefundLoss) -> Text {
+  ids = loss.purchases.join(", ")
+  "{loss.date}: {loss.to.name} in place of {loss.from.name}, after the refund of {ids}"
 }
 
 fn reason(basis: Basis) -> Text {

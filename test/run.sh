@@ -32,6 +32,40 @@ expect_count 50000 'is Silver on 2027-01-01: dropped one level from Gold'
 purchases 1 2000 500000 | "$PROGRAM" terms - --on 9996-12-31 > out
 expect_count 1 'Silver from 2025-06-28 for life'
 
+# One member whose 100,000 purchases are each refunded on the next day, which costs them Silver.
+awk 'BEGIN {
+  for (i = 0; i < 100000; i++) {
+    month = sprintf("%04d-%02d", 1 + int(i / 12), 1 + i % 12)
+    printf "{\"type\":\"purchase\",\"member\":\"m\",\"id\":\"%d\",\"date\":\"%s-01\",\"amount\":1}\n", i, month
+    printf "{\"type\":\"refund\",\"member\":\"m\",\"purchase\":\"%d\",\"date\":\"%s-02\"}\n", i, month
+  }
+}' | "$PROGRAM" terms - --on 9996-12-31 --history > out
+expect_count 100000 'Member in place of Silver, after the refund of'
+
+# On the demo's terms, 100,000 members with 20 purchases over five years, two of them refunded a
+# fortnight later. Their report has to take under 10 seconds.
+cat > demo_terms <<'END'
+{"tiers": [
+  {"name": "Silver", "yearly": {"spend": 250, "visits": 1}, "lifetime": {"spend": 5000}},
+  {"name": "Gold", "yearly": {"spend": 1000, "visits": 2}},
+  {"name": "Platinum", "yearly": {"spend": 3000, "visits": 3}}
+]}
+END
+awk 'BEGIN {
+  for (i = 0; i < 2000000; i++) {
+    member = i % 100000; id = int(i / 100000)
+    month = sprintf("%d-%02d", 2022 + int(id / 4), 1 + id % 4 * 3)
+    printf "{\"type\":\"purchase\",\"member\":\"m%d\",\"id\":\"%d\",", member, id
+    printf "\"date\":\"%s-01\",\"amount\":250}\n", month
+    if (id == 3 || id == 12) {
+      printf "{\"type\":\"refund\",\"member\":\"m%d\",\"purchase\":\"%d\",", member, id
+      printf "\"date\":\"%s-15\"}\n", month
+    }
+  }
+}' > activity
+timeout 10 "$PROGRAM" demo_terms activity --on 2026-12-31 --json > out
+expect_count 100000 '"refund_losses":[{"date":"2022-10-15","purchases":["3"],'
+
 # The largest amount.
 echo '{"type":"purchase","member":"m","id":"p","date":"2025-01-01","amount":92233720368547758.07}' |
   "$PROGRAM" terms - --on 2025-01-01 > out
