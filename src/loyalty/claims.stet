@@ -72,5 +72,19 @@ pub fn strongest(claims: [Claim], date: Date) -> Claim? {
 
 // Returns the claim that decides the member's earned tier on a date, which leaves loans out.
 pub fn strongest_earned(claims: [Claim], date: Date) -> Claim? {
+  claim (result is not none) == claims.any(each => each.is_earned() and each.holds_on(date))
+  claim if result is some(best) {
+    claims.has(best) and best.is_earned() and best.holds_on(date)
+  }
+
+  claim if result is some(best) {
+    every other in claims {
+      if other.is_earned() and other.holds_on(date) {
+        other.tier.level < best.tier.level
+          or (other.tier.level == best.tier.level and best.is_as_good_as(other))
+      }
+    }
+  }
+
   strongest(claims.filter(each => each.is_earned() and each.holds_on(date)), date)
 }

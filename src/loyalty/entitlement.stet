@@ -76,15 +76,28 @@ pub proof fn credit_keeps_levels(member: Member, today: Day, richer: Member, lat
   }
 }
 
-// The member has nothing above this level, and loses it after `ends` if they do nothing.
+// The member loses this level after `ends`, if they do nothing.
 pub spec fn runs_out(member: Member, today: Day, level: Int, ends: Date) -> Bool {
-  not is_entitled(member, today, level + 1, today) and every later: Date {
+  every later: Date {
     later <= ends or not is_entitled(member, today, level, later)
+  }
+}
+
+// The same, where loans don't count.
+pub spec fn earned_runs_out(member: Member, today: Day, level: Int, ends: Date) -> Bool {
+  every later: Date {
+    later <= ends or not has_earned(member, today, level, member.program.calendar().year_of(later))
   }
 }
 
 spec fn supports(claims: [Claim], level: Int, date: Date) -> Bool {
   any each in claims { each.holds_on(date) and each.tier.level >= level }
+}
+
+spec fn earns(claims: [Claim], level: Int, date: Date) -> Bool {
+  any each in claims {
+    each.is_earned() and each.holds_on(date) and each.tier.level >= level
+  }
 }
 
 // A list of claims that follows the rules supports just the levels that the member is entitled to.
@@ -100,6 +113,12 @@ pub proof fn claims_match(claims: [Claim], member: Member, today: Day, date: Dat
     }
   }
 
+  claim every level: Size {
+    if level >= 1 {
+      earns(claims, level, date) == has_earned(member, today, level, year)
+    }
+  }
+
   claim every held in claims {
     if held.is_earned() and held.holds_on(date) { has_earned(member, today, held.tier.level, year) }
   }
@@ -111,9 +130,9 @@ pub proof fn claims_match(claims: [Claim], member: Member, today: Day, date: Dat
   }
 
   prove every level: Size {
-    if level >= 1 and is_entitled(member, today, level, date) { supports(claims, level, date) }
+    if level >= 1 and has_earned(member, today, level, year) { earns(claims, level, date) }
   } by {
-    entitlement_has_claim(level, claims, member, today, date)
+    earned_level_has_claim(level, claims, member, today, date)
   }
 }
 
@@ -148,7 +167,7 @@ proof fn claim_is_earned(
   }
 }
 
-proof fn entitlement_has_claim(
+proof fn earned_level_has_claim(
   level: Size,
   claims: [Claim],
   member: Member,
@@ -160,9 +179,9 @@ proof fn entitlement_has_claim(
 
   require today <= date and 0 <= year <= 9998
   require rules.are_right(claims, member, today, year)
-  require level >= 1 and is_entitled(member, today, level, date)
+  require level >= 1 and has_earned(member, today, level, year)
 
-  claim supports(claims, level, date)
+  claim earns(claims, level, date)
 
   prove every held in claims {
     if held.is_earned()
@@ -171,7 +190,7 @@ proof fn entitlement_has_claim(
         and 1 <= calendar.year_of(last) <= 9998
         and last == calendar.last_day(calendar.year_of(last))
         and level <= level_left(held.tier.level, calendar.year_of(last) - 1, year) {
-      supports(claims, level, date)
+      earns(claims, level, date)
     }
   } by {
     if held.ends is some(last) and calendar.year_of(last) < year {
@@ -233,5 +252,42 @@ pub proof fn strongest_runs_out(
       prove not by_trial(member, today, level, calendar.year_of(later))
       prove not by_threshold(member, today, level, calendar.year_of(later))
     }
+  }
+}
+
+// Once the strongest earned claim has ended, nothing that's been earned so far gives its level.
+pub proof fn strongest_earned_runs_out(best: Claim, claims: [Claim], member: Member, today: Day) {
+  spec calendar = member.program.calendar()
+  spec year = calendar.year_of(today)
+  spec level = best.tier.level
+
+  require rules.are_right(claims, member, today, year)
+  require claims.has(best) and best.is_earned() and best.holds_on(today)
+  require every other in claims {
+    if other.is_earned() and other.holds_on(today) {
+      other.tier.level < level or (other.tier.level == level and best.is_as_good_as(other))
+    }
+  }
+
+  claim if best.ends is some(ends) { earned_runs_out(member, today, level, ends) }
+
+  ends = best.ends else return
+  claims_match(claims, member, today, today)
+  prove level >= 1 and not has_earned(member, today, level + 1, year)
+  prove every each in claims { each.starts <= today }
+  prove ends == calendar.last_day(calendar.year_of(ends)) and calendar.year_of(ends) >= year
+  prove every each in claims {
+    if each.is_earned() and each.tier.level >= level { each.ends is some(last) and last <= ends }
+  }
+
+  prove every later: Date {
+    if later > ends {
+      not has_earned(member, today, level, calendar.year_of(later))
+    }
+  } by {
+    prove calendar.year_of(later) > calendar.year_of(ends)
+    prove not for_life(member, today, level)
+    prove not by_trial(member, today, level, calendar.year_of(later))
+    prove not by_threshold(member, today, level, calendar.year_of(later))
   }
 }

@@ -2,7 +2,7 @@
 import time { Date }
 import ./calendar { Day, Period, all_time }
 import ./credit { Credit }
-import ./entitlement { is_entitled }
+import ./entitlement { has_earned, is_entitled }
 import ./ledger { Purchase, cents_in, visits_in }
 import ./member { Member }
 import ./program { Tier }
@@ -26,6 +26,10 @@ pub spec fn Future.meets(self, target: Credit, period: Period) -> Bool {
 }
 
 pub spec fn Future.has_level(self, level: Int) -> Bool { is_entitled(@buyer, @date, level, @date) }
+
+pub spec fn Future.has_earned_level(self, level: Int) -> Bool {
+  has_earned(@buyer, @date, level, @buyer.program.calendar().year_of(@date))
+}
 
 pub spec fn Future.is_in_time_for(self, falls_on: Date) -> Bool {
   @date == falls_on and every purchase in @more { purchase.date < falls_on }
@@ -58,6 +62,21 @@ pub spec fn is_exact_renewal(due: Renewal, tier: Tier, member: Member, today: Da
   every future: Future {
     if future.follows(member, today) and future.is_in_time_for(due.falls_on) {
       future.has_level(tier.level) == any route in due.routes { completes(future.more, route) }
+    }
+  }
+}
+
+// The same for an earned tier, which no loan can keep.
+pub spec fn are_exact_for_earned(
+  routes: [Route],
+  tier: Tier,
+  falls_on: Date,
+  member: Member,
+  today: Day,
+) -> Bool {
+  every future: Future {
+    if future.follows(member, today) and future.is_in_time_for(falls_on) {
+      future.has_earned_level(tier.level) == any route in routes { completes(future.more, route) }
     }
   }
 }

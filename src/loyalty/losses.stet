@@ -67,7 +67,7 @@ fn level_on(member: Member, date: Day, bought: Tally, returned: Tally) -> Size {
     if period.has(date) {
       best = max(best, trial.tier.level)
     } else if is_met(trial.offer.target, bought.in_period(period), returned.in_period(period)) {
-      best = max(best, trial.prize_level(program.calendar(), year))
+      best = max(best, trial.prize_level(program.calendar(), date))
     }
   }
 

@@ -3,7 +3,7 @@
 import time { Date }
 import ./calendar { Day, Year, all_time }
 import ./claims { Claim, strongest, strongest_earned }
-import ./entitlement { claims_match, is_entitled }
+import ./entitlement { claims_match, has_earned, is_entitled }
 import ./ledger { Ledger, LedgerError, Purchase }
 import ./program { Program, Tier }
 import ./review { drops_gently, review_years }
@@ -71,7 +71,13 @@ pub fn Member.offer_trial(edit self, id: Str, take offer: Offer) fails OfferErro
 
 // Returns the trials' ids in byte order. Where trials tie, this decides between them, so that the
 // order in which they were recorded never shows.
-internal fn Member.trial_ids(self) -> List<Text> { @trials.keys().sorted() }
+internal fn Member.trial_ids(self) -> List<Text> {
+  claim result.is_sorted()
+  claim every id in result { @trials.has(id) }
+  claim every id, _ in @trials { result.has(id) }
+
+  @trials.keys().sorted()
+}
 
 // Returns every claim that has started by `today`, oldest first, including those that have ended.
 pub fn Member.claims(self, today: Day) -> List<Claim> {
@@ -87,7 +93,7 @@ pub fn Member.claims(self, today: Day) -> List<Claim> {
 
 // Returns the tier that the member will have on a later date, if nothing happens after `today`.
 internal fn Member.tier_if_idle(self, today: Day, later: Date) -> Tier {
-  proved require today <= later
+  proved require today <= later and @program.calendar().year_of(later) <= 9998
 
   claim result == @program.tier(result.level)
   claim every level: Size {
@@ -103,7 +109,17 @@ internal fn Member.tier_if_idle(self, today: Day, later: Date) -> Tier {
 
 // Returns the earned tier that the member will have then, whatever is on loan.
 internal fn Member.earned_tier_if_idle(self, today: Day, later: Date) -> Tier {
+  proved require today <= later and @program.calendar().year_of(later) <= 9998
+
+  claim result == @program.tier(result.level)
+  claim every level: Size {
+    if level >= 1 {
+      (result.level >= level) == has_earned(self, today, level, @program.calendar().year_of(later))
+    }
+  }
+
   claims = @claims_through(@program.calendar().year_of(later), today)
+  proof claims_match(claims, self, today, later)
   strongest_earned(claims, later)?.tier else @program.tier(0)
 }
 
@@ -208,8 +224,15 @@ fn Member.prizes(self, timeline: Timeline) -> List<Claim> {
 
   claim rules.lists_prizes(result, self, timeline.today)
 
+  ids = @trial_ids()
   var found = List<Claim>()
-  for id in @trial_ids() {
+  for at, id in ids {
+    invariant every each in found {
+      each.is_earned() and rules.is_backed(each, self, timeline.today)
+    }
+
+    invariant every done in ids[..at] { rules.lists_prize(found, self, done, timeline.today) }
+
     if @trials[id].prize(id, timeline, @program.calendar()) is some(prize) { found.push(prize) }
   }
 
@@ -222,8 +245,12 @@ fn Member.loans(self, timeline: Timeline, today: Day) -> List<Claim> {
   claim every each in result { not each.is_earned() and rules.is_backed(each, self, today) }
   claim rules.lists_loans(result, self, today)
 
+  ids = @trial_ids()
   var found = List<Claim>()
-  for id in @trial_ids() {
+  for at, id in ids {
+    invariant every each in found { not each.is_earned() and rules.is_backed(each, self, today) }
+    invariant every done in ids[..at] { rules.lists_loan(found, self, done, today) }
+
     trial = @trials[id]
     if trial.offer.starts <= today { found.push(trial.loan(id, timeline)) }
   }

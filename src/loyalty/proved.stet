@@ -135,6 +135,29 @@ pub fn a_renewal_is_exact(
   )
 }
 
+// The same holds for the earned tier, whatever is on loan.
+pub fn an_earned_renewal_is_exact(
+  member: Member,
+  today: Day,
+  ids: [Text],
+  more: [Purchase],
+  date: Day,
+) -> ProofOnly<Bool> {
+  proved require is_up_to_date(member, today) and ids.size == more.size
+  proved require today <= date and every each in more { today <= each.date < date }
+
+  claim if succeeds { result }
+
+  now = Standing.new(member, today)
+  then = Standing.new(after_buying(member, today, ids, more, date), date)
+  proof_only(
+    if now.earned_renewal is some(due) and due.falls_on == date {
+      (then.earned_tier.level >= now.earned_tier.level)
+        == any route in due.routes { completes(more, route) }
+    }
+  )
+}
+
 // The member has no purchase, refund or offer that's dated after `today`.
 pub spec fn is_up_to_date(member: Member, today: Day) -> Bool {
   member.ledger.ends_by(today) and every _, trial in member.trials { trial.offer.starts <= today }

@@ -4,8 +4,11 @@ part proofs/routes
 import time { Date }
 import ./calendar { Day, Period, Year, all_time }
 import ./credit { Credit }
-import ./entitlement { by_trial, for_life, is_entitled, is_lent, level_left, qualifies, runs_out }
-import ./future { Future, are_exact_upgrades, completes, is_exact_renewal }
+import ./entitlement {
+  by_trial, earned_runs_out, for_life, has_earned, is_entitled, is_lent, level_left, qualifies,
+  runs_out,
+}
+import ./future { Future, are_exact_for_earned, are_exact_upgrades, completes, is_exact_renewal }
 import ./member { Member }
 import ./program { Tier }
 import ./trial { Trial }
@@ -60,12 +63,32 @@ pub fn renewal(member: Member, tier: Tier, ends: Date, today: Day) -> Renewal {
 
 // Returns what it takes to keep the member's earned tier, whatever is on loan.
 pub fn earned_renewal(member: Member, tier: Tier, ends: Date, today: Day) -> Renewal {
+  proved require today <= ends and member.program.has_tier(tier)
+  proved require earned_runs_out(member, today, tier.level, ends)
+  proved require member.program.calendar().year_of(ends) <= 9997
+
+  spec calendar = member.program.calendar()
+  claim ends.plus_days(1) == result.falls_on
+  claim are_exact_for_earned(result.routes, tier, result.falls_on, member, today)
+  claim every route in result.routes { route.closes is some(last) and last <= ends }
+  claim result.falls_to == member.program.tier(result.falls_to.level)
+  claim every level: Size {
+    if level >= 1 {
+      (result.falls_to.level >= level)
+        == has_earned(member, today, level, calendar.year_of(result.falls_on))
+    }
+  }
+
   falls_on = day_after(ends)
   routes = renewal_routes(member, tier, ends, falls_on, today)
   Renewal { routes, falls_to: member.earned_tier_if_idle(today, falls_on), falls_on }
 }
 
 fn day_after(ends: Date) -> Date {
+  proved require ends.year <= 9998
+
+  claim ends.plus_days(1) == result and every date: Date { (date < result) == (date <= ends) }
+
   ends.plus_days(1) else panic("a claim ends before the last date")
 }
 
@@ -77,6 +100,13 @@ fn renewal_routes(
   falls_on: Date,
   today: Day,
 ) -> List<Route> {
+  proved require member.program.has_tier(tier) and today <= ends and ends.plus_days(1) == falls_on
+  proved require earned_runs_out(member, today, tier.level, ends)
+  proved require member.program.calendar().year_of(ends) <= 9997
+
+  claim are_exact_for_earned(result, tier, falls_on, member, today)
+  claim every route in result { route.closes is some(last) and last <= ends }
+
   var routes = trial_routes(member, tier, falls_on, today)
   routes += yearly_renewals(member, tier, ends, falls_on, today)
   routes.sort_by(route => route.tier.level)
@@ -119,6 +149,7 @@ fn yearly_renewals(
   today: Day,
 ) -> List<Route> {
   proved require member.program.has_tier(tier) and today <= ends and ends.plus_days(1) == falls_on
+  proved require member.program.calendar().year_of(ends) <= 9997
 
   claim every route in result { is_yearly_renewal(route, tier, falls_on, member, today) }
   claim lists_years(result, tier, ends, falls_on, member, today)
@@ -199,21 +230,33 @@ fn trial_routes(member: Member, tier: Tier, needed_on: Date, today: Day) -> List
   claim every route in result { is_trial_renewal(route, tier, needed_on, member, today) }
   claim lists_trials(result, tier, needed_on, member, today)
 
-  calendar = member.program.calendar()
+  ids = member.trial_ids()
   var routes = List<Route>()
-  for id in member.trial_ids() {
-    trial = member.trials[id]
-    if not trial.period().has(today) { continue }
-    if trial.prize_level(calendar, calendar.year_of(needed_on)) < tier.level { continue }
-    shortfall = member.ledger.credit(trial.period(), today).shortfall(trial.offer.target)
-    routes.push(Route {
-      tier: trial.tier,
-      way: :trial(id),
-      shortfall,
-      opens: today,
-      closes: trial.offer.ends,
-    })
+  for at, id in ids {
+    invariant every route in routes { is_trial_renewal(route, tier, needed_on, member, today) }
+    invariant every done in ids[..at] {
+      if can_renew(member.trials[done], tier, needed_on, member, today) {
+        any route in routes { route.way == :trial(done) }
+      }
+    }
+
+    if trial_route(member, id, tier, needed_on, today) is some(route) { routes.push(route) }
   }
 
   routes
+}
+
+fn trial_route(member: Member, id: Str, tier: Tier, needed_on: Date, today: Day) -> Route? {
+  proved require member.trials.has(id)
+
+  claim (result is not none) == can_renew(member.trials[id], tier, needed_on, member, today)
+  claim if result is some(route) {
+    route.way == :trial(id) and is_trial_renewal(route, tier, needed_on, member, today)
+  }
+
+  trial = member.trials[id]
+  if not trial.period().has(today) { return none }
+  if trial.prize_level(member.program.calendar(), needed_on) < tier.level { return none }
+  shortfall = member.ledger.credit(trial.period(), today).shortfall(trial.offer.target)
+  Route { tier: trial.tier, way: :trial(id), shortfall, opens: today, closes: trial.offer.ends }
 }

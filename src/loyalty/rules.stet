@@ -58,6 +58,18 @@ pub spec fn lists_prizes(claims: [Claim], member: Member, today: Day) -> Bool {
   }
 }
 
+pub spec fn lists_prize(claims: [Claim], member: Member, id: Str, today: Day) -> Bool {
+  if member.trials.get(id) is some(trial) and trial.is_won(member.ledger, today) {
+    has_claim(claims, trial.tier.level, :won_trial(id))
+  }
+}
+
+pub spec fn lists_loan(claims: [Claim], member: Member, id: Str, today: Day) -> Bool {
+  if member.trials.get(id) is some(trial) and trial.offer.starts <= today {
+    has_claim(claims, trial.tier.level, :trial(id))
+  }
+}
+
 // Each trial that has started has its loan.
 pub spec fn lists_loans(claims: [Claim], member: Member, today: Day) -> Bool {
   every id, trial in member.trials {

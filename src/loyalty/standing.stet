@@ -4,8 +4,10 @@ import time { Date }
 import ./calendar { Day, Period, all_time }
 import ./claims { Claim, strongest, strongest_earned }
 import ./credit { Credit }
-import ./entitlement { claims_match, has_earned, is_entitled, strongest_runs_out }
-import ./future { are_exact_upgrades, is_exact_renewal }
+import ./entitlement {
+  claims_match, has_earned, is_entitled, strongest_earned_runs_out, strongest_runs_out,
+}
+import ./future { are_exact_for_earned, are_exact_upgrades, is_exact_renewal }
 import ./losses { RefundLoss, refund_losses }
 import ./member { Member }
 import ./program { Tier }
@@ -90,6 +92,52 @@ pub fn Standing.new(member: Member, today: Day) -> Standing {
     }
   }
 
+  // The earned tier is the highest that an unexpired claim other than a loan supports.
+  claim result.earned_tier == member.program.tier(result.earned_tier.level)
+  claim every level: Size {
+    if level >= 1 {
+      (result.earned_tier.level >= level) == any each in result.claims {
+        each.basis is not :trial(_) and each.holds_on(today) and each.tier.level >= level
+      }
+    }
+  }
+
+  claim every level: Size {
+    if level >= 1 {
+      (result.earned_tier.level >= level)
+        == has_earned(member, today, level, member.program.calendar().year_of(today))
+    }
+  }
+
+  // It has its own renewal just when a loan is above it, unless it's the base or held for life.
+  claim (result.earned_renewal is not none)
+    == (0 < result.earned_tier.level < result.tier.level and not any each in result.claims {
+      each.tier == result.earned_tier and each.basis is :lifetime
+    })
+
+  // That renewal is as exact as the other, and its day is the one after the earned tier's last.
+  claim if result.earned_renewal is some(due) {
+    are_exact_for_earned(due.routes, result.earned_tier, due.falls_on, member, today)
+      and any each in result.claims {
+        each.is_earned()
+          and each.holds_on(today)
+          and each.tier == result.earned_tier
+          and each.ends is some(ends)
+          and ends.plus_days(1) == due.falls_on
+      }
+  }
+
+  claim if result.earned_renewal is some(due) {
+    due.falls_to == member.program.tier(due.falls_to.level)
+      and due.falls_to.level < result.earned_tier.level
+      and every level: Size {
+        if level >= 1 {
+          (due.falls_to.level >= level)
+            == has_earned(member, today, level, member.program.calendar().year_of(due.falls_on))
+        }
+      }
+  }
+
   // A higher tier comes with the shortfall that's shown for it, and with nothing less.
   claim are_exact_upgrades(result.upgrades, result.tier, member, today)
 
@@ -127,7 +175,10 @@ pub fn Standing.new(member: Member, today: Day) -> Standing {
       none
     },
     earned_tier,
-    earned_renewal: if earned_tier.level < tier.level and earned_by?.ends is some(ends) {
+    earned_renewal: if earned_tier.level < tier.level
+        and earned_by is some(best)
+        and best.ends is some(ends) {
+      proof strongest_earned_runs_out(best, claims, member, today)
       routes.earned_renewal(member, earned_tier, ends, today)
     } else {
       none

@@ -1,6 +1,6 @@
 // Trial offers, which lend a tier until a target is met or the offer runs out.
 import time { Date }
-import ./calendar { Calendar, Day, Period, Year }
+import ./calendar { Calendar, Day, Period }
 import ./claims { Claim }
 import ./credit { Target }
 import ./ledger { Ledger }
@@ -94,7 +94,7 @@ fn Trial.prize_ends(self, calendar: Calendar) -> Date {
   calendar.last_day(calendar.year_of(@offer.ends) + 1)
 }
 
-// Returns the level that winning leaves in a year. Once the prize has ended, each review takes one.
-pub fn Trial.prize_level(self, calendar: Calendar, year: Year) -> Int {
-  @tier.level - max(0, year - calendar.year_of(@prize_ends(calendar)))
+// Returns the level that winning leaves on a date. Once the prize has ended, each review takes one.
+pub fn Trial.prize_level(self, calendar: Calendar, date: Date) -> Int {
+  @tier.level - max(0, calendar.year_of(date) - calendar.year_of(@prize_ends(calendar)))
 }

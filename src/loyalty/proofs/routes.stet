@@ -162,9 +162,12 @@ spec fn lists_years(
 
 spec fn can_renew(trial: Trial, tier: Tier, falls_on: Date, member: Member, today: Day) -> Bool {
   calendar = member.program.calendar()
-  trial.tier == tier
-    and trial.offer.starts <= today <= trial.offer.ends
-    and calendar.year_of(falls_on) <= calendar.year_of(trial.offer.ends) + 1
+  trial.offer.starts <= today <= trial.offer.ends
+    and tier.level <= level_left(
+      trial.tier.level,
+      calendar.year_of(trial.offer.ends),
+      calendar.year_of(falls_on),
+    )
 }
 
 spec fn is_trial_renewal(
@@ -175,8 +178,8 @@ spec fn is_trial_renewal(
   today: Day,
 ) -> Bool {
   route.way is :trial(id)
-    and route.tier == tier
     and member.trials.get(id) is some(trial)
+    and route.tier == trial.tier
     and can_renew(trial, tier, falls_on, member, today)
     and aims_at(route, trial.offer.target, trial.period(), member, today)
 }
@@ -225,13 +228,13 @@ proof fn renewal_is_exact(
   member: Member,
   today: Day,
 ) {
-  require member.program.has_tier(tier) and runs_out(member, today, tier.level, ends)
+  require member.program.has_tier(tier) and earned_runs_out(member, today, tier.level, ends)
   require today <= ends and every date: Date { (date < falls_on) == (date <= ends) }
   require lists_renewals(routes, tier, ends, falls_on, member, today)
 
   claim every future: Future {
     if future.follows(member, today) and future.is_in_time_for(falls_on) {
-      future.has_level(tier.level) == any route in routes { completes(future.more, route) }
+      future.has_earned_level(tier.level) == any route in routes { completes(future.more, route) }
     }
   } by {
     a_route_keeps_the_tier(future, routes, tier, ends, member, today)
@@ -251,7 +254,7 @@ proof fn a_route_keeps_the_tier(
     and lists_renewals(routes, tier, ends, future.date, member, today)
 
   claim every route in routes {
-    if completes(future.more, route) { future.has_level(tier.level) }
+    if completes(future.more, route) { future.has_earned_level(tier.level) }
   } by {
     spec calendar = member.program.calendar()
     if route.way == :yearly {
@@ -276,16 +279,15 @@ proof fn nothing_else_keeps_the_tier(
   spec year = calendar.year_of(future.date)
   spec is_completed = any route in routes { completes(future.more, route) }
 
-  require member.program.has_tier(tier) and runs_out(member, today, tier.level, ends)
+  require member.program.has_tier(tier) and earned_runs_out(member, today, tier.level, ends)
   require today <= ends < future.date and every purchase in future.more { purchase.date <= ends }
   require future.follows(member, today)
     and lists_renewals(routes, tier, ends, future.date, member, today)
 
-  claim if future.has_level(tier.level) { is_completed }
+  claim if future.has_earned_level(tier.level) { is_completed }
 
   past_is_settled(future, member, today)
-  prove not is_entitled(member, today, tier.level, future.date)
-  prove not is_lent(future.buyer, future.date, tier.level, future.date)
+  prove not has_earned(member, today, tier.level, year)
   prove if for_life(future.buyer, future.date, tier.level) { is_completed }
   prove if by_trial(future.buyer, future.date, tier.level, year) { is_completed }
   prove every earned: Size, earned_in: Year {
