@@ -21,6 +21,10 @@ claim every date: Date { all_time.has(date) }
 
 pub spec fn Period.until(self, last: Date) -> Period { Period { first: @first, last } }
 
+pub spec fn is_eve(eve: Date, day: Date) -> Bool {
+  every date: Date { (date < day) == (date <= eve) }
+}
+
 pub data Calendar { first_month: time.Month }
 
 pub fn Calendar.year_of(self, date: Date) -> Int {

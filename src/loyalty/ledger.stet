@@ -1,7 +1,9 @@
 // One member's purchases and refunds. A purchase earns its amount and one visit, on its own date. A
 // refund only marks its purchase, so it has no credit of its own that could land in another year.
+part proofs/ledger
+
 import time { Date }
-import ./calendar { Day, Period }
+import ./calendar { Day, Period, is_eve }
 import ./credit { Amount, Credit }
 
 pub data Purchase { date: Day, amount: Amount }
@@ -33,6 +35,9 @@ LedgerError is Shown {
 // `gross` includes refunded purchases. It's kept so that no sum of purchases can overflow.
 pub type Ledger { entries: Map<Text, Entry>, gross: Amount }
   claim @gross.units == @entries.values().sum(entry => entry.purchase.amount.units)
+  claim every _, entry in @entries {
+    entry.purchase.date <= (entry.refunded else entry.purchase.date)
+  }
 
 pub fn Ledger.new() -> Ledger {
   claim result.is_empty()
@@ -236,26 +241,125 @@ pub fn Ledger.kept_purchases(self, today: Date) -> List<Purchase> {
   @entries.values().filter(entry => entry.counts_on(today)).map(entry => entry.purchase)
 }
 
-// Returns each purchase that ever counts, under its own date.
-pub fn Ledger.purchase_postings(self) -> List<Posting> {
-  counted = @entries.values().filter(entry => entry.ever_counts())
-  counted.map(entry => Posting { day: entry.purchase.date, purchase: entry.purchase })
+// The purchase with this id was made before `date`, and refunded on it.
+pub spec fn Ledger.takes_back(self, id: Str, date: Date) -> Bool {
+  @entries.get(id) is some(entry) and entry.is_taken_back_on(date)
 }
 
-// Returns those of them that have a refund, under the refund's date.
-pub fn Ledger.refund_postings(self) -> List<Posting> {
-  counted = @entries.values().filter(entry => entry.ever_counts())
-  counted.filter_map(entry => Posting { day: try entry.refunded, purchase: entry.purchase })
+spec fn Entry.is_taken_back_on(self, date: Date) -> Bool {
+  @purchase.date < date and @refunded == date
+}
+
+// The cents and the visits that a period would have on `date`, without that day's refunds.
+pub spec fn Ledger.cents_unrefunded(self, period: Period, date: Date) -> Int {
+  @entries.values().sum(entry => {
+    if (entry.counts_on(date) or entry.is_taken_back_on(date)) and period.has(entry.purchase.date) {
+      entry.purchase.amount.units
+    } else {
+      0
+    }
+  })
+}
+
+pub spec fn Ledger.visits_unrefunded(self, period: Period, date: Date) -> Int {
+  @entries.values().count(entry => {
+    (entry.counts_on(date) or entry.is_taken_back_on(date)) and period.has(entry.purchase.date)
+  })
+}
+
+// On `date`, this ledger has the credit that `actual` would have without that day's refunds.
+pub spec fn Ledger.undoes_refunds(self, actual: Ledger, date: Date) -> Bool {
+  every period: Period {
+    @cents(period, date) == actual.cents_unrefunded(period, date)
+      and @visits(period, date) == actual.visits_unrefunded(period, date)
+  }
+}
+
+// The cents and the visits that have been posted by a day, for the purchases within a period.
+pub spec fn cents_by(postings: [Posting], period: Period, day: Date) -> Int {
+  postings.sum(posting => {
+    if posting.day <= day and period.has(posting.purchase.date) {
+      posting.purchase.amount.units
+    } else {
+      0
+    }
+  })
+}
+
+pub spec fn visits_by(postings: [Posting], period: Period, day: Date) -> Int {
+  postings.count(posting => posting.day <= day and period.has(posting.purchase.date))
+}
+
+// The amounts can be added up without overflow.
+pub spec fn fits(postings: [Posting]) -> Bool {
+  postings.sum(posting => posting.purchase.amount.units) <= Int.max_value()
+}
+
+// A day's credit is what's been bought by then, less what's been returned. Without that day's
+// refunds, it's less only what had been returned by the day before.
+pub spec fn Ledger.is_posted_as(self, bought: [Posting], returned: [Posting]) -> Bool {
+  (every period: Period, day: Date {
+    @cents(period, day) == cents_by(bought, period, day) - cents_by(returned, period, day)
+      and @visits(period, day) == visits_by(bought, period, day) - visits_by(returned, period, day)
+  })
+    and every period: Period, eve: Date, day: Date {
+      if is_eve(eve, day) {
+        @cents_unrefunded(period, day)
+            == cents_by(bought, period, day) - cents_by(returned, period, eve)
+          and @visits_unrefunded(period, day)
+            == visits_by(bought, period, day) - visits_by(returned, period, eve)
+      }
+    }
+}
+
+// Returns each purchase that ever counts under its own date, and those of them that have a refund
+// under the refund's date.
+pub fn Ledger.postings(self) -> (List<Posting>, List<Posting>) {
+  claim @is_posted_as(result.0, result.1) and fits(result.0) and fits(result.1)
+
+  entries = @entries.values()
+  var bought = List<Posting>(), returned = List<Posting>()
+  for at, entry in entries {
+    invariant lists_purchases(bought, entries[..at])
+    invariant lists_refunds(returned, entries[..at])
+
+    if not entry.ever_counts() { continue }
+    bought.push(Posting { day: entry.purchase.date, purchase: entry.purchase })
+    if entry.refunded is some(day) { returned.push(Posting { day, purchase: entry.purchase }) }
+  }
+
+  proof @postings_add_up(bought, returned)
+  (bought, returned)
 }
 
 // Returns the ids of the purchases that stopped counting, for each day up to `today` that has any.
 pub fn Ledger.refunds_by_day(self, today: Date) -> Map<Day, List<Text>> {
+  claim every date, _ in result { date <= today }
+  claim every date: Day, id: Text {
+    (result.get(date) is some(ids) and ids.has(id)) == (date <= today and @takes_back(id, date))
+  }
+
   var found = Map<Day, List<Text>>()
   for id, entry in @entries {
+    invariant every date: Day, other: Text {
+      (found.get(date) is some(ids) and ids.has(other))
+        == (date <= today and @takes_back(other, date) and not _rest.has(other))
+    }
+
     if entry.refunded is some(date) and date <= today and entry.ever_counts() {
       found.get_or_insert(date, []).push(id)
     }
   }
 
   found
+}
+
+pub spec fn Ledger.takes_nothing_back(self, date: Date) -> Bool {
+  every id: Text { not @takes_back(id, date) }
+}
+
+pub proof fn Ledger.nothing_to_undo(self, date: Date) {
+  require @takes_nothing_back(date)
+
+  claim @undoes_refunds(self, date)
 }

@@ -8,7 +8,7 @@ import ./entitlement {
   claims_match, has_earned, is_entitled, strongest_earned_runs_out, strongest_runs_out,
 }
 import ./future { are_exact_for_earned, are_exact_upgrades, is_exact_renewal }
-import ./losses { RefundLoss, refund_losses }
+import ./losses { RefundLoss, are_all_losses, refund_losses }
 import ./member { Member }
 import ./program { Tier }
 import ./review
@@ -143,6 +143,9 @@ pub fn Standing.new(member: Member, today: Day) -> Standing {
 
   // That stops at the year's end, so this says which routes stay open after it.
   claim every route in result.upgrades { route.leads_up(result.tier, member, today) }
+
+  // There's a loss for each day on which refunds lowered the tier, and for no other.
+  claim are_all_losses(result.refund_losses, member, today)
 
   // The date and the tiers' names are right, and the credit that's shown is the ledger's.
   claim result.date == today

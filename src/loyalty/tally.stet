@@ -2,18 +2,61 @@
 import time { Date }
 import ./calendar { Calendar, Period, Year }
 import ./credit { Credit }
-import ./ledger { Posting, Purchase }
+import ./ledger { Posting, Purchase, cents_by, fits, visits_by }
 
 pub type Tally {
-  calendar: Calendar,
-  postings: List<Posting>,  // in order of day
-  counted: Size,            // how many of them are in the totals
+  pub readonly calendar: Calendar,
+  pub readonly postings: List<Posting>,  // in order of day
+  counted: Size,                         // how many of them are in the totals
   years: Map<Int, Credit>,
   periods: Map<Period, Credit>,
+}
+  claim @counted <= @postings.size and fits(@postings)
+  claim every later in 0..@postings.size {
+    every earlier in 0..later { @postings[earlier].day <= @postings[later].day }
+  }
+  claim every year: Year {
+    is_total(@years.get(year) else Credit {}, @postings[..@counted], @calendar.period(year))
+  }
+  claim every period, total in @periods { is_total(total, @postings[..@counted], period) }
+
+spec fn cents_of(postings: [Posting], period: Period) -> Int {
+  postings.sum(posting => {
+    if period.has(posting.purchase.date) { posting.purchase.amount.units } else { 0 }
+  })
+}
+
+spec fn visits_of(postings: [Posting], period: Period) -> Int {
+  postings.count(posting => period.has(posting.purchase.date))
+}
+
+spec fn is_total(total: Credit, postings: [Posting], period: Period) -> Bool {
+  total.spend.units == cents_of(postings, period) and total.visits == visits_of(postings, period)
+}
+
+// What has been counted so far toward a period.
+pub spec fn Tally.cents(self, period: Period) -> Int { cents_of(@postings[..@counted], period) }
+
+pub spec fn Tally.visits(self, period: Period) -> Int { visits_of(@postings[..@counted], period) }
+
+pub spec fn Tally.tracks(self, period: Period) -> Bool { @periods.has(period) }
+
+// Nothing has been counted from this day on.
+pub spec fn Tally.is_before(self, day: Date) -> Bool {
+  every posting in @postings[..@counted] { posting.day < day }
 }
 
 // It keeps a total for every qualifying year, and for each of these periods.
 pub fn Tally.new(calendar: Calendar, periods: [Period], take postings: List<Posting>) -> Tally {
+  proved require fits(postings)
+
+  claim result.calendar == calendar and every period in periods { result.tracks(period) }
+  claim every day: Date { result.is_before(day) }
+  claim every period: Period, day: Date {
+    cents_by(result.postings, period, day) == cents_by(old postings, period, day)
+      and visits_by(result.postings, period, day) == visits_by(old postings, period, day)
+  }
+
   postings.sort_by(posting => posting.day)
   Tally {
     calendar,
@@ -26,12 +69,32 @@ pub fn Tally.new(calendar: Calendar, periods: [Period], take postings: List<Post
 
 // Brings the totals forward to the end of a day.
 pub fn Tally.count_through(edit self, day: Date) {
+  proved require every posting in @postings[..@counted] { posting.day <= day }
+
+  claim @calendar == old @calendar and @postings == old @postings
+  claim every period: Period { @tracks(period) == (old self).tracks(period) }
+  claim every later: Date { later <= day or @is_before(later) }
+  claim every period: Period {
+    @cents(period) == cents_by(@postings, period, day)
+      and @visits(period) == visits_by(@postings, period, day)
+  }
+
   while @counted < @postings.size and @postings[@counted].day <= day { @count_next() }
+  proof splits_postings(@postings, @counted, day)
 }
 
 fn Tally.count_next(edit self) {
+  proved require @counted < @postings.size
+
+  claim never panics
+  claim @counted == old @counted + 1 and @calendar == old @calendar and @postings == old @postings
+  claim every period: Period { @tracks(period) == (old self).tracks(period) }
+
   purchase = @postings[@counted].purchase
-  earn(edit @years.get_or_insert(@calendar.year_of(purchase.date), Credit {}), purchase)
+  proof has_room(@postings, @counted)
+  year = @calendar.year_of(purchase.date)
+  prove is_total(@years.get(year) else Credit {}, @postings[..@counted], @calendar.period(year))
+  earn(edit @years.get_or_insert(year, Credit {}), purchase)
   for period, edit total in @periods {
     if period.has(purchase.date) { earn(edit total, purchase) }
   }
@@ -44,6 +107,38 @@ fn earn(edit total: Credit, purchase: Purchase) {
   total.visits += 1
 }
 
-pub fn Tally.in_year(self, year: Year) -> Credit { @years.get(year) else Credit {} }
+pub fn Tally.in_year(self, year: Year) -> Credit {
+  spec period = @calendar.period(year)
+  claim result.spend.units == @cents(period) and result.visits == @visits(period)
 
-pub fn Tally.in_period(self, period: Period) -> Credit { @periods[period] }
+  @years.get(year) else Credit {}
+}
+
+pub fn Tally.in_period(self, period: Period) -> Credit {
+  proved require @tracks(period)
+
+  claim result.spend.units == @cents(period) and result.visits == @visits(period)
+
+  @periods[period]
+}
+
+// No total can overflow, since all the postings together fit.
+proof fn has_room(postings: [Posting], at: Int) {
+  require 0 <= at < postings.size and fits(postings)
+
+  claim every period: Period {
+    cents_of(postings[..at], period) + postings[at].purchase.amount.units <= Int.max_value()
+      and visits_of(postings[..at], period) <= at
+  }
+}
+
+proof fn splits_postings(postings: [Posting], counted: Int, day: Date) {
+  require 0 <= counted <= postings.size
+  require every posting in postings[..counted] { posting.day <= day }
+  require every posting in postings[counted..] { posting.day > day }
+
+  claim every period: Period {
+    cents_of(postings[..counted], period) == cents_by(postings, period, day)
+      and visits_of(postings[..counted], period) == visits_by(postings, period, day)
+  }
+}
