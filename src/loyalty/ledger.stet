@@ -137,6 +137,12 @@ pub spec fn Ledger.has_refunded(self, before: Ledger, id: Str, date: Day) -> Boo
   before.entries.get(id) is some(entry)
     and @entries.get(id) == Entry { purchase: entry.purchase, refunded: date }
     and before.exceeds(self, entry.purchase, date)
+    and if entry.purchase.date < date {
+      every period: Period {
+        @cents_unrefunded(period, date) == before.cents_unrefunded(period, date)
+          and @visits_unrefunded(period, date) == before.visits_unrefunded(period, date)
+      }
+    }
     and @agrees_except(before, id)
 }
 
@@ -239,6 +245,10 @@ pub fn Ledger.kept_purchases(self, today: Date) -> List<Purchase> {
   claim @adds_up_to(result, today)
 
   @entries.values().filter(entry => entry.counts_on(today)).map(entry => entry.purchase)
+}
+
+pub spec fn Ledger.was_bought_before(self, id: Str, date: Date) -> Bool {
+  @entries.get(id) is some(entry) and entry.purchase.date < date
 }
 
 // The purchase with this id was made before `date`, and refunded on it.

@@ -29,6 +29,12 @@ pub spec fn has_level(member: Member, date: Day, level: Int) -> Bool {
   }
 }
 
+pub proof fn has_one_level(member: Member, date: Day, level: Size) {
+  require has_level(member, date, level)
+
+  claim every other: Size { other == level or not has_level(member, date, other) }
+}
+
 // `other` stands on `date` as the member would without that day's refunds.
 pub spec fn is_unrefunded(other: Member, member: Member, date: Day) -> Bool {
   identical(other.program, member.program)

@@ -5,6 +5,7 @@ import ./claims { Claim }
 import ./entitlement { credit_keeps_levels, for_life, has_earned, is_entitled }
 import ./future { Future, completes }
 import ./ledger { Purchase }
+import ./losses { has_level, has_one_level, is_unrefunded }
 import ./member { Member }
 import ./rules
 import ./standing { Standing }
@@ -24,7 +25,7 @@ pub fn buying_never_lowers_a_tier(member: Member, id: Str, purchase: Purchase, t
   Standing.new(buyer, today).tier.level >= Standing.new(member, today).tier.level
 }
 
-// From the day of a refund, the tier and the credit are as if there had been no purchase.
+// From the day of a refund, the tiers and the credit are as if there had been no purchase.
 pub fn a_returned_purchase_gains_nothing(
   member: Member,
   id: Str,
@@ -41,16 +42,35 @@ pub fn a_returned_purchase_gains_nothing(
   returner.purchase(id, purchase)
   returner.refund(id, refunded)
   (with_it, without) = (Standing.new(returner, today), Standing.new(member, today))
-  proof credit_keeps_levels(member, today, returner, today)
-  proof credit_keeps_levels(returner, today, member, today)
-  prove every level: Size {
-    is_entitled(returner, today, level, today) == is_entitled(member, today, level, today)
+
+  // No period's credit differs, so neither do the levels that are owed.
+  proof same_credit_gives_same_levels(member, returner, today)
+  prove with_it.tier.level == without.tier.level by {
+    has_one_level(member, today, without.tier.level)
+    prove has_level(member, today, with_it.tier.level)
   }
 
-  prove with_it.tier.level == without.tier.level
+  prove with_it.earned_tier.level <= without.earned_tier.level
+  prove with_it.earned_tier.level >= without.earned_tier.level
   with_it.tier == without.tier
+    and with_it.earned_tier == without.earned_tier
     and with_it.year_credit == without.year_credit
     and with_it.lifetime_credit == without.lifetime_credit
+}
+
+proof fn same_credit_gives_same_levels(member: Member, other: Member, today: Day) {
+  require identical(other.program, member.program) and identical(other.trials, member.trials)
+  require other.ledger.covers(today, member.ledger, today)
+    and member.ledger.covers(today, other.ledger, today)
+
+  spec year = member.program.calendar().year_of(today)
+  claim every level: Size {
+    has_earned(other, today, level, year) == has_earned(member, today, level, year)
+      and is_entitled(other, today, level, today) == is_entitled(member, today, level, today)
+  }
+
+  credit_keeps_levels(member, today, other, today)
+  credit_keeps_levels(other, today, member, today)
 }
 
 // Lifetime status lasts from one day to any later one, unless a refund comes between them.
@@ -156,6 +176,67 @@ pub fn an_earned_renewal_is_exact(
         == any route in due.routes { completes(more, route) }
     }
   )
+}
+
+// Once a day's refunds are recorded, that day has a loss exactly when they lowered its tier. The
+// loss has the tiers from before and after, and names those purchases.
+pub fn a_loss_is_what_refunds_cost(
+  member: Member,
+  ids: [Text],
+  date: Day,
+  today: Day,
+) -> ProofOnly<Bool> {
+  proved require date <= today and member.ledger.takes_nothing_back(date)
+  proved require every id in ids { member.ledger.was_bought_before(id, date) }
+
+  claim if succeeds { result }
+
+  returner = after_refunding(member, ids, date)
+  (before, after) = (Standing.new(member, date).tier, Standing.new(returner, date).tier)
+  losses = Standing.new(returner, today).refund_losses
+  prove has_level(member, date, before.level) and has_level(returner, date, after.level)
+  proof has_one_level(member, date, before.level)
+  proof has_one_level(returner, date, after.level)
+  prove every loss in losses {
+    if loss.date == date {
+      loss.from.level == before.level and loss.to.level == after.level
+    }
+  }
+
+  proof_only(
+    (after.level < before.level) == (any loss in losses { loss.date == date })
+      and every loss in losses {
+        if loss.date == date {
+          loss.from == before
+            and loss.to == after
+            and every id: Text { loss.purchases.has(id) == ids.has(id) }
+        }
+      }
+  )
+}
+
+fn after_refunding(member: Member, ids: [Text], date: Day) -> Member {
+  proved require member.ledger.takes_nothing_back(date)
+  proved require every id in ids { member.ledger.was_bought_before(id, date) }
+
+  claim if succeeds { is_unrefunded(member, result, date) }
+  claim if succeeds {
+    every id: Text { result.ledger.takes_back(id, date) == ids.has(id) }
+  }
+
+  proof member.ledger.nothing_to_undo(date)
+  var returner = copy member
+  for at, id in ids {
+    invariant is_unrefunded(member, returner, date)
+    invariant every each in ids { returner.ledger.was_bought_before(each, date) }
+    invariant every each: Text {
+      returner.ledger.takes_back(each, date) == ids[..at].has(each)
+    }
+
+    returner.refund(id, date)
+  }
+
+  returner
 }
 
 // The member has no purchase, refund or offer that's dated after `today`.
