@@ -247,6 +247,8 @@ pub proof fn strongest_runs_out(
       claims_match(claims, member, today, later)
       prove not supports(claims, level, later)
     } else {
+      // Nothing above the level is held today, so no soft landing can bring it back.
+      prove not has_earned(member, today, level + 1, year) and calendar.year_of(later) > year
       prove not for_life(member, today, level)
       prove not is_lent(member, today, level, later)
       prove not by_trial(member, today, level, calendar.year_of(later))

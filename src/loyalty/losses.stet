@@ -188,9 +188,6 @@ fn Balance.yearly_level(self, member: Member, date: Day) -> Size {
   year = member.program.calendar().year_of(date)
   var best: Size = 0
   for level in 1..=member.program.top_level() {
-    invariant best <= member.program.top_level()
-    invariant best == 0
-      or any earned in 1..=member.program.top_level() { @leaves(member, earned, year, best) }
     invariant every done in 1..level { not @leaves(member, done, year, best + 1) }
 
     best = max(best, @level_left_of(member, level, year))
@@ -202,10 +199,6 @@ fn Balance.yearly_level(self, member: Member, date: Day) -> Size {
 
   prove every other: Member {
     if @matches(other, member, date) and best >= 1 { by_threshold(other, date, best, year) }
-  }
-
-  prove every other: Member {
-    if @matches(other, member, date) { not by_threshold(other, date, best + 1, year) }
   }
 
   best
@@ -257,7 +250,6 @@ fn Balance.trial_level(self, member: Member, date: Day) -> Size {
 
   var best: Size = 0
   for _, trial in member.trials {
-    invariant best <= member.program.top_level()
     invariant best == 0 or any _, each in member.trials { @gives(each, member, date, best) }
     invariant every done, each in member.trials {
       _rest.has(done) or not @gives(each, member, date, best + 1)

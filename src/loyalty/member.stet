@@ -248,7 +248,6 @@ fn Member.loans(self, timeline: Timeline, today: Day) -> List<Claim> {
   ids = @trial_ids()
   var found = List<Claim>()
   for at, id in ids {
-    invariant every each in found { not each.is_earned() and rules.is_backed(each, self, today) }
     invariant every done in ids[..at] { rules.lists_loan(found, self, done, today) }
 
     trial = @trials[id]

@@ -45,11 +45,7 @@ pub fn a_returned_purchase_gains_nothing(
 
   // No period's credit differs, so neither do the levels that are owed.
   proof same_credit_gives_same_levels(member, returner, today)
-  prove with_it.tier.level == without.tier.level by {
-    has_one_level(member, today, without.tier.level)
-    prove has_level(member, today, with_it.tier.level)
-  }
-
+  prove with_it.tier.level == without.tier.level
   prove with_it.earned_tier.level <= without.earned_tier.level
   prove with_it.earned_tier.level >= without.earned_tier.level
   with_it.tier == without.tier
@@ -69,6 +65,7 @@ proof fn same_credit_gives_same_levels(member: Member, other: Member, today: Day
       and is_entitled(other, today, level, today) == is_entitled(member, today, level, today)
   }
 
+  // Each has at least the other's credit, and so at least the other's levels.
   credit_keeps_levels(member, today, other, today)
   credit_keeps_levels(other, today, member, today)
 }
@@ -194,7 +191,6 @@ pub fn a_loss_is_what_refunds_cost(
   returner = after_refunding(member, ids, date)
   (before, after) = (Standing.new(member, date).tier, Standing.new(returner, date).tier)
   losses = Standing.new(returner, today).refund_losses
-  prove has_level(member, date, before.level) and has_level(returner, date, after.level)
   proof has_one_level(member, date, before.level)
   proof has_one_level(returner, date, after.level)
   prove every loss in losses {

@@ -233,7 +233,6 @@ fn trial_routes(member: Member, tier: Tier, needed_on: Date, today: Day) -> List
   ids = member.trial_ids()
   var routes = List<Route>()
   for at, id in ids {
-    invariant every route in routes { is_trial_renewal(route, tier, needed_on, member, today) }
     invariant every done in ids[..at] {
       if can_renew(member.trials[done], tier, needed_on, member, today) {
         any route in routes { route.way == :trial(done) }

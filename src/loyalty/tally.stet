@@ -93,7 +93,6 @@ fn Tally.count_next(edit self) {
   purchase = @postings[@counted].purchase
   proof has_room(@postings, @counted)
   year = @calendar.year_of(purchase.date)
-  prove is_total(@years.get(year) else Credit {}, @postings[..@counted], @calendar.period(year))
   earn(edit @years.get_or_insert(year, Credit {}), purchase)
   for period, edit total in @periods {
     if period.has(purchase.date) { earn(edit total, purchase) }
