@@ -13,7 +13,9 @@ A purchase earns its amount and one visit. A threshold is met when both its spen
 | Won trial | when purchases during the offer meet its target | with the qualifying year after the one in which the offer ends |
 | Lifetime | when all years' credit meets the tier's lifetime threshold | never |
 
-From the day of a refund, everything is worked out as if its purchase had never been made.
+A member's *earned tier* is the highest among their unexpired claims other than loans. While a trial holds them above it, they're shown how to keep both.
+
+From the day of a refund, everything is worked out as if its purchase had never been made. Its one trace is the list of *losses*: the days on which the member's tier was lower than it would have been without that day's refunds.
 
 ## The command
     stet build
@@ -35,7 +37,18 @@ prints
 
 A higher tier can be the easiest way to keep this one, by its lifetime threshold or by the soft landing that follows it. Such a route is listed too, and ends with "which earns Gold".
 
-Without `--member` it shows everyone, and without `--on` it uses today's date in UTC. `--history` adds the claims that have ended, and `--json` prints a line of JSON for each member. It exits with 1 for bad data or an unknown member, and with 2 for a bad command line, a file that can't be read or output that can't be written.
+Under a higher trial, a second renewal follows the first, unless the earned tier is the base or is held for life:
+
+      To keep Gold as the earned tier, and not drop to Silver on 2027-01-01:
+        spend 10.00 more by 2026-12-31 (yearly threshold)
+        or spend 800.00 more by 2026-12-31 (target of trial winter), which earns Platinum
+
+Losses from this qualifying year and the one before follow the claims:
+
+      Lost to refunds:
+        2026-04-10: Silver in place of Gold, after the refund of e2
+
+Without `--member` it shows everyone, and without `--on` it uses today's date in UTC. `--history` adds the claims that have ended and the older losses. `--json` prints a line of JSON for each member, with the whole standing: that includes `earned_tier`, any `earned_renewal`, and all the `refund_losses`. It exits with 1 for bad data or an unknown member, and with 2 for a bad command line, a file that can't be read or output that can't be written.
 
 The terms, as in [demo/terms.json](demo/terms.json), list the tiers from lowest to highest. `base` (the base tier's name), `first_month` (when a qualifying year starts) and a tier's `lifetime` are optional, and a threshold may leave out `spend` or `visits`.
 
@@ -58,24 +71,29 @@ Proved of the library, for every ladder, history and date:
 - **A purchase** adds its amount and one visit to its own year, from its date on. **A refund** takes just that away, from that year and no other, from the refund's date on. A second refund is refused. A valid purchase, refund or offer is accepted, and a refused one changes nothing.
 - **The claims** in a standing are those in the table above. A threshold or target that's met gives its claim, from the first day on which it's met to the day in the table, and one that isn't met gives none. A soft landing is given when it's due, and only then.
 - **The tier** is the highest that any unexpired claim supports. Its basis is the claim that lasts longest, and then an earned one before a loan. The credit that's shown is that of the purchases that count on the day.
+- **The earned tier** is the highest that an unexpired claim other than a loan supports. It has a renewal of its own exactly when a loan is above it, and it's neither the base tier nor held for life.
 - **Unless a refund comes between two days,** an earned tier falls by at most one level for each review between them, and lifetime status lasts.
-- **Buying** never lowers the tier. Recording a purchase and then its refund leaves the tier and the credit as they were, from the refund's day on.
+- **Buying** never lowers the tier. Recording a purchase and then its refund leaves the tier, the earned tier and the credit as they were, from the refund's day on.
 - **A renewal is exact.** What a member buys by their tier's last day keeps that tier, or gives a higher one, exactly when it completes one of the routes. If they do nothing, they fall to the tier that's shown.
+- **The earned tier's renewal is exact** too. Loans count neither as keeping that tier nor toward the one that it falls to.
 - **An upgrade is exact** in the same way, for the rest of the qualifying year. Each of its routes is to a higher tier, opens on the standing's day, and closes with the year unless it's for lifetime status.
+- **The losses** are just the days, up to the standing's, on which refunds lowered the tier, oldest first. Each has the tiers with and without that day's refunds, and names the earlier purchases that were refunded that day, in byte order.
 - **Checking terms, recording activity and working out a standing never panic,** unless memory runs out.
 
 Where the proofs stop:
-- The two on routes suppose that nothing else happens after the standing's day: no refund, no new offer, and nothing recorded ahead of its date. They also suppose that the new purchases are accepted, and that the day of the fall is no later than the year 9996.
+- The three on routes suppose that nothing else happens after the standing's day: no refund, no new offer, and nothing recorded ahead of its date. They also suppose that the new purchases are accepted, and that the day of the fall is no later than the year 9996.
 - They end at the `Standing`. Nothing in the command is proved.
-- They hold the code to this README as it's restated in [rules.stet](src/loyalty/rules.stet), [review.stet](src/loyalty/review.stet), [trial.stet](src/loyalty/trial.stet) and [future.stet](src/loyalty/future.stet), so they can't show that the spec was read rightly. Those read the terms and compare dates through a few of the code's own one-line helpers. `Program.new`'s claims cover the ones that read the terms, and the model below uses none of them.
+- They hold the code to this README as it's restated in [rules.stet](src/loyalty/rules.stet), [review.stet](src/loyalty/review.stet), [trial.stet](src/loyalty/trial.stet), [future.stet](src/loyalty/future.stet) and [losses.stet](src/loyalty/losses.stet), so they can't show that the spec was read rightly. Those read the terms and compare dates through a few of the code's own one-line helpers. `Program.new`'s claims cover the ones that read the terms, and the model below uses none of them.
 
 The claims to start from are on `Program.new`, `Standing.new` and `Member`'s methods, and in [proved.stet](src/loyalty/proved.stet).
 
 Only tested, on generated histories with up to five tiers and any first month:
 - That no claim is listed twice, and that the oldest comes first. A plain model checks this, along with every claim's basis and dates.
 - That each route names the tier that it earns, and the right threshold or trial. That a renewal's routes open no earlier than the standing's day, and each asks for something.
-- That a refunded purchase leaves no trace in the rest of a standing, and nor does anything that's dated after its day.
+- That a refunded purchase leaves no trace in the rest of a standing but for the losses, and that anything dated after its day leaves none at all.
+- That a loss names no purchase twice. The plain model checks this, along with the rest of each loss and the earned tier.
+- That the order in which activity was recorded never changes a standing.
 
-Only tested on examples: the order of routes, which reason a refusal gives, reading the files, the command line, and the report in words and in JSON.
+Only tested on examples: the order of routes, that trials which tie go by their ids, which reason a refusal gives, reading the files, the command line, and the report in words and in JSON.
 
 Checked at run time: that amounts, dates, targets and names are in range as they're made or read, and that a level given to `Program.tier` or `Program.terms_of` exists.
