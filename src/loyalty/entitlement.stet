@@ -240,20 +240,29 @@ pub proof fn strongest_runs_out(
   claims_match(claims, member, today, today)
   prove not is_entitled(member, today, level + 1, today)
   prove every each in claims { each.starts <= today }
+
+  // For the rest of this year, the claims that are already listed decide.
   prove every later: Date {
-    if later > ends { not is_entitled(member, today, level, later) }
-  } by {
-    if calendar.year_of(later) == year {
-      claims_match(claims, member, today, later)
-      prove not supports(claims, level, later)
-    } else {
-      // Nothing above the level is held today, so no soft landing can bring it back.
-      prove not has_earned(member, today, level + 1, year) and calendar.year_of(later) > year
-      prove not for_life(member, today, level)
-      prove not is_lent(member, today, level, later)
-      prove not by_trial(member, today, level, calendar.year_of(later))
-      prove not by_threshold(member, today, level, calendar.year_of(later))
+    if later > ends and calendar.year_of(later) == year {
+      not is_entitled(member, today, level, later)
     }
+  } by {
+    claims_match(claims, member, today, later)
+    prove not supports(claims, level, later)
+  }
+
+  // Nothing above the level is held today, so no soft landing can bring it back after that.
+  prove every later: Date {
+    if later > ends and calendar.year_of(later) > year {
+      not is_entitled(member, today, level, later)
+    }
+  } by {
+    prove not for_life(member, today, level)
+    prove not is_lent(member, today, level, later)
+    prove not by_trial(member, today, level, calendar.year_of(later))
+    prove if qualifies(member, today, level, year) { calendar.last_day(year + 1) <= ends }
+    prove not by_threshold(member, today, level + 1, year)
+    prove not by_threshold(member, today, level, calendar.year_of(later))
   }
 }
 
