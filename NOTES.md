@@ -1,18 +1,20 @@
 # Notes
 
 ## Open questions about the spec
-- **Should a refund that only costs a tier later be listed as a loss?** It isn't, since a loss compares the tier on the refund's own day. So a member isn't told when a refund takes their earned Gold during a Platinum trial, or takes next year's Gold while last year's still holds. The alternative is to compare the earned tier, or the tier's last day, as well.
+None.
 
 ## Rules that must always hold
 1. I hold the highest tier that any of my unexpired claims supports.
 2. A yearly review never drops my earned tier by more than one level.
-3. A refund takes back exactly what its purchase earned, from the year that earned it, and only once.
+3. A refund without an amount takes back exactly what's left of what its purchase earned, from the year that earned it. No refund is taken twice.
 4. The shortfalls that I'm shown are exact until I get a refund or another offer starts: what I buy by my tier's last day keeps that tier, or gives me a higher one, if it completes one of my renewal's routes, and not otherwise.
 5. Buying more never leaves me in a lower tier, and a purchase that I returned gains me nothing.
 6. Time alone never takes my lifetime status away.
 7. The shortfalls that I'm shown for my earned tier are as exact as those for the tier that I hold.
 8. I'm told of every day on which refunds lowered my tier, and of no other.
 9. The same accepted activity gives me the same standing, in whatever order it was recorded.
+10. A part refund takes back exactly its amount, from the year that earned it, and my visit goes only when nothing of the purchase is left.
+11. However a purchase's refunds are split or ordered, together they never take back more than it earned.
 
 ## Other rules
 - Amounts are in one currency, with at most two decimal places, and can't be negative. A member's purchases, including refunded ones, can't add up to more than 92,233,720,368,547,758.07.
@@ -22,8 +24,10 @@
 - A threshold needs both its spending and its visits.
 - Every purchase is a visit, even if its amount is 0 or it's the member's second that day.
 - Every offer has a last day. A won trial lasts as if it were earned in that day's qualifying year.
-- A refund is of a whole purchase, so one that gives an amount is refused.
-- A refund gets no soft landing. From its day, all claims and past reviews are worked out as if the purchase had never been made, lifetime status included.
+- A refund's `amount` or `id` can be left out, but can't be null. So a missing value is never taken for a whole refund.
+- A refund that's refused doesn't use up its id. One that repeats an id is refused for that, whatever else it clashes with.
+- A purchase of 0 can't have a part refund. It's a visit until it's refunded without an amount.
+- A refund gets no soft landing. From its day, all claims and past reviews are worked out as if the purchase had been made for what's left of it, or never made if nothing is, lifetime status included.
 - Tier names are unique. Compared with a lower tier, a higher one has to ask for more of something and less of nothing, both yearly and for life.
 - A purchase counts toward its year, lifetime status and every open trial at once.
 - A trial that lapses gets no soft landing. A won trial does.
@@ -33,7 +37,9 @@
 - A renewal lists its routes by the tier that they earn, lowest first, with a tier's trials before its yearly threshold. A lifetime threshold comes last.
 - The earned tier is the highest that an unexpired claim other than a loan supports, or else the base tier. While a loan holds the member above it, it has a renewal of its own, unless it's the base tier or held for life.
 - In the earned tier's renewal, loans neither keep the tier nor count toward the one that it falls to. Winning an open trial is a route wherever that would keep the earned tier, by a soft landing too.
-- A loss is a day on which the member's tier was lower than it would have been without that day's refunds. It names all the purchases refunded that day, in the byte order of their ids. A purchase that's refunded on its own day is neither named nor put back.
+- A loss is a day on which the member's tier was lower than it would have been without that day's refunds. It names all the purchases refunded that day, in the byte order of their ids. A refund on its purchase's own day, whole or part, is neither named nor put back.
+- A refund that leaves that day's tier alone is no loss, even if it lowers the earned tier or shortens a claim.
+- A loss gives the total that its day's refunds took of a purchase wherever that's less than the original amount. So a refund without an amount is shown with one, if a part came back on an earlier day.
 - Activity that's dated after a loss never changes it, though a late record of earlier activity can. A loss changes no tier, claim, credit or route, and is the only trace of a refunded purchase.
 - Losses are listed oldest first. Without `--history`, the report in words has only those from this qualifying year and the one before. JSON always has them all.
 - A member can't have two purchases, or two trials, with the same id. Names and ids are compared exactly.
