@@ -5,10 +5,13 @@ import ./loyalty/loyalty { Amount, Day, Member, Name, Offer, Program, Purchase, 
 type Event = purchase(PurchaseEvent) | refund(RefundEvent) | trial(TrialEvent)
 
 data PurchaseEvent { member: Name, id: Name, date: Day, amount: Amount }
-data RefundEvent { member: Name, purchase: Name, date: Day }
+data RefundEvent { member: Name, purchase: Name, id: Name?, date: Day }
 data TrialEvent { member: Name, id: Name, tier: Text, starts: Day, ends: Day, target: Target }
 
 Event is Json { tag = :member("type") }
+
+// A null is more likely a value that got lost than one that was meant to be left out.
+RefundEvent is Json { null_is_none = false }
 
 pub data BadLine { number: Int, reason: Text }
 
@@ -34,9 +37,7 @@ pub fn read_members(program: Program, input: [u8]) -> Map<Text, Member> fails Ba
   // Refunds go last, so that the lines can come in any order.
   for (refund_line, event) in refunds {
     edit member = members.get_or_insert(event.member, Member.new(program))
-    member.refund(event.purchase, event.date) catch e {
-      fail BadLine { number: refund_line, reason: "{e}" }
-    }
+    event.record(edit member) catch e { fail BadLine { number: refund_line, reason: "{e}" } }
   }
 
   members
@@ -57,6 +58,8 @@ fn parse_event(line: [u8], number: Int) -> Event fails BadLine {
 fn PurchaseEvent.record(self, edit member: Member) {
   member.purchase(@id, Purchase { date: @date, amount: @amount })
 }
+
+fn RefundEvent.record(self, edit member: Member) { member.refund(@purchase, @date, @id) }
 
 fn TrialEvent.record(self, edit member: Member) {
   member.offer_trial(@id, Offer { tier: @tier, starts: @starts, ends: @ends, target: @target })

@@ -63,6 +63,19 @@ test "a line that conflicts with the history is refused by its number" {
     == "1: the trial's tier isn't one of the tiers above the base"
 }
 
+// The refund's line, with more fields.
+fn refunded_with(fields: Str) -> Text { refunded.replace("}", ",{fields}}") }
+
+test "a refund's id only has to differ from those of the member's other refunds" {
+  first = refunded_with(each(`"id":"p1"`, `"id":"t1"`))
+  lines = [bought, offered, first]
+  expect complaint(lines + lines.map(line => line.replace("ann", "bob"))) == "accepted"
+
+  second = first.replace(`"purchase":"p1"`, `"purchase":"p2"`)
+  expect complaint(lines + [second, bought.replace("p1", "p2")])
+    == "4: the member already has a refund with this id"
+}
+
 test "a value that's out of range is refused by its name" {
   expect complaint([bought.replace("100.50", each("-1", "1.005", "1e30"))])
     .starts_with(`1: "amount"`)
@@ -70,6 +83,7 @@ test "a value that's out of range is refused by its name" {
     .starts_with(`1: "date"`)
   expect complaint([bought.replace("ann", " ")]).starts_with(`1: "member"`)
   expect complaint([offered.replace(`"visits":2`, "")]).starts_with(`1: "target"`)
+  expect complaint([refunded_with(each(`"id":" "`, `"id":null`))]).starts_with(`1: "id"`)
 }
 
 test "a partial refund isn't taken for a whole one" {

@@ -26,6 +26,7 @@ pub table LedgerError    | message: Str {
   unknown_purchase       | "the member has no purchase with this id"
   already_refunded       | "the purchase has already been refunded"
   refund_before_purchase | "the refund is dated before its purchase"
+  repeated_refund        | "the member already has a refund with this id"
 }
 
 LedgerError is Shown {
@@ -33,7 +34,7 @@ LedgerError is Shown {
 }
 
 // `gross` includes refunded purchases. It's kept so that no sum of purchases can overflow.
-pub type Ledger { entries: Map<Text, Entry>, gross: Amount }
+pub type Ledger { entries: Map<Text, Entry>, gross: Amount, refund_ids: Set<Text> }
   claim @gross.units == @entries.values().sum(entry => entry.purchase.amount.units)
   claim every _, entry in @entries {
     entry.purchase.date <= (entry.refunded else entry.purchase.date)
@@ -42,7 +43,7 @@ pub type Ledger { entries: Map<Text, Entry>, gross: Amount }
 pub fn Ledger.new() -> Ledger {
   claim result.is_empty()
 
-  Ledger { entries: Map(), gross: 0 }
+  Ledger { entries: Map(), gross: 0, refund_ids: Set() }
 }
 
 // The cents and the visits that a period has to its credit, as things stand on `today`.
@@ -101,7 +102,7 @@ pub spec fn visits_in(purchases: [Purchase], period: Period) -> Int {
 }
 
 pub spec fn Ledger.is_empty(self) -> Bool {
-  @entries.is_empty() and every period: Period, today: Date {
+  @entries.is_empty() and @refund_ids.is_empty() and every period: Period, today: Date {
     @cents(period, today) == 0 and @visits(period, today) == 0
   }
 }
@@ -110,8 +111,11 @@ pub spec fn Ledger.can_add(self, id: Str, purchase: Purchase) -> Bool {
   not @entries.has(id) and @gross.units + purchase.amount.units <= Int.max_value()
 }
 
-pub spec fn Ledger.can_refund(self, id: Str, date: Day) -> Bool {
-  @entries.get(id) is some(entry) and entry.refunded is none and entry.purchase.date <= date
+pub spec fn Ledger.can_refund(self, id: Str, date: Day, refund_id: Str?) -> Bool {
+  (if refund_id is some(name) { not @refund_ids.has(name) })
+    and @entries.get(id) is some(entry)
+    and entry.refunded is none
+    and entry.purchase.date <= date
 }
 
 // From `date` on, each period that the purchase falls in has its amount and its visit more in this
@@ -129,6 +133,7 @@ pub spec fn Ledger.exceeds(self, other: Ledger, purchase: Purchase, date: Date) 
 pub spec fn Ledger.has_added(self, before: Ledger, id: Str, purchase: Purchase) -> Bool {
   @entries.get(id) == Entry { purchase }
     and @exceeds(before, purchase, purchase.date)
+    and @has_used_id(before, none)
     and @agrees_except(before, id)
 }
 
@@ -144,6 +149,14 @@ pub spec fn Ledger.has_refunded(self, before: Ledger, id: Str, date: Day) -> Boo
       }
     }
     and @agrees_except(before, id)
+}
+
+// The refund ids in use are those of `before`, and this one if there is one.
+pub spec fn Ledger.has_used_id(self, before: Ledger, refund_id: Str?) -> Bool {
+  every name: Text {
+    @refund_ids.has(name)
+      == (before.refund_ids.has(name) or (refund_id is some(used) and used == name))
+  }
 }
 
 spec fn Ledger.agrees_except(self, before: Ledger, id: Str) -> Bool {
@@ -214,15 +227,19 @@ pub fn Ledger.add(edit self, id: Str, purchase: Purchase) fails LedgerError {
   @entries[id] = Entry { purchase }
 }
 
-pub fn Ledger.refund(edit self, id: Str, date: Day) fails LedgerError {
-  claim succeeds == (old self).can_refund(id, date)
+pub fn Ledger.refund(edit self, id: Str, date: Day, refund_id: Str? = none) fails LedgerError {
+  claim succeeds == (old self).can_refund(id, date, refund_id)
   claim if fails { identical(self, old self) }
-  claim if succeeds { @has_refunded(old self, id, date) }
+  claim if succeeds {
+    @has_refunded(old self, id, date) and @has_used_id(old self, refund_id)
+  }
 
+  if refund_id is some(name) and @refund_ids.has(name) { fail :repeated_refund }
   edit entry = @entries.get(id) else fail :unknown_purchase
   if entry.refunded is not none { fail :already_refunded }
   if date < entry.purchase.date { fail :refund_before_purchase }
   entry.refunded = date
+  if refund_id is some(name) { @refund_ids.add(name) }
 }
 
 // Returns what a period has to its credit, as things stand on `today`.

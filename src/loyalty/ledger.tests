@@ -46,3 +46,12 @@ test "a purchase is refused if its id is taken, or the total wouldn't fit" {
     amount: Money.units(Int.max_value()),
   }) fails :total_too_large
 }
+
+test "a refund's id is used once, and only by a refund that's accepted" {
+  var ledger = sample_ledger()
+  expect ledger.refund("coat", day("2025-12-30"), "hat") fails :refund_before_purchase
+  ledger.refund("coat", day("2026-01-10"), "hat")
+  expect ledger.refund(each("coat", "hat"), day("2026-01-10"), "hat") fails :repeated_refund
+  ledger.refund("hat", day("2026-01-10"))
+  ledger.refund("socks", day("2026-01-10"))
+}

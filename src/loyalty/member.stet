@@ -36,14 +36,15 @@ pub fn Member.purchase(edit self, id: Str, purchase: Purchase) fails LedgerError
 }
 
 // Refunds the whole of a purchase that has been recorded.
-pub fn Member.refund(edit self, purchase_id: Str, date: Day) fails LedgerError {
+pub fn Member.refund(edit self, purchase_id: Str, date: Day, id: Str? = none) fails LedgerError {
   claim never panics
-  claim succeeds == (old @ledger).can_refund(purchase_id, date)
+  claim succeeds == (old @ledger).can_refund(purchase_id, date, id)
   claim if succeeds { @ledger.has_refunded(old @ledger, purchase_id, date) }
+  claim if succeeds { @ledger.has_used_id(old @ledger, id) }
   claim if fails { identical(self, old self) }
   claim identical(self, Member { ..old self, ledger: @ledger })
 
-  @ledger.refund(purchase_id, date)
+  @ledger.refund(purchase_id, date, id)
 }
 
 pub fn Member.offer_trial(edit self, id: Str, take offer: Offer) fails OfferError {
