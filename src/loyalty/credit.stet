@@ -3,6 +3,7 @@ import json { Json }
 
 pub type Money = Decimal(2)
 pub type Amount = Money where it >= 0, "can't be negative"
+pub type PartAmount = Money where it > 0, "must be above 0"
 pub type Visits = Int where it >= 0, "can't be negative"
 
 pub data Credit is Json { spend: Amount = 0, visits: Visits = 0 }

@@ -4,12 +4,12 @@ import time { Date }
 import ./calendar { Day }
 import ./credit { Amount, Credit, Money, Target }
 import ./fixtures { sample_terms, worth }
-import ./ledger { Purchase }
+import ./ledger { PartRefund, Purchase }
 import ./member { Member }
 import ./program { Program, Terms, TierTerms }
 import ./trial { Offer }
 
-pub data Bought { date: Day, amount: Amount, refunded: Day? }
+pub data Bought { date: Day, amount: Amount, parts: List<PartRefund>, refunded: Day? }
 
 pub data History {
   terms: Terms,
@@ -29,13 +29,20 @@ pub fn History.new(seed: u64) -> History {
   tiers = if rng.below(4) == 0 { sample_terms().tiers } else { random_ladder(edit rng) }
   terms = Terms { tiers, first_month: rng.between(1, 12) }
   days = random_days(edit rng, terms.first_month)
-  purchases = List.filled_by(rng.below(20), _ => {
+  purchases = List.filled_by(rng.below(20), id => {
     at = rng.below(busy_days)
-    Bought {
+    var bought = Bought {
       date: days[at],
       amount: [Money(0), 0.01, 49.99, 50, 100, 150, 450, 1000][rng.below(8)],
+      parts: [],
       refunded: if rng.below(4) == 0 { days[at + rng.below(12)] } else { none },
     }
+
+    if rng.below(3) == 0 {
+      bought.add_parts(edit rng, id, days[at..at + rng.between(1, 12)])
+    }
+
+    bought
   })
 
   offers = List.filled_by(if tiers.is_empty() { 0 } else { rng.below(4) }, _ => {
@@ -49,6 +56,19 @@ pub fn History.new(seed: u64) -> History {
   })
 
   History { terms, days, purchases, offers }
+}
+
+// Each part is a cent, half or all of what can still be taken.
+fn Bought.add_parts(edit self, edit rng: Rng, id: Int, days: [Day]) {
+  dates = days.filter(date => date <= (@refunded else date))
+  var room = @amount.units - if @refunded is none { 0 } else { 1 }
+  for number in 0..rng.between(1, 4) {
+    if room <= 0 { return }
+    cents = [1, room.ceil_div(2), room.ceil_div(2), room][rng.below(4)]
+    date = dates[rng.below(dates.size)]
+    @parts.push(PartRefund { id: "{id}.{number}", date, amount: Money.units(cents) })
+    room -= cents
+  }
 }
 
 // Lifetime thresholds rise at their own pace, so one may be easier than a lower tier's yearly one.
@@ -107,6 +127,10 @@ pub fn History.recorded_by(self, today: Day) -> Member {
   for id, bought in @purchases {
     if bought.date > today { continue }
     person.purchase("{id}", Purchase { date: bought.date, amount: bought.amount })
+    for part in bought.parts {
+      if part.date <= today { person.refund_part("{id}", part) }
+    }
+
     if bought.refunded is some(date) and date <= today { person.refund("{id}", date) }
   }
 
@@ -117,6 +141,8 @@ pub fn History.recorded_by(self, today: Day) -> Member {
   person
 }
 
+type Refund = part(PartRefund) | rest(Day)
+
 // The same member as `recorded` gives, with each kind of activity recorded in a random order.
 pub fn History.recorded_shuffled(self, edit rng: Rng) -> Member {
   var person = Member.new(Program.new(@terms))
@@ -125,8 +151,18 @@ pub fn History.recorded_shuffled(self, edit rng: Rng) -> Member {
     person.purchase("{id}", Purchase { date: @purchases[id].date, amount: @purchases[id].amount })
   }
 
-  for id in shuffled_ids(edit rng, @purchases.size) {
-    if @purchases[id].refunded is some(date) { person.refund("{id}", date) }
+  var refunds = List<(Int, Refund)>()
+  for id, bought in @purchases {
+    for part in bought.parts { refunds.push((id, :part(part))) }
+    if bought.refunded is some(date) { refunds.push((id, :rest(date))) }
+  }
+
+  rng.shuffle(edit refunds)
+  for (id, refund) in refunds {
+    match refund {
+      :part(part) => person.refund_part("{id}", part)
+      :rest(date) => person.refund("{id}", date)
+    }
   }
 
   person

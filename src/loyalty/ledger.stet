@@ -1,24 +1,17 @@
 // One member's purchases and refunds. A purchase earns its amount and one visit, on its own date. A
 // refund only marks its purchase, so it has no credit of its own that could land in another year.
-part proofs/ledger
-
 import time { Date }
 import ./calendar { Day, Period, is_eve }
-import ./credit { Amount, Credit }
+import ./credit { Amount, Credit, PartAmount }
+import ./entry { Entry }
 
 pub data Purchase { date: Day, amount: Amount }
 
-data Entry { purchase: Purchase, refunded: Day? = none }
+pub data PartRefund { id: Text, date: Day, amount: PartAmount }
 
-fn Entry.counts_on(self, today: Date) -> Bool {
-  @purchase.date <= today and not (@refunded is some(refunded) and refunded <= today)
-}
-
-// A purchase that's refunded on its own day never counts.
-fn Entry.ever_counts(self) -> Bool { @refunded != @purchase.date }
-
-// A purchase, under the day on which it starts to count, or the day on which it stops.
-pub data Posting { day: Day, purchase: Purchase }
+// Some or all of a purchase, under the day on which it starts to count, or the day on which it
+// stops.
+pub data Posting { day: Day, purchase: Purchase, has_visit: Bool = true }
 
 pub table LedgerError    | message: Str {
   repeated_purchase      | "the member already has a purchase with this id"
@@ -27,6 +20,9 @@ pub table LedgerError    | message: Str {
   already_refunded       | "the purchase has already been refunded"
   refund_before_purchase | "the refund is dated before its purchase"
   repeated_refund        | "the member already has a refund with this id"
+  parts_too_large        | "the part refunds add up to more than their purchase"
+  part_after_refund      | "a part refund is dated after the purchase's refund without an amount"
+  nothing_left           | "part refunds take the whole purchase, and leave nothing for a refund without an amount"
 }
 
 LedgerError is Shown {
@@ -36,9 +32,6 @@ LedgerError is Shown {
 // `gross` includes refunded purchases. It's kept so that no sum of purchases can overflow.
 pub type Ledger { entries: Map<Text, Entry>, gross: Amount, refund_ids: Set<Text> }
   claim @gross.units == @entries.values().sum(entry => entry.purchase.amount.units)
-  claim every _, entry in @entries {
-    entry.purchase.date <= (entry.refunded else entry.purchase.date)
-  }
 
 pub fn Ledger.new() -> Ledger {
   claim result.is_empty()
@@ -48,13 +41,8 @@ pub fn Ledger.new() -> Ledger {
 
 // The cents and the visits that a period has to its credit, as things stand on `today`.
 pub spec fn Ledger.cents(self, period: Period, today: Date) -> Int {
-  @entries.values().sum(entry => {
-    if entry.counts_on(today) and period.has(entry.purchase.date) {
-      entry.purchase.amount.units
-    } else {
-      0
-    }
-  })
+  @entries.values()
+    .sum(entry => if period.has(entry.purchase.date) { entry.cents(today) } else { 0 })
 }
 
 pub spec fn Ledger.visits(self, period: Period, today: Date) -> Int {
@@ -131,17 +119,20 @@ pub spec fn Ledger.exceeds(self, other: Ledger, purchase: Purchase, date: Date) 
 
 // This ledger is `before` with one more purchase, which counts from its own date.
 pub spec fn Ledger.has_added(self, before: Ledger, id: Str, purchase: Purchase) -> Bool {
-  @entries.get(id) == Entry { purchase }
+  identical(@entries.get(id), Entry.new(purchase))
     and @exceeds(before, purchase, purchase.date)
     and @has_used_id(before, none)
     and @agrees_except(before, id)
 }
 
-// This ledger is `before` without what one purchase earned, from the refund's date on.
+// This ledger is `before` without what was left of one purchase, from the refund's date on.
 pub spec fn Ledger.has_refunded(self, before: Ledger, id: Str, date: Day) -> Bool {
   before.entries.get(id) is some(entry)
-    and @entries.get(id) == Entry { purchase: entry.purchase, refunded: date }
-    and before.exceeds(self, entry.purchase, date)
+    and @entries.get(id) is some(now)
+    and now.purchase == entry.purchase
+    and identical(now.parts(), entry.parts())
+    and now.refunded == date
+    and before.exceeds(self, Purchase { ..entry.purchase, amount: entry.rest }, date)
     and if entry.purchase.date < date {
       every period: Period {
         @cents_unrefunded(period, date) == before.cents_unrefunded(period, date)
@@ -224,7 +215,7 @@ pub fn Ledger.add(edit self, id: Str, purchase: Purchase) fails LedgerError {
 
   if @entries.has(id) { fail :repeated_purchase }
   @gross = @gross.checked_add(purchase.amount) else fail :total_too_large
-  @entries[id] = Entry { purchase }
+  @entries[id] = Entry.new(purchase)
 }
 
 pub fn Ledger.refund(edit self, id: Str, date: Day, refund_id: Str? = none) fails LedgerError {
@@ -236,10 +227,15 @@ pub fn Ledger.refund(edit self, id: Str, date: Day, refund_id: Str? = none) fail
 
   if refund_id is some(name) and @refund_ids.has(name) { fail :repeated_refund }
   edit entry = @entries.get(id) else fail :unknown_purchase
-  if entry.refunded is not none { fail :already_refunded }
-  if date < entry.purchase.date { fail :refund_before_purchase }
-  entry.refunded = date
+  entry.refund(date)
   if refund_id is some(name) { @refund_ids.add(name) }
+}
+
+pub fn Ledger.refund_part(edit self, id: Str, part: PartRefund) fails LedgerError {
+  if @refund_ids.has(part.id) { fail :repeated_refund }
+  edit entry = @entries.get(id) else fail :unknown_purchase
+  entry.refund_part(part.date, part.amount)
+  @refund_ids.add(part.id)
 }
 
 // Returns what a period has to its credit, as things stand on `today`.
@@ -248,8 +244,8 @@ pub fn Ledger.credit(self, period: Period, today: Date) -> Credit {
 
   var total = Credit {}
   for _, entry in @entries {
-    if entry.counts_on(today) and period.has(entry.purchase.date) {
-      total.spend += entry.purchase.amount
+    if period.has(entry.purchase.date) and entry.kept_on(today) is some(kept) {
+      total.spend += kept.amount
       total.visits += 1
     }
   }
@@ -257,11 +253,11 @@ pub fn Ledger.credit(self, period: Period, today: Date) -> Credit {
   total
 }
 
-// Returns the purchases that count on `today`, in no particular order.
+// Returns what's left of the purchases that count on `today`, in no particular order.
 pub fn Ledger.kept_purchases(self, today: Date) -> List<Purchase> {
   claim @adds_up_to(result, today)
 
-  @entries.values().filter(entry => entry.counts_on(today)).map(entry => entry.purchase)
+  @entries.filter_map((_, entry) => entry.kept_on(today))
 }
 
 pub spec fn Ledger.was_bought_before(self, id: Str, date: Date) -> Bool {
@@ -269,33 +265,25 @@ pub spec fn Ledger.was_bought_before(self, id: Str, date: Date) -> Bool {
 }
 
 // The purchase with this id was made before `date`, and refunded on it.
-pub spec fn Ledger.takes_back(self, id: Str, date: Date) -> Bool {
+pub spec fn Ledger.takes_back(self, id: Str, date: Day) -> Bool {
   @entries.get(id) is some(entry) and entry.is_taken_back_on(date)
 }
 
-spec fn Entry.is_taken_back_on(self, date: Date) -> Bool {
-  @purchase.date < date and @refunded == date
-}
-
 // The cents and the visits that a period would have on `date`, without that day's refunds.
-pub spec fn Ledger.cents_unrefunded(self, period: Period, date: Date) -> Int {
+pub spec fn Ledger.cents_unrefunded(self, period: Period, date: Day) -> Int {
   @entries.values().sum(entry => {
-    if (entry.counts_on(date) or entry.is_taken_back_on(date)) and period.has(entry.purchase.date) {
-      entry.purchase.amount.units
-    } else {
-      0
-    }
+    if period.has(entry.purchase.date) { entry.cents(date) + entry.cents_taken_on(date) } else { 0 }
   })
 }
 
-pub spec fn Ledger.visits_unrefunded(self, period: Period, date: Date) -> Int {
+pub spec fn Ledger.visits_unrefunded(self, period: Period, date: Day) -> Int {
   @entries.values().count(entry => {
     (entry.counts_on(date) or entry.is_taken_back_on(date)) and period.has(entry.purchase.date)
   })
 }
 
 // On `date`, this ledger has the credit that `actual` would have without that day's refunds.
-pub spec fn Ledger.undoes_refunds(self, actual: Ledger, date: Date) -> Bool {
+pub spec fn Ledger.undoes_refunds(self, actual: Ledger, date: Day) -> Bool {
   every period: Period {
     @cents(period, date) == actual.cents_unrefunded(period, date)
       and @visits(period, date) == actual.visits_unrefunded(period, date)
@@ -314,7 +302,9 @@ pub spec fn cents_by(postings: [Posting], period: Period, day: Date) -> Int {
 }
 
 pub spec fn visits_by(postings: [Posting], period: Period, day: Date) -> Int {
-  postings.count(posting => posting.day <= day and period.has(posting.purchase.date))
+  postings.count(
+    posting => posting.has_visit and posting.day <= day and period.has(posting.purchase.date)
+  )
 }
 
 // The amounts can be added up without overflow.
@@ -329,7 +319,7 @@ pub spec fn Ledger.is_posted_as(self, bought: [Posting], returned: [Posting]) ->
     @cents(period, day) == cents_by(bought, period, day) - cents_by(returned, period, day)
       and @visits(period, day) == visits_by(bought, period, day) - visits_by(returned, period, day)
   })
-    and every period: Period, eve: Date, day: Date {
+    and every period: Period, eve: Date, day: Day {
       if is_eve(eve, day) {
         @cents_unrefunded(period, day)
             == cents_by(bought, period, day) - cents_by(returned, period, eve)
@@ -339,27 +329,18 @@ pub spec fn Ledger.is_posted_as(self, bought: [Posting], returned: [Posting]) ->
     }
 }
 
-// Returns each purchase that ever counts under its own date, and those of them that have a refund
-// under the refund's date.
+// Returns each purchase that ever counts under its own date, and what later refunds take of them
+// under the refunds' dates.
 pub fn Ledger.postings(self) -> (List<Posting>, List<Posting>) {
   claim @is_posted_as(result.0, result.1) and fits(result.0) and fits(result.1)
 
-  entries = @entries.values()
   var bought = List<Posting>(), returned = List<Posting>()
-  for at, entry in entries {
-    invariant lists_purchases(bought, entries[..at])
-    invariant lists_refunds(returned, entries[..at])
-
-    if not entry.ever_counts() { continue }
-    bought.push(Posting { day: entry.purchase.date, purchase: entry.purchase })
-    if entry.refunded is some(day) { returned.push(Posting { day, purchase: entry.purchase }) }
-  }
-
-  proof @postings_add_up(bought, returned)
+  for _, entry in @entries { entry.post(edit bought, edit returned) }
   (bought, returned)
 }
 
-// Returns the ids of the purchases that stopped counting, for each day up to `today` that has any.
+// Returns the ids of the earlier purchases that had a refund, for each day up to `today` that has
+// any.
 pub fn Ledger.refunds_by_day(self, today: Date) -> Map<Day, List<Text>> {
   claim every date, _ in result { date <= today }
   claim every date: Day, id: Text {
@@ -373,19 +354,19 @@ pub fn Ledger.refunds_by_day(self, today: Date) -> Map<Day, List<Text>> {
         == (date <= today and @takes_back(other, date) and not _rest.has(other))
     }
 
-    if entry.refunded is some(date) and date <= today and entry.ever_counts() {
-      found.get_or_insert(date, []).push(id)
+    for date in entry.refund_days() {
+      if date <= today { found.get_or_insert(date, []).push(id) }
     }
   }
 
   found
 }
 
-pub spec fn Ledger.takes_nothing_back(self, date: Date) -> Bool {
+pub spec fn Ledger.takes_nothing_back(self, date: Day) -> Bool {
   every id: Text { not @takes_back(id, date) }
 }
 
-pub proof fn Ledger.nothing_to_undo(self, date: Date) {
+pub proof fn Ledger.nothing_to_undo(self, date: Day) {
   require @takes_nothing_back(date)
 
   claim @undoes_refunds(self, date)

@@ -55,3 +55,77 @@ test "a refund's id is used once, and only by a refund that's accepted" {
   ledger.refund("hat", day("2026-01-10"))
   ledger.refund("socks", day("2026-01-10"))
 }
+
+// Refunds this much of the coat, or the rest of it.
+fn Ledger.return_coat(edit self, id: Str, date: Str, amount: PartAmount?) {
+  match amount {
+    some(part) => @refund_part("coat", PartRefund { id, date: day(date), amount: part })
+    none => @refund("coat", day(date), id)
+  }
+}
+
+test "a part refund takes its amount from the old year, and the visit goes with the last cent" {
+  var ledger = sample_ledger()
+  ledger.return_coat("last", "2026-02-01", each(0.01, none))
+  ledger.return_coat("first", "2026-01-10", 250.49)
+  expect ledger.credit_of(2025, today: "2026-01-09") == worth(260.50, 2)
+  expect ledger.credit_of(2025, today: "2026-01-10") == worth(10.01, 2)
+  expect ledger.credit_of(2025, today: "2026-02-01") == worth(10, 1)
+  expect ledger.credit_of(2026, today: "2026-02-01") == worth(40, 1)
+}
+
+test "a part refund needs an earlier purchase, and an id of its own" {
+  var ledger = sample_ledger()
+  part = PartRefund { id: "r", date: day("2025-12-31"), amount: 250.50 }
+  expect ledger.refund_part("boots", part) fails :unknown_purchase
+  expect ledger.refund_part("hat", part) fails :refund_before_purchase
+  ledger.refund_part("coat", part)
+  expect ledger.refund_part(each("coat", "socks"), part) fails :repeated_refund
+  expect ledger.refund("socks", part.date, "r") fails :repeated_refund
+}
+
+data Returned { date: Str, amount: PartAmount? = none }
+
+test "of two refunds that clash, the one that's recorded last is refused and changes nothing" {
+  rest = Returned { date: "2026-01-10" }
+  (pair, reason) = each(
+    (
+      [
+        Returned { date: "2026-01-10", amount: 200 },
+        Returned { date: "2026-01-20", amount: 50.51 },
+      ],
+      LedgerError.parts_too_large,
+    ),
+    ([rest, Returned { date: "2026-01-11", amount: 1 }], LedgerError.part_after_refund),
+    ([rest, Returned { date: "2026-01-09", amount: 250.50 }], LedgerError.nothing_left),
+    ([rest, Returned { date: "2026-01-10", amount: 250.50 }], LedgerError.nothing_left),
+  )
+  (first, last) = each((pair[0], pair[1]), (pair[1], pair[0]))
+  var ledger = sample_ledger()
+  ledger.return_coat("first", first.date, first.amount)
+  before = copy ledger
+  ledger.return_coat("last", last.date, last.amount) catch e {
+    expect e == reason and ledger == before
+    return
+  }
+
+  panic("both refunds were accepted")
+}
+
+test "a purchase of 0 is a visit until it's refunded without an amount" {
+  var ledger = Ledger.new()
+  ledger.add("coat", Purchase { date: day("2026-01-01"), amount: 0 })
+  expect ledger.return_coat("r", "2026-01-10", 0.01) fails :parts_too_large
+  ledger.return_coat("r", "2026-01-10", none)
+  expect ledger.credit_of(2026, today: "2026-01-09") == worth(0, 1)
+  expect ledger.credit_of(2026, today: "2026-01-10") == worth(0, 0)
+}
+
+test "parts of the largest amount can't overflow" {
+  var ledger = Ledger.new()
+  most = Money.units(Int.max_value())
+  ledger.add("coat", Purchase { date: day("2026-01-01"), amount: most })
+  ledger.return_coat("a", "2026-01-10", most - 0.01)
+  expect ledger.return_coat("b", "2026-01-10", most) fails :parts_too_large
+  expect ledger.credit_of(2026, today: "2026-01-10") == worth(0.01, 1)
+}

@@ -1,7 +1,8 @@
 // Turns purchases, refunds and trial offers into loyalty tiers.
 //
 // Check the operator's terms with `Program.new`, and make a `Member` for each person. Record what
-// they do with `purchase`, `refund` and `offer_trial`, and ask `Standing.new` about any date.
+// they do with `purchase`, `refund`, `refund_part` and `offer_trial`, and ask `Standing.new` about
+// any date.
 
 pub module
 
@@ -25,6 +26,7 @@ pub type TermsError = program.TermsError
 // A member's history
 pub type Member = member.Member
 pub type Purchase = ledger.Purchase
+pub type PartRefund = ledger.PartRefund
 pub type LedgerError = ledger.LedgerError
 pub type Offer = trial.Offer
 pub type OfferError = trial.OfferError
@@ -43,6 +45,7 @@ pub type RefundLoss = losses.RefundLoss
 pub type Name = program.Name
 pub type Money = credit.Money
 pub type Amount = credit.Amount
+pub type PartAmount = credit.PartAmount
 pub type Visits = credit.Visits
 pub type Credit = credit.Credit
 pub type Target = credit.Target

@@ -34,11 +34,38 @@ test "another purchase never lowers the tier, and its refund leaves no trace but
   }
 }
 
+test "but for the losses, it's as if each purchase had been made for what's left of it" (
+  seed: u64,
+) {
+  history = History.new(seed)
+  person = history.recorded()
+  for today in history.days {
+    var smaller = copy history
+    for edit bought in smaller.purchases {
+      for part in bought.parts {
+        if part.date > today { continue }
+        bought.amount -= part.amount
+        if bought.amount == 0 { bought.refunded = bought.date }
+      }
+
+      bought.parts.clear()
+    }
+
+    expected = Standing.new(smaller.recorded(), today)
+    expect Standing { ..Standing.new(person, today), refund_losses: expected.refund_losses }
+      == expected
+  }
+}
+
 test "without a refund, an earned tier falls one level at most, and only as a year starts" (
   seed: u64,
 ) {
   var history = History.new(seed)
-  for edit bought in history.purchases { bought.refunded = none }
+  for edit bought in history.purchases {
+    bought.parts.clear()
+    bought.refunded = none
+  }
+
   person = history.recorded()
 
   var earned = 0, for_life = 0

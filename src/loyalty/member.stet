@@ -4,7 +4,7 @@ import time { Date }
 import ./calendar { Day, Year, all_time }
 import ./claims { Claim, strongest, strongest_earned }
 import ./entitlement { claims_match, has_earned, is_entitled }
-import ./ledger { Ledger, LedgerError, Purchase }
+import ./ledger { Ledger, LedgerError, PartRefund, Purchase }
 import ./program { Program, Tier }
 import ./review { drops_gently, review_years }
 import ./rules
@@ -35,7 +35,7 @@ pub fn Member.purchase(edit self, id: Str, purchase: Purchase) fails LedgerError
   @ledger.add(id, purchase)
 }
 
-// Refunds the whole of a purchase that has been recorded.
+// Refunds all that part refunds leave of a purchase that has been recorded.
 pub fn Member.refund(edit self, purchase_id: Str, date: Day, id: Str? = none) fails LedgerError {
   claim never panics
   claim succeeds == (old @ledger).can_refund(purchase_id, date, id)
@@ -45,6 +45,11 @@ pub fn Member.refund(edit self, purchase_id: Str, date: Day, id: Str? = none) fa
   claim identical(self, Member { ..old self, ledger: @ledger })
 
   @ledger.refund(purchase_id, date, id)
+}
+
+// Refunds some of a purchase that has been recorded. Refunds may be recorded in any order.
+pub fn Member.refund_part(edit self, purchase_id: Str, part: PartRefund) fails LedgerError {
+  @ledger.refund_part(purchase_id, part)
 }
 
 pub fn Member.offer_trial(edit self, id: Str, take offer: Offer) fails OfferError {

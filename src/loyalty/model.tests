@@ -3,7 +3,7 @@
 import time { Date }
 import ./claims { Claim }
 import ./credit { Credit, Money, Target }
-import ./histories { History, shifted }
+import ./histories { Bought, History, shifted }
 import ./losses { RefundLoss }
 import ./program { Tier }
 import ./standing { Standing }
@@ -20,13 +20,25 @@ fn History.tier(self, level: Int) -> Tier {
   Tier { level, name: ([@terms.base] + @terms.tiers.map(tier => tier.name))[level] }
 }
 
-fn History.credit(self, today: Date, counts: fn(Date) -> Bool) -> Credit {
-  kept = @purchases.filter(bought => {
-    is_refunded = bought.refunded is some(date) and date <= today
-    bought.date <= today and counts(bought.date) and not is_refunded
-  })
+fn cents_left(bought: Bought, today: Date) -> Int {
+  if bought.refunded is some(date) and date <= today { return 0 }
+  bought.amount.units
+    - bought.parts.sum(part => if part.date <= today { part.amount.units } else { 0 })
+}
 
-  Credit { spend: Money.units(kept.sum(bought => bought.amount.units)), visits: kept.size }
+fn History.credit(self, today: Date, counts: fn(Date) -> Bool) -> Credit {
+  var total = Credit {}
+  for bought in @purchases {
+    has_refund = (bought.refunded is some(date) and date <= today)
+      or bought.parts.any(part => part.date <= today)
+    left = cents_left(bought, today)
+    if bought.date <= today and counts(bought.date) and (left > 0 or not has_refund) {
+      total.spend += Money.units(left)
+      total.visits += 1
+    }
+  }
+
+  total
 }
 
 fn History.day_met(self, target: Target, today: Date, counts: fn(Date) -> Bool) -> Date? {
@@ -102,10 +114,10 @@ test "the tier and the earned tier match a plain model" (seed: u64) {
 fn History.model_loss(self, date: Date) -> RefundLoss? {
   var unrefunded = copy self, purchases = List<Text>()
   for id, edit bought in unrefunded.purchases {
-    if bought.refunded == date and bought.date < date {
-      bought.refunded = none
-      purchases.push("{id}")
-    }
+    if bought.date == date { continue }
+    if bought.refunded == date { bought.refunded = none }
+    bought.parts.retain(part => part.date != date)
+    if bought != @purchases[id] { purchases.push("{id}") }
   }
 
   (from, to) = (unrefunded.model_level(date), @model_level(date))

@@ -2,7 +2,7 @@
 import time { Date }
 import ./calendar { Calendar, Period, Year }
 import ./credit { Credit }
-import ./ledger { Posting, Purchase, cents_by, fits, visits_by }
+import ./ledger { Posting, cents_by, fits, visits_by }
 
 pub type Tally {
   pub readonly calendar: Calendar,
@@ -27,7 +27,7 @@ spec fn cents_of(postings: [Posting], period: Period) -> Int {
 }
 
 spec fn visits_of(postings: [Posting], period: Period) -> Int {
-  postings.count(posting => period.has(posting.purchase.date))
+  postings.count(posting => posting.has_visit and period.has(posting.purchase.date))
 }
 
 spec fn is_total(total: Credit, postings: [Posting], period: Period) -> Bool {
@@ -90,20 +90,20 @@ fn Tally.count_next(edit self) {
   claim @counted == old @counted + 1 and @calendar == old @calendar and @postings == old @postings
   claim every period: Period { @tracks(period) == (old self).tracks(period) }
 
-  purchase = @postings[@counted].purchase
+  posting = @postings[@counted]
   proof has_room(@postings, @counted)
-  year = @calendar.year_of(purchase.date)
-  earn(edit @years.get_or_insert(year, Credit {}), purchase)
+  year = @calendar.year_of(posting.purchase.date)
+  earn(edit @years.get_or_insert(year, Credit {}), posting)
   for period, edit total in @periods {
-    if period.has(purchase.date) { earn(edit total, purchase) }
+    if period.has(posting.purchase.date) { earn(edit total, posting) }
   }
 
   @counted += 1
 }
 
-fn earn(edit total: Credit, purchase: Purchase) {
-  total.spend += purchase.amount
-  total.visits += 1
+fn earn(edit total: Credit, posting: Posting) {
+  total.spend += posting.purchase.amount
+  if posting.has_visit { total.visits += 1 }
 }
 
 pub fn Tally.in_year(self, year: Year) -> Credit {

@@ -1,4 +1,5 @@
 import ./fixtures { day, worth }
+import ./ledger { Purchase }
 
 fn posted(on: Str, bought: Str, amount: Int) -> Posting {
   Posting { day: day(on), purchase: Purchase { date: day(bought), amount: credit.Money(amount) } }
