@@ -190,7 +190,7 @@ test "a refund that cost a tier is told of, after the claims" with scenarios {
     )
     expect shown_for(eve, "--on 2028-01-01 --json").contains(
       `"refund_losses":[{"date":"2026-04-10","purchases":["e2"],`
-        + `"from":{"level":2,"name":"Gold"},"to":{"level":1,"name":"Silver"}}]`
+        + `"from":{"level":2,"name":"Gold"},"to":{"level":1,"name":"Silver"},"parts":[]}]`
     )
   })
 }

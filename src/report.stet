@@ -79,8 +79,12 @@ fn claim_line(held: Claim) -> Text {
 }
 
 fn loss_line(loss: RefundLoss) -> Text {
-  ids = loss.purchases.join(", ")
-  "{loss.date}: {loss.to.name} in place of {loss.from.name}, after the refund of {ids}"
+  amounts = Map.of(loss.parts, part => (part.purchase, part.amount))
+  refunds = loss.purchases.map(id => {
+    if amounts.get(id) is some(amount) { "{amount.text().with_commas()} of {id}" } else { id }
+  })
+
+  "{loss.date}: {loss.to.name} in place of {loss.from.name}, after the refund of {refunds.join(", ")}"
 }
 
 fn reason(basis: Basis) -> Text {

@@ -1,5 +1,5 @@
 import ./loyalty/fixtures { day, member_with, sample_terms, standing_on }
-import ./loyalty/loyalty { Member, Program, Purchase, Terms }
+import ./loyalty/loyalty { Member, PartRefund, Program, Purchase, Terms }
 
 test "a member with no claim is shown every way up, to the cent" {
   standing = standing_on(member_with([("2026-03-01", 99.99)]), "2026-06-01")
@@ -49,4 +49,22 @@ test "a loss is shown for its qualifying year and the next, and after that only 
   )
   expect describe("dee", standing_on(member, date), shows_history)
     .contains("in 0 visits\n{expected}  Member needs no renewal.\n")
+}
+
+test "a loss gives an amount just where its day's refunds took less than the purchase" {
+  var member = member_with([])
+  for (id, amount) in [("free", 0), ("rest", 1500), ("whole", 20)] {
+    member.purchase(id, Purchase { date: day("2026-03-01"), amount: loyalty.Money(amount) })
+    member.refund(id, day("2026-04-10"))
+  }
+
+  member.refund_part("rest", PartRefund {
+    id: "a",
+    date: day(each("2026-03-01", "2026-04-09")),
+    amount: 0.50,
+  })
+
+  member.refund_part("whole", PartRefund { id: "b", date: day("2026-04-10"), amount: 5 })
+  expect describe("dee", standing_on(member, "2026-04-10"), shows_history: false)
+    .contains("Member in place of Platinum, after the refund of free, 1,499.50 of rest, whole\n")
 }

@@ -115,3 +115,9 @@ pub fn Entry.refund_days(self) -> List<Day> {
   days.retain(day => day > @purchase.date)
   days
 }
+
+// Returns what a day's refunds took, if that's less than the purchase's original amount.
+pub fn Entry.part_taken_on(self, date: Day) -> Amount? {
+  taken = @parts_on(date) + if @refunded == date { @rest } else { 0 }
+  if taken < @purchase.amount { taken } else { none }
+}

@@ -362,6 +362,13 @@ pub fn Ledger.refunds_by_day(self, today: Date) -> Map<Day, List<Text>> {
   found
 }
 
+// Returns what a day's refunds took of a purchase, if that's less than its original amount.
+pub fn Ledger.part_taken_on(self, id: Str, date: Day) -> Amount? {
+  proved require @takes_back(id, date)
+
+  @entries[id].part_taken_on(date)
+}
+
 pub spec fn Ledger.takes_nothing_back(self, date: Day) -> Bool {
   every id: Text { not @takes_back(id, date) }
 }

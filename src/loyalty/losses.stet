@@ -6,20 +6,25 @@ part proofs/losses
 
 import time { Date }
 import ./calendar { Day, Period, Year, all_time, is_eve }
-import ./credit { Credit, Target }
+import ./credit { Amount, Credit, Target }
 import ./entitlement {
   by_threshold, by_trial, credit_keeps_levels, for_life, is_entitled, is_lent, level_left,
 }
+import ./ledger { Ledger }
 import ./member { Member }
 import ./program { Tier }
 import ./tally { Tally }
 import ./trial { Trial }
 
+// The total that one day's refunds took of a purchase.
+pub data RefundedPart { purchase: Text, amount: Amount }
+
 pub data RefundLoss {
   date: Date,
   purchases: List<Text>,  // the ids of those refunded that day, in byte order
-  from: Tier,             // the tier that the member would have had that day without the refunds
-  to: Tier,               // the tier that they had
+  from: Tier,  // the tier that the member would have had that day without the refunds
+  to: Tier,  // the tier that they had
+  parts: List<RefundedPart> = [],  // those purchases that didn't come back whole that day
 }
 
 // The member has just this level on a day.
@@ -117,11 +122,31 @@ pub fn refund_losses(member: Member, today: Day) -> List<RefundLoss> {
     (from, to) = balance.pass_day(member, date)
     if to < from {
       purchases = refunds[date].sorted()
-      losses.push(RefundLoss { date, purchases, from: program.tier(from), to: program.tier(to) })
+      parts = refunded_parts(member.ledger, purchases, date)
+      losses.push(RefundLoss {
+        date,
+        purchases,
+        from: program.tier(from),
+        to: program.tier(to),
+        parts,
+      })
     }
   }
 
   losses
+}
+
+fn refunded_parts(ledger: Ledger, purchases: [Text], date: Day) -> List<RefundedPart> {
+  proved require every id in purchases { ledger.takes_back(id, date) }
+
+  var parts = List<RefundedPart>()
+  for id in purchases {
+    if ledger.part_taken_on(id, date) is some(amount) {
+      parts.push(RefundedPart { purchase: id, amount })
+    }
+  }
+
+  parts
 }
 
 // A member's credit is what they've bought, less what they've returned.

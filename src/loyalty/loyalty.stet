@@ -40,6 +40,7 @@ pub type Renewal = routes.Renewal
 pub type Route = routes.Route
 pub type Way = routes.Way
 pub type RefundLoss = losses.RefundLoss
+pub type RefundedPart = losses.RefundedPart
 
 // Plain values
 pub type Name = program.Name

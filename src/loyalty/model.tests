@@ -4,7 +4,7 @@ import time { Date }
 import ./claims { Claim }
 import ./credit { Credit, Money, Target }
 import ./histories { Bought, History, shifted }
-import ./losses { RefundLoss }
+import ./losses { RefundLoss, RefundedPart }
 import ./program { Tier }
 import ./standing { Standing }
 
@@ -112,17 +112,26 @@ test "the tier and the earned tier match a plain model" (seed: u64) {
 }
 
 fn History.model_loss(self, date: Date) -> RefundLoss? {
-  var unrefunded = copy self, purchases = List<Text>()
+  var unrefunded = copy self, purchases = List<Text>(), parts = List<RefundedPart>()
   for id, edit bought in unrefunded.purchases {
     if bought.date == date { continue }
     if bought.refunded == date { bought.refunded = none }
     bought.parts.retain(part => part.date != date)
-    if bought != @purchases[id] { purchases.push("{id}") }
+    if bought == @purchases[id] { continue }
+    purchases.push("{id}")
+    amount = Money.units(cents_left(bought, date) - cents_left(@purchases[id], date))
+    if amount < bought.amount { parts.push(RefundedPart { purchase: "{id}", amount }) }
   }
 
   (from, to) = (unrefunded.model_level(date), @model_level(date))
   if to >= from { return none }
-  RefundLoss { date, purchases: purchases.sorted(), from: @tier(from), to: @tier(to) }
+  RefundLoss {
+    date,
+    purchases: purchases.sorted(),
+    from: @tier(from),
+    to: @tier(to),
+    parts: parts.sorted_by(part => part.purchase),
+  }
 }
 
 test "the losses match a plain model, and later activity never changes one" (seed: u64) {
