@@ -1,11 +1,13 @@
 // Reads the command's activity file, which has a JSON object on each line.
 import json { Json }
-import ./loyalty/loyalty { Amount, Day, Member, Name, Offer, Program, Purchase, Target }
+import ./loyalty/loyalty {
+  Amount, Day, Member, Name, Offer, PartAmount, PartRefund, Program, Purchase, Target,
+}
 
 type Event = purchase(PurchaseEvent) | refund(RefundEvent) | trial(TrialEvent)
 
 data PurchaseEvent { member: Name, id: Name, date: Day, amount: Amount }
-data RefundEvent { member: Name, purchase: Name, id: Name?, date: Day }
+data RefundEvent { member: Name, purchase: Name, id: Name?, date: Day, amount: PartAmount? }
 data TrialEvent { member: Name, id: Name, tier: Text, starts: Day, ends: Day, target: Target }
 
 Event is Json { tag = :member("type") }
@@ -14,6 +16,13 @@ Event is Json { tag = :member("type") }
 RefundEvent is Json { null_is_none = false }
 
 pub data BadLine { number: Int, reason: Text }
+
+// The library has no such refusal, since a PartRefund can't be made without an id.
+data MissingRefundId {}
+
+MissingRefundId is Shown {
+  fn text(self) -> Text { "a refund with an amount must have an id" }
+}
 
 // Returns each member's history, by name.
 pub fn read_members(program: Program, input: [u8]) -> Map<Text, Member> fails BadLine {
@@ -59,7 +68,11 @@ fn PurchaseEvent.record(self, edit member: Member) {
   member.purchase(@id, Purchase { date: @date, amount: @amount })
 }
 
-fn RefundEvent.record(self, edit member: Member) { member.refund(@purchase, @date, @id) }
+fn RefundEvent.record(self, edit member: Member) {
+  amount = @amount else return member.refund(@purchase, @date, @id)
+  id = @id else fail MissingRefundId {}
+  member.refund_part(@purchase, PartRefund { id, date: @date, amount })
+}
 
 fn TrialEvent.record(self, edit member: Member) {
   member.offer_trial(@id, Offer { tier: @tier, starts: @starts, ends: @ends, target: @target })

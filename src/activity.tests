@@ -88,11 +88,23 @@ test "a value that's out of range is refused by its name" {
 
 test "a partial refund isn't taken for a whole one" {
   expect complaint([bought, refunded.replace(`"date"`, `"amount":5,"date"`)])
+    == "2: a refund with an amount must have an id"
+}
+
+test "a part refund's amount is above 0, in whole cents" {
+  amount = each("0", "-1", "1.005", "1e30", "null")
+  expect complaint([bought, refunded_with(`"id":"r1","amount":` + amount)])
     .starts_with(`2: "amount"`)
 }
 
+test "a part refund that's sent twice is refused for its id" {
+  part = refunded_with(`"id":"r1","amount":` + each("1", "100"))
+  expect complaint([part, bought, part]) == "3: the member already has a refund with this id"
+}
+
 test "damaged input is refused or answered, without a panic" (position: u16, new_byte: u8?) {
-  var input = concat([bought, "\n", refunded, "\n", offered])
+  part = refunded_with(`"id":"r1","amount":10.25`)
+  var input = concat([bought, "\n", refunded, "\n", offered, "\n", part])
   index = Int(position) % input.size
   if new_byte is some(byte) { input[index] = byte } else { input.truncate(index) }
   members = read_members(Program.new(sample_terms()), input) catch _ { return }
