@@ -66,6 +66,40 @@ awk 'BEGIN {
 timeout 10 "$PROGRAM" demo_terms activity --on 2026-12-31 --json > out
 expect_count 100000 '"refund_losses":[{"date":"2022-10-15","purchases":["3"],'
 
+# The same members, with four part refunds each as well. The first costs them Gold.
+awk 'BEGIN {
+  for (i = 0; i < 400000; i++) {
+    member = i % 100000; id = 7 + 4 * int(i / 100000)
+    printf "{\"type\":\"refund\",\"member\":\"m%d\",\"purchase\":\"%d\",", member, id
+    printf "\"id\":\"r%d\",\"date\":\"%d-10-15\",\"amount\":25.50}\n", id, 2022 + int(id / 4)
+  }
+}' >> activity
+timeout 10 "$PROGRAM" demo_terms activity --on 2026-12-31 --json > out
+expect_count 100000 '"parts":[{"purchase":"7","amount":25.50}]'
+
+# Prints a purchase, and the parts of 0.10 in which it all comes back, ten a day. The argument is
+# how many parts.
+returned_in_parts() {
+  awk -v count="$1" 'BEGIN {
+    printf "{\"type\":\"purchase\",\"member\":\"m\",\"id\":\"p\","
+    printf "\"date\":\"2023-12-31\",\"amount\":%d}\n", count / 10
+    for (i = 0; i < count; i++) {
+      day = int(i / 10)
+      printf "{\"type\":\"refund\",\"member\":\"m\",\"purchase\":\"p\",\"id\":\"%d\",\"amount\":0.10,", i
+      printf "\"date\":\"%d-%02d-%02d\"}\n", 2024 + int(day / 336), 1 + int(day / 28) % 12, 1 + day % 28
+    }
+  }'
+}
+
+returned_in_parts 10000 > activity
+timeout 10 "$PROGRAM" demo_terms activity --on 2026-12-31 --json > out
+expect_count 1 '"lifetime_credit":{"spend":0.00,"visits":0}'
+
+# A hundred times as many, which would show any work that grows with the square of the parts.
+returned_in_parts 1000000 > activity
+timeout 10 "$PROGRAM" demo_terms activity --on 9996-12-31 --history > out
+expect_count 1 'Member in place of Silver, after the refund of 1.00 of p'
+
 # The largest amount.
 echo '{"type":"purchase","member":"m","id":"p","date":"2025-01-01","amount":92233720368547758.07}' |
   "$PROGRAM" terms - --on 2025-01-01 > out
