@@ -1,5 +1,7 @@
 // One member's purchases and refunds. A purchase earns its amount and one visit, on its own date. A
 // refund only marks its purchase, so it has no credit of its own that could land in another year.
+part proofs/ledger
+
 import time { Date }
 import ./calendar { Day, Period, is_eve }
 import ./credit { Amount, Credit, PartAmount }
@@ -102,8 +104,13 @@ pub spec fn Ledger.can_add(self, id: Str, purchase: Purchase) -> Bool {
 pub spec fn Ledger.can_refund(self, id: Str, date: Day, refund_id: Str?) -> Bool {
   (if refund_id is some(name) { not @refund_ids.has(name) })
     and @entries.get(id) is some(entry)
-    and entry.refunded is none
-    and entry.purchase.date <= date
+    and entry.can_refund(date)
+}
+
+pub spec fn Ledger.can_refund_part(self, id: Str, part: PartRefund) -> Bool {
+  not @refund_ids.has(part.id)
+    and @entries.get(id) is some(entry)
+    and entry.can_refund_part(part.date, part.amount)
 }
 
 // From `date` on, each period that the purchase falls in has its amount and its visit more in this
@@ -119,7 +126,8 @@ pub spec fn Ledger.exceeds(self, other: Ledger, purchase: Purchase, date: Date) 
 
 // This ledger is `before` with one more purchase, which counts from its own date.
 pub spec fn Ledger.has_added(self, before: Ledger, id: Str, purchase: Purchase) -> Bool {
-  identical(@entries.get(id), Entry.new(purchase))
+  @entries.get(id) is some(entry)
+    and entry.is_new(purchase)
     and @exceeds(before, purchase, purchase.date)
     and @has_used_id(before, none)
     and @agrees_except(before, id)
@@ -129,17 +137,37 @@ pub spec fn Ledger.has_added(self, before: Ledger, id: Str, purchase: Purchase) 
 pub spec fn Ledger.has_refunded(self, before: Ledger, id: Str, date: Day) -> Bool {
   before.entries.get(id) is some(entry)
     and @entries.get(id) is some(now)
-    and now.purchase == entry.purchase
-    and identical(now.parts(), entry.parts())
-    and now.refunded == date
+    and now.has_refunded(entry, date)
     and before.exceeds(self, Purchase { ..entry.purchase, amount: entry.rest }, date)
-    and if entry.purchase.date < date {
-      every period: Period {
-        @cents_unrefunded(period, date) == before.cents_unrefunded(period, date)
-          and @visits_unrefunded(period, date) == before.visits_unrefunded(period, date)
-      }
-    }
+    and (if entry.purchase.date < date { @differs_by_refunds(before, date) })
     and @agrees_except(before, id)
+}
+
+// This ledger is `before` without a part refund's amount, from its date until any refund of the
+// rest. The visit goes just when that amount was all that was left.
+pub spec fn Ledger.has_refunded_part(self, before: Ledger, id: Str, part: PartRefund) -> Bool {
+  before.entries.get(id) is some(entry)
+    and @entries.get(id) is some(now)
+    and now.has_refunded_part(entry, part.date, part.amount)
+    and (every period: Period, today: Date {
+      is_affected = part.date <= today
+        and period.has(entry.purchase.date)
+        and not (entry.refunded is some(last) and last <= today)
+      is_emptied = is_affected and entry.cents(today) == part.amount.units
+      @cents(period, today)
+          == before.cents(period, today) - (if is_affected { part.amount.units } else { 0 })
+        and @visits(period, today) == before.visits(period, today) - if is_emptied { 1 } else { 0 }
+    })
+    and (if entry.purchase.date < part.date { @differs_by_refunds(before, part.date) })
+    and @agrees_except(before, id)
+}
+
+// But for that day's refunds, both ledgers would have the same credit on `date`.
+spec fn Ledger.differs_by_refunds(self, other: Ledger, date: Day) -> Bool {
+  every period: Period {
+    @cents_unrefunded(period, date) == other.cents_unrefunded(period, date)
+      and @visits_unrefunded(period, date) == other.visits_unrefunded(period, date)
+  }
 }
 
 // The refund ids in use are those of `before`, and this one if there is one.
@@ -152,7 +180,7 @@ pub spec fn Ledger.has_used_id(self, before: Ledger, refund_id: Str?) -> Bool {
 
 spec fn Ledger.agrees_except(self, before: Ledger, id: Str) -> Bool {
   every other: Text {
-    other == id or @entries.get(other) == before.entries.get(other)
+    other == id or identical(@entries.get(other), before.entries.get(other))
   }
 }
 
@@ -180,26 +208,37 @@ pub spec fn Ledger.continues(
 
 // A refund is dated after `today`, and no later than `later`.
 pub spec fn Ledger.has_refund_between(self, today: Date, later: Date) -> Bool {
-  any _, entry in @entries { entry.refunded is some(date) and today < date <= later }
+  any _, entry in @entries { entry.has_refund_between(today, later) }
 }
 
 pub proof fn Ledger.credit_only_grows(self, today: Date, later: Date) {
   require today <= later and not @has_refund_between(today, later)
 
   claim @covers(later, self, today)
+
+  prove every entry in @entries.values() {
+    entry.cents(later) >= entry.cents(today)
+      and if entry.counts_on(today) { entry.counts_on(later) }
+  } by {
+    if entry.purchase.date <= today { entry.stays(today, later) }
+  }
 }
 
 // No purchase or refund is dated after `today`.
 pub spec fn Ledger.ends_by(self, today: Date) -> Bool {
-  every _, entry in @entries {
-    entry.purchase.date <= today and (entry.refunded else today) <= today
-  }
+  every _, entry in @entries { entry.ends_by(today) }
 }
 
 pub proof fn Ledger.credit_stays(self, today: Date, later: Date) {
   require today <= later and @ends_by(today)
 
   claim @continues(later, self, today, [])
+
+  prove every entry in @entries.values() {
+    entry.cents(later) == entry.cents(today) and entry.counts_on(later) == entry.counts_on(today)
+  } by {
+    entry.stays(today, later)
+  }
 }
 
 pub proof fn Ledger.has_no_credit_ahead(self, today: Date) {
@@ -232,6 +271,12 @@ pub fn Ledger.refund(edit self, id: Str, date: Day, refund_id: Str? = none) fail
 }
 
 pub fn Ledger.refund_part(edit self, id: Str, part: PartRefund) fails LedgerError {
+  claim succeeds == (old self).can_refund_part(id, part)
+  claim if fails { identical(self, old self) }
+  claim if succeeds {
+    @has_refunded_part(old self, id, part) and @has_used_id(old self, part.id)
+  }
+
   if @refund_ids.has(part.id) { fail :repeated_refund }
   edit entry = @entries.get(id) else fail :unknown_purchase
   entry.refund_part(part.date, part.amount)
@@ -257,7 +302,15 @@ pub fn Ledger.credit(self, period: Period, today: Date) -> Credit {
 pub fn Ledger.kept_purchases(self, today: Date) -> List<Purchase> {
   claim @adds_up_to(result, today)
 
-  @entries.filter_map((_, entry) => entry.kept_on(today))
+  var purchases = List<Purchase>()
+  spec entries = @entries.values()
+  for _, entry in @entries {
+    invariant lists_kept(purchases, entries[..entries.size - _rest.size()], today)
+
+    if entry.kept_on(today) is some(kept) { purchases.push(kept) }
+  }
+
+  purchases
 }
 
 pub spec fn Ledger.was_bought_before(self, id: Str, date: Date) -> Bool {
@@ -307,10 +360,12 @@ pub spec fn visits_by(postings: [Posting], period: Period, day: Date) -> Int {
   )
 }
 
-// The amounts can be added up without overflow.
-pub spec fn fits(postings: [Posting]) -> Bool {
-  postings.sum(posting => posting.purchase.amount.units) <= Int.max_value()
+pub spec fn cents_posted(postings: [Posting]) -> Int {
+  postings.sum(posting => posting.purchase.amount.units)
 }
+
+// The amounts can be added up without overflow.
+pub spec fn fits(postings: [Posting]) -> Bool { cents_posted(postings) <= Int.max_value() }
 
 // A day's credit is what's been bought by then, less what's been returned. Without that day's
 // refunds, it's less only what had been returned by the day before.
@@ -334,8 +389,17 @@ pub spec fn Ledger.is_posted_as(self, bought: [Posting], returned: [Posting]) ->
 pub fn Ledger.postings(self) -> (List<Posting>, List<Posting>) {
   claim @is_posted_as(result.0, result.1) and fits(result.0) and fits(result.1)
 
+  entries = @entries.values()
   var bought = List<Posting>(), returned = List<Posting>()
-  for _, entry in @entries { entry.post(edit bought, edit returned) }
+  for at, entry in entries {
+    invariant lists_purchases(bought, entries[..at])
+    invariant lists_refunds(returned, entries[..at])
+
+    entry.post_purchase(edit bought)
+    entry.post_refunds(edit returned)
+  }
+
+  proof @postings_add_up(bought, returned)
   (bought, returned)
 }
 
@@ -354,7 +418,15 @@ pub fn Ledger.refunds_by_day(self, today: Date) -> Map<Day, List<Text>> {
         == (date <= today and @takes_back(other, date) and not _rest.has(other))
     }
 
-    for date in entry.refund_days() {
+    days = entry.refund_days()
+    spec before = found
+    for at, date in days {
+      invariant every day: Day, other: Text {
+        (found.get(day) is some(ids) and ids.has(other))
+          == ((before.get(day) is some(earlier) and earlier.has(other))
+            or (other == id and day <= today and days[..at].has(day)))
+      }
+
       if date <= today { found.get_or_insert(date, []).push(id) }
     }
   }

@@ -49,6 +49,13 @@ pub fn Member.refund(edit self, purchase_id: Str, date: Day, id: Str? = none) fa
 
 // Refunds some of a purchase that has been recorded. Refunds may be recorded in any order.
 pub fn Member.refund_part(edit self, purchase_id: Str, part: PartRefund) fails LedgerError {
+  claim never panics
+  claim succeeds == (old @ledger).can_refund_part(purchase_id, part)
+  claim if succeeds { @ledger.has_refunded_part(old @ledger, purchase_id, part) }
+  claim if succeeds { @ledger.has_used_id(old @ledger, part.id) }
+  claim if fails { identical(self, old self) }
+  claim identical(self, Member { ..old self, ledger: @ledger })
+
   @ledger.refund_part(purchase_id, part)
 }
 

@@ -1,0 +1,73 @@
+// Why the kept purchases and the postings add up to each day's credit, with and without that day's
+// refunds.
+part of ledger
+
+spec fn lists_kept(purchases: [Purchase], entries: [Entry], today: Date) -> Bool {
+  (every purchase in purchases { purchase.date <= today }) and every period: Period {
+    cents_in(purchases, period) == entries.sum(entry => if period.has(entry.purchase.date) {
+      entry.cents(today)
+    } else {
+      0
+    })
+      and visits_in(purchases, period)
+        == entries.count(entry => entry.counts_on(today) and period.has(entry.purchase.date))
+  }
+}
+
+spec fn lists_purchases(postings: [Posting], entries: [Entry]) -> Bool {
+  cents_posted(postings) <= entries.sum(entry => entry.purchase.amount.units)
+    and every period: Period, day: Date {
+      cents_by(postings, period, day) == entries.sum(entry => entry.cents_bought_by(period, day))
+        and visits_by(postings, period, day)
+          == entries.count(entry => entry.is_bought_by(period, day))
+    }
+}
+
+spec fn lists_refunds(postings: [Posting], entries: [Entry]) -> Bool {
+  cents_posted(postings) <= entries.sum(entry => entry.purchase.amount.units)
+    and every period: Period, day: Date {
+      cents_by(postings, period, day) == entries.sum(entry => entry.cents_returned_by(period, day))
+        and visits_by(postings, period, day)
+          == entries.count(entry => entry.is_returned_by(period, day))
+    }
+}
+
+proof fn Ledger.postings_add_up(self, bought: [Posting], returned: [Posting]) {
+  require lists_purchases(bought, @entries.values()) and lists_refunds(returned, @entries.values())
+
+  claim @is_posted_as(bought, returned)
+
+  prove every period: Period, day: Date {
+    @visits(period, day) == visits_by(bought, period, day) - visits_by(returned, period, day)
+  } by {
+    prove every entry in @entries.values() {
+      (entry.counts_on(day) and period.has(entry.purchase.date))
+        == (entry.is_bought_by(period, day) and not entry.is_returned_by(period, day))
+    } by {
+      entry.never_comes_back(day)
+    }
+  }
+
+  prove every period: Period, eve: Date, day: Day {
+    if is_eve(eve, day) {
+      @cents_unrefunded(period, day)
+          == cents_by(bought, period, day) - cents_by(returned, period, eve)
+        and @visits_unrefunded(period, day)
+          == visits_by(bought, period, day) - visits_by(returned, period, eve)
+    }
+  } by {
+    prove every entry in @entries.values() {
+      ((entry.counts_on(day) or entry.is_taken_back_on(day)) and period.has(entry.purchase.date))
+          == (entry.is_bought_by(period, day) and not entry.is_returned_by(period, eve))
+        and (if entry.is_returned_by(period, eve) { entry.is_bought_by(period, day) })
+        and entry.cents_bought_by(period, day) - entry.cents_returned_by(period, eve)
+          == if period.has(entry.purchase.date) {
+            entry.cents(day) + entry.cents_taken_on(day)
+          } else {
+            0
+          }
+    } by {
+      if entry.purchase.date < day { entry.undoing_gives_eve(eve, day) }
+    }
+  }
+}
