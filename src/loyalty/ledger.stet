@@ -434,9 +434,21 @@ pub fn Ledger.refunds_by_day(self, today: Date) -> Map<Day, List<Text>> {
   found
 }
 
+pub spec fn Ledger.cents_taken_on(self, id: Str, date: Day) -> Int {
+  if @entries.get(id) is some(entry) { entry.cents_taken_on(date) } else { 0 }
+}
+
+// That day's refunds took less than the purchase's original amount.
+pub spec fn Ledger.takes_back_part(self, id: Str, date: Day) -> Bool {
+  @entries.get(id) is some(entry) and entry.cents_taken_on(date) < entry.purchase.amount.units
+}
+
 // Returns what a day's refunds took of a purchase, if that's less than its original amount.
 pub fn Ledger.part_taken_on(self, id: Str, date: Day) -> Amount? {
   proved require @takes_back(id, date)
+
+  claim (result is not none) == @takes_back_part(id, date)
+  claim if result is some(amount) { amount.units == @cents_taken_on(id, date) }
 
   @entries[id].part_taken_on(date)
 }

@@ -59,7 +59,16 @@ pub spec fn RefundLoss.is_right(self, member: Member, today: Day) -> Bool {
       if is_unrefunded(other, member, @date) { has_level(other, @date, @from.level) }
     })
     and @purchases.is_sorted()
-    and every id: Text { @purchases.has(id) == member.ledger.takes_back(id, @date) }
+    and (every id: Text { @purchases.has(id) == member.ledger.takes_back(id, @date) })
+    and are_parts_of(@parts, @purchases, member.ledger, @date)
+}
+
+// The parts are those of the purchases that didn't come back whole that day, in the same order.
+spec fn are_parts_of(parts: [RefundedPart], purchases: [Text], ledger: Ledger, date: Day) -> Bool {
+  parts.map(part => part.purchase) == purchases.filter(id => ledger.takes_back_part(id, date))
+    and every part in parts {
+      part.amount.units == ledger.cents_taken_on(part.purchase, date)
+    }
 }
 
 // Without this day's refunds, the member would have had no level that they didn't have.
@@ -139,8 +148,12 @@ pub fn refund_losses(member: Member, today: Day) -> List<RefundLoss> {
 fn refunded_parts(ledger: Ledger, purchases: [Text], date: Day) -> List<RefundedPart> {
   proved require every id in purchases { ledger.takes_back(id, date) }
 
+  claim are_parts_of(result, purchases, ledger, date)
+
   var parts = List<RefundedPart>()
-  for id in purchases {
+  for at, id in purchases {
+    invariant are_parts_of(parts, purchases[..at], ledger, date)
+
     if ledger.part_taken_on(id, date) is some(amount) {
       parts.push(RefundedPart { purchase: id, amount })
     }

@@ -4,11 +4,27 @@ import ./calendar { Day }
 import ./claims { Claim }
 import ./entitlement { credit_keeps_levels, for_life, has_earned, is_entitled }
 import ./future { Future, completes }
-import ./ledger { Purchase }
+import ./ledger { PartRefund, Purchase }
 import ./losses { has_level, has_one_level, is_unrefunded }
 import ./member { Member }
 import ./rules
 import ./standing { Standing }
+
+pub type Refund = part(PartRefund) | rest(Day)
+
+spec fn Refund.date(self) -> Day {
+  match self {
+    :part(part) => part.date
+    :rest(date) => date
+  }
+}
+
+inline fn Refund.record(self, edit member: Member, id: Str) {
+  match self {
+    :part(part) => member.refund_part(id, part)
+    :rest(date) => member.refund(id, date)
+  }
+}
 
 pub fn buying_never_lowers_a_tier(member: Member, id: Str, purchase: Purchase, today: Day) -> Bool {
   claim result
@@ -180,15 +196,17 @@ pub fn an_earned_renewal_is_exact(
 pub fn a_loss_is_what_refunds_cost(
   member: Member,
   ids: [Text],
+  refunds: [Refund],
   date: Day,
   today: Day,
 ) -> ProofOnly<Bool> {
+  proved require ids.size == refunds.size and every refund in refunds { refund.date() == date }
   proved require date <= today and member.ledger.takes_nothing_back(date)
   proved require every id in ids { member.ledger.was_bought_before(id, date) }
 
   claim if succeeds { result }
 
-  returner = after_refunding(member, ids, date)
+  returner = after_refunding(member, ids, refunds, date)
   (before, after) = (Standing.new(member, date).tier, Standing.new(returner, date).tier)
   losses = Standing.new(returner, today).refund_losses
   proof has_one_level(member, date, before.level)
@@ -211,7 +229,8 @@ pub fn a_loss_is_what_refunds_cost(
   )
 }
 
-fn after_refunding(member: Member, ids: [Text], date: Day) -> Member {
+fn after_refunding(member: Member, ids: [Text], refunds: [Refund], date: Day) -> Member {
+  proved require ids.size == refunds.size and every refund in refunds { refund.date() == date }
   proved require member.ledger.takes_nothing_back(date)
   proved require every id in ids { member.ledger.was_bought_before(id, date) }
 
@@ -229,7 +248,7 @@ fn after_refunding(member: Member, ids: [Text], date: Day) -> Member {
       returner.ledger.takes_back(each, date) == ids[..at].has(each)
     }
 
-    returner.refund(id, date)
+    refunds[at].record(edit returner, id)
   }
 
   returner
