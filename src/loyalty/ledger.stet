@@ -313,6 +313,18 @@ pub fn Ledger.kept_purchases(self, today: Date) -> List<Purchase> {
   purchases
 }
 
+pub spec fn Ledger.entry_of(self, id: Str) -> Entry? { @entries.get(id) }
+
+// On `today`, this ledger has the credit of `other` and what's left of one more purchase.
+pub spec fn Ledger.exceeds_by_entry(self, other: Ledger, entry: Entry, today: Date) -> Bool {
+  every period: Period {
+    is_affected = entry.counts_on(today) and period.has(entry.purchase.date)
+    @cents(period, today)
+        == other.cents(period, today) + (if is_affected { entry.cents(today) } else { 0 })
+      and @visits(period, today) == other.visits(period, today) + if is_affected { 1 } else { 0 }
+  }
+}
+
 pub spec fn Ledger.was_bought_before(self, id: Str, date: Date) -> Bool {
   @entries.get(id) is some(entry) and entry.purchase.date < date
 }

@@ -2,6 +2,7 @@
 // They're here to be proved, so nothing calls them.
 import ./calendar { Day }
 import ./claims { Claim }
+import ./credit { Amount }
 import ./entitlement { credit_keeps_levels, for_life, has_earned, is_entitled }
 import ./future { Future, completes }
 import ./ledger { PartRefund, Purchase }
@@ -57,17 +58,98 @@ pub fn a_returned_purchase_gains_nothing(
   var returner = copy member
   returner.purchase(id, purchase)
   returner.refund(id, refunded)
-  (with_it, without) = (Standing.new(returner, today), Standing.new(member, today))
+  stand_alike(returner, member, today)
+}
 
-  // No period's credit differs, so neither do the levels that are owed.
-  proof same_credit_gives_same_levels(member, returner, today)
-  prove with_it.tier.level == without.tier.level
-  prove with_it.earned_tier.level <= without.earned_tier.level
-  prove with_it.earned_tier.level >= without.earned_tier.level
-  with_it.tier == without.tier
-    and with_it.earned_tier == without.earned_tier
-    and with_it.year_credit == without.year_credit
-    and with_it.lifetime_credit == without.lifetime_credit
+// Once its part refunds have come, a purchase gives the tiers and the credit of one for what's
+// left. If they took it all, it's as if there had been no purchase.
+pub fn part_refunds_leave_a_smaller_purchase(
+  member: Member,
+  id: Str,
+  purchase: Purchase,
+  parts: [PartRefund],
+  left: Amount,
+  today: Day,
+) -> Bool {
+  proved require purchase.amount > 0 and purchase.date <= today
+  proved require every part in parts { part.date <= today }
+  proved require left.units == purchase.amount.units - parts.sum(part => part.amount.units)
+
+  claim if succeeds { result }
+
+  var returner = copy member, keeper = copy member
+  returner.purchase(id, purchase)
+  for at, part in parts {
+    invariant identical(returner.program, member.program)
+      and identical(returner.trials, member.trials)
+    invariant returner.ledger.entry_of(id) is some(entry)
+      and entry.purchase == purchase
+      and entry.refunded is none
+      and entry.cents(today) == purchase.amount.units - parts[..at].sum(done => done.amount.units)
+      and returner.ledger.exceeds_by_entry(member.ledger, entry, today)
+
+    returner.refund_part(id, part)
+  }
+
+  if left > 0 { keeper.purchase(id, Purchase { ..purchase, amount: left }) }
+  stand_alike(returner, keeper, today)
+}
+
+// Whatever refunds are tried, in any order, a period keeps all the credit that it had without their
+// purchase, and gains none over what it had with it.
+pub fn refunds_take_no_more_than_was_earned(
+  member: Member,
+  id: Str,
+  purchase: Purchase,
+  refunds: [Refund],
+  today: Day,
+) -> ProofOnly<Bool> {
+  claim succeeds == member.ledger.can_add(id, purchase)
+  claim if succeeds { result }
+
+  var buyer = copy member
+  buyer.purchase(id, purchase)
+  var returner = copy buyer
+  for refund in refunds {
+    invariant returner.ledger.entry_of(id) is some(entry)
+      and entry.purchase == purchase
+      and returner.ledger.exceeds_by_entry(member.ledger, entry, today)
+
+    spec before = returner.ledger
+    refund.record(edit returner, id) catch _ { continue }
+    match refund {
+      :part(part) => {
+        proof returner.ledger.part_follows_entry(before, member.ledger, id, part, today)
+      }
+      :rest(date) => {
+        proof returner.ledger.rest_follows_entry(before, member.ledger, id, date, today)
+      }
+    }
+  }
+
+  proof_only(
+    returner.ledger.covers(today, member.ledger, today)
+      and buyer.ledger.covers(today, returner.ledger, today)
+  )
+}
+
+// No period's credit differs, so neither do the levels that are owed.
+fn stand_alike(member: Member, other: Member, today: Day) -> Bool {
+  proved require identical(other.program, member.program) and identical(other.trials, member.trials)
+  proved require other.ledger.covers(today, member.ledger, today)
+    and member.ledger.covers(today, other.ledger, today)
+
+  claim result
+
+  (first, second) = (Standing.new(member, today), Standing.new(other, today))
+  proof same_credit_gives_same_levels(member, other, today)
+  prove first.tier.level == second.tier.level
+  prove first.earned_tier.level <= second.earned_tier.level
+  prove first.earned_tier.level >= second.earned_tier.level
+  first.tier == second.tier
+    and first.earned_tier == second.earned_tier
+    and first.year_credit == second.year_credit
+    and first.lifetime_credit == second.lifetime_credit
 }
 
 proof fn same_credit_gives_same_levels(member: Member, other: Member, today: Day) {

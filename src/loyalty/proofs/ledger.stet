@@ -71,3 +71,32 @@ proof fn Ledger.postings_add_up(self, bought: [Posting], returned: [Posting]) {
     }
   }
 }
+
+// A refund changes the ledger's credit just as it changes its own entry's.
+pub proof fn Ledger.part_follows_entry(
+  self,
+  before: Ledger,
+  other: Ledger,
+  id: Str,
+  part: PartRefund,
+  today: Date,
+) {
+  require @has_refunded_part(before, id, part)
+  require before.entry_of(id) is some(entry) and before.exceeds_by_entry(other, entry, today)
+
+  claim @entry_of(id) is some(now) and @exceeds_by_entry(other, now, today)
+}
+
+pub proof fn Ledger.rest_follows_entry(
+  self,
+  before: Ledger,
+  other: Ledger,
+  id: Str,
+  date: Day,
+  today: Date,
+) {
+  require @has_refunded(before, id, date)
+  require before.entry_of(id) is some(entry) and before.exceeds_by_entry(other, entry, today)
+
+  claim @entry_of(id) is some(now) and @exceeds_by_entry(other, now, today)
+}
