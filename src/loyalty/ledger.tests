@@ -129,3 +129,32 @@ test "parts of the largest amount can't overflow" {
   expect ledger.return_coat("b", "2026-01-10", most) fails :parts_too_large
   expect ledger.credit_of(2026, today: "2026-01-10") == worth(0.01, 1)
 }
+
+// The purchase is of 4.00 on the second of four days, so that amounts and dates often tie.
+type UpToFour = Int where 1 <= it <= 4
+
+data Tried { day: UpToFour, amount: UpToFour? }
+
+fn go_together(refunds: [Tried]) -> Bool {
+  total = refunds.sum(refund => refund.amount else 0)
+  if refunds.any(refund => refund.day < 2) { return false }
+  match refunds.filter(refund => refund.amount is none) {
+    [] => total <= 4
+    [rest] => total < 4 and refunds.all(refund => refund.day <= rest.day)
+    else => false
+  }
+}
+
+test "a refund is accepted just when it goes with those accepted so far" (tries: List<Tried>) {
+  var ledger = Ledger.new(), accepted = List<Tried>()
+  ledger.add("coat", Purchase { date: day("2026-01-02"), amount: 4 })
+  for id, tried in tries {
+    amount = tried.amount.map(whole => PartAmount(Money(whole)))
+    if go_together(accepted + [tried]) {
+      ledger.return_coat("{id}", "2026-01-0{tried.day}", amount)
+      accepted.push(tried)
+    } else {
+      expect ledger.return_coat("{id}", "2026-01-0{tried.day}", amount) fails _
+    }
+  }
+}
