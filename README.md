@@ -15,7 +15,9 @@ A purchase earns its amount and one visit. A threshold is met when both its spen
 
 A member's *earned tier* is the highest among their unexpired claims other than loans. While a trial holds them above it, they're shown how to keep both.
 
-From the day of a refund, everything is worked out as if its purchase had never been made. Its one trace is the list of *losses*: the days on which the member's tier was lower than it would have been without that day's refunds.
+From the day of a part refund, everything is worked out as if its purchase had been made for that much less. The visit stays while any of the purchase is left. From the day that refunds have taken it all, it's as if it had never been made.
+
+A refund's one trace is the list of *losses*: the days on which the member's tier was lower than it would have been without that day's refunds. A refund that leaves that day's tier alone is no loss, even if it lowers the earned tier or shortens a claim. The renewal shows what to do about that.
 
 ## The command
     stet build
@@ -47,8 +49,11 @@ Losses from this qualifying year and the one before follow the claims:
 
       Lost to refunds:
         2026-04-10: Silver in place of Gold, after the refund of e2
+        2026-05-04: Member in place of Silver, after the refund of 400.00 of e1
 
-Without `--member` it shows everyone, and without `--on` it uses today's date in UTC. `--history` adds the claims that have ended and the older losses. `--json` prints a line of JSON for each member, with the whole standing: that includes `earned_tier`, any `earned_renewal`, and all the `refund_losses`. It exits with 1 for bad data or an unknown member, and with 2 for a bad command line, a file that can't be read or output that can't be written.
+An amount is the total of that day's refunds, where they took less than the purchase's original amount.
+
+Without `--member` it shows everyone, and without `--on` it uses today's date in UTC. `--history` adds the claims that have ended and the older losses. `--json` prints a line of JSON for each member, with the whole standing: that includes `earned_tier`, any `earned_renewal`, and all the `refund_losses`. Each loss has `purchases`, and `parts` for those that are shown with an amount, as in `[{"purchase":"e1","amount":400.00}]`. It exits with 1 for bad data or an unknown member, and with 2 for a bad command line, a file that can't be read or output that can't be written.
 
 The terms, as in [demo/terms.json](demo/terms.json), list the tiers from lowest to highest. `base` (the base tier's name), `first_month` (when a qualifying year starts) and a tier's `lifetime` are optional, and a threshold may leave out `spend` or `visits`.
 
@@ -56,41 +61,51 @@ The activity file, or `-` for standard input, has these lines in any order:
 
     {"type":"purchase","member":"ann","id":"a3","date":"2025-12-20","amount":300}
     {"type":"refund","member":"ann","purchase":"a3","date":"2026-01-08"}
+    {"type":"refund","member":"ann","purchase":"a3","id":"r1","date":"2025-12-27","amount":40}
     {"type":"trial","member":"bob","id":"summer","tier":"Platinum","starts":"2026-05-01","ends":"2026-07-31","target":{"spend":800,"visits":2}}
+
+A refund with an `amount` is a part refund. The amount is above 0, and it must have an `id`. A refund without an amount takes all that's left after any part refunds of the same day, and its `id` is optional. These refuse the file, whatever day it's asked about, and where refunds clash the last of their lines is named:
+- a refund of an unknown purchase, or one that's dated before its purchase;
+- two of a member's refunds with the same id;
+- part refunds that add up to more than their purchase;
+- a part refund that's dated after its purchase's refund without an amount;
+- a refund without an amount, when the purchase has another or part refunds take all of it.
 
 ## The library
 The library is src/loyalty/, and [loyalty.stet](src/loyalty/loyalty.stet) lists its types. It reads no files and no clock. To use it in another project, run `stet add THIS_FOLDER/src/loyalty rewards/loyalty` there, and import `rewards/loyalty`.
 
-Make a `Program` from your terms and a `Member` for each person. Call `purchase`, `refund` and `offer_trial`, and then `Standing.new(member, date)`. [demo/example.stet](demo/example.stet) is a whole program to start from:
+Make a `Program` from your terms and a `Member` for each person. Call `purchase`, `refund`, `refund_part` and `offer_trial`, and then `Standing.new(member, date)`. `refund(purchase_id, date)` takes the refund's id as an optional third argument, and a part refund is `refund_part(purchase_id, PartRefund { id, date, amount })`. [demo/example.stet](demo/example.stet) is a whole program to start from:
 
     stet build demo/example.stet -o tmp/example && tmp/example
 
 ## What's proved, and what's tested
 Proved of the library, for every ladder, history and date:
 - **Terms** are accepted exactly when their names differ and their thresholds rise. The program then has just the names, thresholds and first month that it was given.
-- **A purchase** adds its amount and one visit to its own year, from its date on. **A refund** takes just that away, from that year and no other, from the refund's date on. A second refund is refused. A valid purchase, refund or offer is accepted, and a refused one changes nothing.
+- **A purchase** adds its amount and one visit to its own year, from its date on. A valid purchase or offer is accepted, and a refund is accepted exactly when the list above allows it. Whatever is refused changes nothing.
+- **A part refund** takes just its amount, from its purchase's year and no other, from the refund's date on. The visit goes exactly when nothing of the purchase is left. **A refund without an amount** takes just the rest and the visit, in the same way.
+- **A purchase's refunds never take back more than it earned,** however they're split or ordered.
 - **The claims** in a standing are those in the table above. A threshold or target that's met gives its claim, from the first day on which it's met to the day in the table, and one that isn't met gives none. A soft landing is given when it's due, and only then.
 - **The tier** is the highest that any unexpired claim supports. Its basis is the claim that lasts longest, and then an earned one before a loan. The credit that's shown is that of the purchases that count on the day.
 - **The earned tier** is the highest that an unexpired claim other than a loan supports. It has a renewal of its own exactly when a loan is above it, and it's neither the base tier nor held for life.
 - **Unless a refund comes between two days,** an earned tier falls by at most one level for each review between them, and lifetime status lasts.
-- **Buying** never lowers the tier. Recording a purchase and then its refund leaves the tier, the earned tier and the credit as they were, from the refund's day on.
+- **Buying** never lowers the tier. Recording a purchase and then its refund leaves the tier, the earned tier and the credit as they were, from the refund's day on. With part refunds instead, once their days have come, those are as if it had been made for what's left, or not at all if nothing is.
 - **A renewal is exact.** What a member buys by their tier's last day keeps that tier, or gives a higher one, exactly when it completes one of the routes. If they do nothing, they fall to the tier that's shown.
 - **The earned tier's renewal is exact** too. Loans count neither as keeping that tier nor toward the one that it falls to.
 - **An upgrade is exact** in the same way, for the rest of the qualifying year. Each of its routes is to a higher tier, opens on the standing's day, and closes with the year unless it's for lifetime status.
-- **The losses** are just the days, up to the standing's, on which refunds lowered the tier, oldest first. Each has the tiers with and without that day's refunds, and names the earlier purchases that were refunded that day, in byte order.
+- **The losses** are just the days, up to the standing's, on which refunds lowered the tier, oldest first. Each has the tiers with and without that day's refunds, and names the earlier purchases that were refunded that day, in byte order. Its parts are just those of which that day's refunds took less than the original amount, with what they took.
 - **Checking terms, recording activity and working out a standing never panic,** unless memory runs out.
 
 Where the proofs stop:
 - The three on routes suppose that nothing else happens after the standing's day: no refund, no new offer, and nothing recorded ahead of its date. They also suppose that the new purchases are accepted, and that the day of the fall is no later than the year 9996.
 - They end at the `Standing`. Nothing in the command is proved.
-- They hold the code to this README as it's restated in [rules.stet](src/loyalty/rules.stet), [review.stet](src/loyalty/review.stet), [trial.stet](src/loyalty/trial.stet), [future.stet](src/loyalty/future.stet) and [losses.stet](src/loyalty/losses.stet), so they can't show that the spec was read rightly. Those read the terms and compare dates through a few of the code's own one-line helpers. `Program.new`'s claims cover the ones that read the terms, and the model below uses none of them.
+- They hold the code to this README as it's restated in [entry.stet](src/loyalty/entry.stet), [ledger.stet](src/loyalty/ledger.stet), [rules.stet](src/loyalty/rules.stet), [review.stet](src/loyalty/review.stet), [trial.stet](src/loyalty/trial.stet), [future.stet](src/loyalty/future.stet) and [losses.stet](src/loyalty/losses.stet), so they can't show that the spec was read rightly. Those read the terms and compare dates through a few of the code's own one-line helpers. `Program.new`'s claims cover the ones that read the terms, and the model below uses none of them.
 
 The claims to start from are on `Program.new`, `Standing.new` and `Member`'s methods, and in [proved.stet](src/loyalty/proved.stet).
 
 Only tested, on generated histories with up to five tiers and any first month:
 - That no claim is listed twice, and that the oldest comes first. A plain model checks this, along with every claim's basis and dates.
 - That each route names the tier that it earns, and the right threshold or trial. That a renewal's routes open no earlier than the standing's day, and each asks for something.
-- That a refunded purchase leaves no trace in the rest of a standing but for the losses, and that anything dated after its day leaves none at all.
+- That a refunded purchase, or part of one, leaves no trace in the rest of a standing but for the losses, and that anything dated after its day leaves none at all.
 - That a loss names no purchase twice. The plain model checks this, along with the rest of each loss and the earned tier.
 - That the order in which activity was recorded never changes a standing.
 
