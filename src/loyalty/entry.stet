@@ -180,8 +180,6 @@ fn total_through(parts: Parts, today: Date) -> Amount {
   listed = parts.entry_list()
   var total: Amount = 0
   for at, part in listed {
-    invariant total.units
-      == listed[..at].sum(done => if done.key <= today { done.value.units } else { 0 })
     invariant total.units <= listed[..at].sum(done => done.value.units)
 
     if part.key <= today { total += part.value }

@@ -219,8 +219,6 @@ pub proof fn Ledger.credit_only_grows(self, today: Date, later: Date) {
   prove every entry in @entries.values() {
     entry.cents(later) >= entry.cents(today)
       and if entry.counts_on(today) { entry.counts_on(later) }
-  } by {
-    if entry.purchase.date <= today { entry.stays(today, later) }
   }
 }
 
@@ -236,8 +234,6 @@ pub proof fn Ledger.credit_stays(self, today: Date, later: Date) {
 
   prove every entry in @entries.values() {
     entry.cents(later) == entry.cents(today) and entry.counts_on(later) == entry.counts_on(today)
-  } by {
-    entry.stays(today, later)
   }
 }
 

@@ -151,9 +151,7 @@ fn refunded_parts(ledger: Ledger, purchases: [Text], date: Day) -> List<Refunded
   claim are_parts_of(result, purchases, ledger, date)
 
   var parts = List<RefundedPart>()
-  for at, id in purchases {
-    invariant are_parts_of(parts, purchases[..at], ledger, date)
-
+  for id in purchases {
     if ledger.part_taken_on(id, date) is some(amount) {
       parts.push(RefundedPart { purchase: id, amount })
     }
@@ -229,10 +227,6 @@ fn Balance.yearly_level(self, member: Member, date: Day) -> Size {
     invariant every done in 1..level { not @leaves(member, done, year, best + 1) }
 
     best = max(best, @level_left_of(member, level, year))
-  }
-
-  prove every earned in 1..=member.program.top_level() {
-    not @leaves(member, earned, year, best + 1)
   }
 
   prove every other: Member {

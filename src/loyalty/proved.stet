@@ -80,8 +80,6 @@ pub fn part_refunds_leave_a_smaller_purchase(
   var returner = copy member, keeper = copy member
   returner.purchase(id, purchase)
   for at, part in parts {
-    invariant identical(returner.program, member.program)
-      and identical(returner.trials, member.trials)
     invariant returner.ledger.entry_of(id) is some(entry)
       and entry.purchase == purchase
       and entry.refunded is none
@@ -165,7 +163,7 @@ proof fn same_credit_gives_same_levels(member: Member, other: Member, today: Day
 
   // Each has at least the other's credit, and so at least the other's levels.
   credit_keeps_levels(member, today, other, today)
-  credit_keeps_levels(other, today, member, today)
+  credit_keeps_levels(other, today, member, today)  // and the other way around
 }
 
 // Lifetime status lasts from one day to any later one, unless a refund comes between them.

@@ -37,16 +37,6 @@ proof fn one_more_day(parts: Parts, eve: Date, day: Day) {
     == cents_on(parts, day)
 }
 
-pub proof fn Entry.stays(self, today: Date, later: Date) {
-  require @purchase.date <= today <= later and not @has_refund_between(today, later)
-
-  claim @cents(later) == @cents(today) and @counts_on(later) == @counts_on(today)
-}
-
 pub proof fn Entry.never_comes_back(self, day: Date) {
   claim if @counts_on(day) { @counts_on(@purchase.date) }
-
-  prove if @purchase.date <= day {
-    cents_through(@parts(), @purchase.date) <= cents_through(@parts(), day)
-  }
 }

@@ -258,6 +258,7 @@ proof fn a_route_keeps_the_tier(
   } by {
     spec calendar = member.program.calendar()
     if route.way == :yearly {
+      // A yearly route qualifies the member in the year in which it opens.
       prove qualifies(future.buyer, future.date, route.tier.level, calendar.year_of(route.opens))
     } else if route.way == :lifetime {
       prove for_life(future.buyer, future.date, tier.level)
