@@ -1,7 +1,7 @@
 # Notes
 
 ## Open questions about the spec
-None.
+- Should a part refund that leaves less than the visit minimum take the visit? For now it doesn't, since rule 10 says that the visit goes only when nothing is left, and the ticket on the minimum doesn't name that rule. So with a minimum of 10.00, a member who buys for 10.00 and gets 9.99 back, even on the same day, has a visit for 0.01. To stop that, rule 10 would have to change.
 
 ## Rules that must always hold
 1. I hold the highest tier that any of my unexpired claims supports.
@@ -15,6 +15,8 @@ None.
 9. The same accepted activity gives me the same standing, in whatever order it was recorded.
 10. A part refund takes back exactly its amount, from the year that earned it, and my visit goes only when nothing of the purchase is left.
 11. However a purchase's refunds are split or ordered, together they never take back more than it earned.
+12. A purchase below the visit minimum earns me its whole amount, and never a visit.
+13. Where the visit minimum is 0 or left out, my reports are just what they were before the terms had that setting.
 
 ## Other rules
 - Amounts are in one currency, with at most two decimal places, and can't be negative. A member's purchases, including refunded ones, can't add up to more than 92,233,720,368,547,758.07.
@@ -22,12 +24,15 @@ None.
 - All members share one qualifying year, which is named by the calendar year in which it starts. Surplus credit doesn't carry over.
 - A standing leaves out every purchase, refund and offer that's dated after its day. So an offer isn't shown before it starts.
 - A threshold needs both its spending and its visits.
-- Every purchase is a visit, even if its amount is 0 or it's the member's second that day.
+- A purchase is a visit if it's made for the terms' `visit_minimum` or more, even if it's the member's second that day. Each is judged alone, so small ones never add up to a visit.
+- The one minimum applies to yearly thresholds, lifetime thresholds, trials' targets and the credit that's shown. It's an amount, is 0 if it's left out, and can't be null.
+- A shortfall is the threshold or target less the credit, so its spending can be less than its visits will cost.
+- Where the minimum is above 0, the report in words gives it straight after "Lifetime:". The JSON report never does.
 - Every offer has a last day. A won trial lasts as if it were earned in that day's qualifying year.
 - A refund's `amount` or `id` can be left out, but can't be null. So a missing value is never taken for a whole refund.
 - A refund that's refused doesn't use up its id. One that repeats an id is refused for that, whatever else it clashes with.
-- A purchase of 0 can't have a part refund. It's a visit until it's refunded without an amount.
-- A refund gets no soft landing. From its day, all claims and past reviews are worked out as if the purchase had been made for what's left of it, or never made if nothing is, lifetime status included.
+- A purchase of 0 can't have a part refund. Where the minimum is 0, it's a visit until it's refunded without an amount.
+- A refund gets no soft landing. From its day, all claims and past reviews are worked out as if the purchase had been made for what's left of it, or never made if nothing is, lifetime status included. But a purchase that was a visit stays one while any of it is left, even less than the minimum.
 - Tier names are unique. Compared with a lower tier, a higher one has to ask for more of something and less of nothing, both yearly and for life.
 - A purchase counts toward its year, lifetime status and every open trial at once.
 - A trial that lapses gets no soft landing. A won trial does.
