@@ -4,7 +4,7 @@ part proofs/entry
 import time { Date }
 import ./calendar { Day, Period, is_eve }
 import ./credit { Amount, PartAmount }
-import ./ledger { LedgerError, Posting, Purchase, cents_by, cents_posted, visits_by }
+import ./ledger { KeptPurchase, LedgerError, Posting, Purchase, cents_by, cents_posted, visits_by }
 
 // The total of each day's part refunds.
 type Parts = Map<Day, PartAmount>
@@ -13,6 +13,7 @@ const no_parts: Parts = Map()
 
 pub type Entry {
   pub readonly purchase: Purchase,
+  pub readonly is_visit: Bool,  // goes by the original amount, whatever part refunds leave
   boxed_parts: Box<Parts>?,     // most purchases have none, and even an empty Map is large
   pub readonly rest: Amount,    // what the part refunds leave
   pub readonly refunded: Day?,  // the day of the refund that takes the rest
@@ -23,10 +24,11 @@ pub type Entry {
   claim @purchase.date <= (@refunded else @purchase.date)
   claim every day, _ in unboxed(@boxed_parts) { @purchase.date <= day <= (@refunded else day) }
 
-pub fn Entry.new(purchase: Purchase) -> Entry {
-  claim result.is_new(purchase)
+pub fn Entry.new(purchase: Purchase, visit_minimum: Amount) -> Entry {
+  claim result.is_new(purchase, visit_minimum)
 
-  Entry { purchase, boxed_parts: none, rest: purchase.amount, refunded: none }
+  is_visit = purchase.amount >= visit_minimum
+  Entry { purchase, is_visit, boxed_parts: none, rest: purchase.amount, refunded: none }
 }
 
 fn unboxed(boxed: Box<Parts>?) -> read Parts {
@@ -53,7 +55,7 @@ pub spec fn Entry.cents(self, today: Date) -> Int {
   @purchase.amount.units - cents_through(@parts(), today)
 }
 
-// The visit stays while any of the purchase is left. One of 0 stays until it's refunded.
+// A purchase counts, with any visit, while some of it is left. One of 0 counts until it's refunded.
 pub spec fn Entry.counts_on(self, today: Date) -> Bool {
   @purchase.date <= today
     and not (@refunded is some(date) and date <= today)
@@ -71,8 +73,12 @@ pub spec fn Entry.cents_taken_on(self, date: Day) -> Int {
   cents_on(@parts(), date) + if @refunded == date { @rest.units } else { 0 }
 }
 
-pub spec fn Entry.is_new(self, purchase: Purchase) -> Bool {
-  @purchase == purchase and @parts().is_empty() and @rest == purchase.amount and @refunded is none
+pub spec fn Entry.is_new(self, purchase: Purchase, visit_minimum: Amount) -> Bool {
+  @purchase == purchase
+    and @is_visit == (purchase.amount >= visit_minimum)
+    and @parts().is_empty()
+    and @rest == purchase.amount
+    and @refunded is none
 }
 
 // A refund is dated after `today`, and no later than `later`.
@@ -97,9 +103,10 @@ pub spec fn Entry.can_refund_part(self, date: Day, amount: PartAmount) -> Bool {
     and if @refunded is some(last) { date <= last and amount < @rest } else { amount <= @rest }
 }
 
-// This is `before` with a refund of the rest, which takes that and the visit from its date on.
+// This is `before` with a refund of the rest, which takes that and any visit from its date on.
 pub spec fn Entry.has_refunded(self, before: Entry, date: Day) -> Bool {
   @purchase == before.purchase
+    and @is_visit == before.is_visit
     and identical(@boxed_parts, before.boxed_parts)
     and @rest == before.rest
     and @refunded == date
@@ -112,6 +119,7 @@ pub spec fn Entry.has_refunded(self, before: Entry, date: Day) -> Bool {
 // This is `before` with one more part refund, which takes its amount until the rest goes too.
 pub spec fn Entry.has_refunded_part(self, before: Entry, date: Day, amount: PartAmount) -> Bool {
   @purchase == before.purchase
+    and @is_visit == before.is_visit
     and @rest.units == before.rest.units - amount.units
     and @refunded == before.refunded
     and cents_on(@parts(), date) == cents_on(before.parts(), date) + amount.units
@@ -159,16 +167,16 @@ fn Entry.parts_on(self, date: Day) -> Amount { @parts().get(date) else 0 }
 
 // Returns the purchase as it counts on `today`, or none if it hasn't been made or has all gone
 // back.
-pub fn Entry.kept_on(self, today: Date) -> Purchase? {
+pub fn Entry.kept_on(self, today: Date) -> KeptPurchase? {
   claim never panics
   claim (result is not none) == @counts_on(today)
   claim (result?.amount.units else 0) == @cents(today)
-  claim if result is some(kept) { kept.date == @purchase.date }
+  claim if result is some(kept) { kept.date == @purchase.date and kept.is_visit == @is_visit }
 
   if today < @purchase.date or (@refunded is some(date) and date <= today) { return none }
   amount = @purchase.amount - total_through(@parts(), today)
   if amount == 0 and @purchase.amount > 0 { return none }
-  Purchase { ..@purchase, amount }
+  KeptPurchase { date: @purchase.date, amount, is_visit: @is_visit }
 }
 
 fn total_through(parts: Parts, today: Date) -> Amount {
@@ -204,11 +212,12 @@ pub fn Entry.post_purchase(self, edit bought: List<Posting>) {
     cents_by(bought, period, day)
         == cents_by(old bought, period, day) + @cents_bought_by(period, day)
       and visits_by(bought, period, day)
-        == visits_by(old bought, period, day) + if @is_bought_by(period, day) { 1 } else { 0 }
+        == visits_by(old bought, period, day) + if @gains_visit_by(period, day) { 1 } else { 0 }
   }
 
   if @kept_on(@purchase.date) is some(kept) {
-    bought.push(Posting { day: kept.date, purchase: kept })
+    purchase = Purchase { ..@purchase, amount: kept.amount }
+    bought.push(Posting { day: kept.date, purchase, has_visit: @is_visit })
   }
 }
 
@@ -219,12 +228,13 @@ pub fn Entry.post_refunds(self, edit returned: List<Posting>) {
     cents_by(returned, period, day)
         == cents_by(old returned, period, day) + @cents_returned_by(period, day)
       and visits_by(returned, period, day)
-        == visits_by(old returned, period, day) + if @is_returned_by(period, day) { 1 } else { 0 }
+        == visits_by(old returned, period, day) + if @loses_visit_by(period, day) { 1 } else { 0 }
   }
 
   post_parts(@parts(), @purchase.date, edit returned)
   if @day_emptied() is some(day) and day > @purchase.date {
-    returned.push(Posting { day, purchase: Purchase { ..@purchase, amount: @rest } })
+    purchase = Purchase { ..@purchase, amount: @rest }
+    returned.push(Posting { day, purchase, has_visit: @is_visit })
   }
 }
 

@@ -5,7 +5,7 @@ import ./credit { Credit }
 import ./entitlement { has_earned, is_entitled }
 import ./ledger { Purchase, cents_in, visits_in }
 import ./member { Member }
-import ./program { Tier }
+import ./program { Program, Tier }
 import ./routes { Renewal, Route }
 
 // `buyer` is the member as they stand on `date`, having bought `more`.
@@ -18,7 +18,7 @@ pub spec fn Future.follows(self, member: Member, today: Day) -> Bool {
     and identical(@buyer.trials, member.trials)
     and (every _, trial in member.trials { trial.offer.starts <= today })
     and (every purchase in @more { today <= purchase.date <= @date })
-    and @buyer.ledger.continues(@date, member.ledger, today, @more)
+    and @buyer.ledger.continues(@date, member.ledger, today, @more, member.program.visit_minimum())
 }
 
 pub spec fn Future.meets(self, target: Credit, period: Period) -> Bool {
@@ -36,10 +36,10 @@ pub spec fn Future.is_in_time_for(self, falls_on: Date) -> Bool {
 }
 
 // The purchases on the route's days add up to its shortfall.
-pub spec fn completes(more: [Purchase], route: Route) -> Bool {
+pub spec fn completes(more: [Purchase], route: Route, program: Program) -> Bool {
   days = Period { first: route.opens, last: route.closes else all_time.last }
   cents_in(more, days) >= route.shortfall.spend.units
-    and visits_in(more, days) >= route.shortfall.visits
+    and visits_in(more, days, program.visit_minimum()) >= route.shortfall.visits
 }
 
 // For the rest of this qualifying year, the member reaches a higher level exactly when they
@@ -50,8 +50,9 @@ pub spec fn are_exact_upgrades(routes: [Route], current: Tier, member: Member, t
     if future.follows(member, today)
         and calendar.year_of(future.date) == calendar.year_of(today)
         and level > current.level {
-      future.has_level(level)
-        == any route in routes { route.tier.level >= level and completes(future.more, route) }
+      future.has_level(level) == any route in routes {
+        route.tier.level >= level and completes(future.more, route, member.program)
+      }
     }
   }
 }
@@ -61,7 +62,8 @@ pub spec fn are_exact_upgrades(routes: [Route], current: Tier, member: Member, t
 pub spec fn is_exact_renewal(due: Renewal, tier: Tier, member: Member, today: Day) -> Bool {
   every future: Future {
     if future.follows(member, today) and future.is_in_time_for(due.falls_on) {
-      future.has_level(tier.level) == any route in due.routes { completes(future.more, route) }
+      future.has_level(tier.level)
+        == any route in due.routes { completes(future.more, route, member.program) }
     }
   }
 }
@@ -76,7 +78,8 @@ pub spec fn are_exact_for_earned(
 ) -> Bool {
   every future: Future {
     if future.follows(member, today) and future.is_in_time_for(falls_on) {
-      future.has_earned_level(tier.level) == any route in routes { completes(future.more, route) }
+      future.has_earned_level(tier.level)
+        == any route in routes { completes(future.more, route, member.program) }
     }
   }
 }

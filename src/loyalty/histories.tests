@@ -1,4 +1,5 @@
-// Generated histories: any ladder, any first month, and dates that fall anywhere in the year.
+// Generated histories: any ladder, any first month, a visit minimum or none, and dates that fall
+// anywhere in the year.
 import random { Rng }
 import time { Date }
 import ./calendar { Day }
@@ -27,7 +28,7 @@ const watched_years = 13  // long enough for every claim but a lifetime one to e
 pub fn History.new(seed: u64) -> History {
   var rng = random.new(seed)
   tiers = if rng.below(4) == 0 { sample_terms().tiers } else { random_ladder(edit rng) }
-  terms = Terms { tiers, first_month: rng.between(1, 12) }
+  terms = Terms { tiers, first_month: rng.between(1, 12), visit_minimum: random_minimum(edit rng) }
   days = random_days(edit rng, terms.first_month)
   purchases = List.filled_by(rng.below(20), id => {
     at = rng.below(busy_days)
@@ -56,6 +57,11 @@ pub fn History.new(seed: u64) -> History {
   })
 
   History { terms, days, purchases, offers }
+}
+
+// Half of the histories have none. The others' tie with a purchase's amount, or miss it by a cent.
+fn random_minimum(edit rng: Rng) -> Amount {
+  if rng.below(2) == 0 { 0 } else { [Money(0.01), 50, 100.01, 450][rng.below(4)] }
 }
 
 // Each part is a cent, half or all of what can still be taken.

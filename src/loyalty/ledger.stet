@@ -1,5 +1,6 @@
-// One member's purchases and refunds. A purchase earns its amount and one visit, on its own date. A
-// refund only marks its purchase, so it has no credit of its own that could land in another year.
+// One member's purchases and refunds. A purchase earns its amount on its own date, and one visit if
+// it's made for the visit minimum or more. A refund only marks its purchase, so it has no credit of
+// its own that could land in another year.
 part proofs/ledger
 
 import time { Date }
@@ -10,6 +11,9 @@ import ./entry { Entry }
 pub data Purchase { date: Day, amount: Amount }
 
 pub data PartRefund { id: Text, date: Day, amount: PartAmount }
+
+// What refunds have left of a purchase on some day.
+pub data KeptPurchase { date: Day, amount: Amount, is_visit: Bool }
 
 // Some or all of a purchase, under the day on which it starts to count, or the day on which it
 // stops.
@@ -48,7 +52,8 @@ pub spec fn Ledger.cents(self, period: Period, today: Date) -> Int {
 }
 
 pub spec fn Ledger.visits(self, period: Period, today: Date) -> Int {
-  @entries.values().count(entry => entry.counts_on(today) and period.has(entry.purchase.date))
+  @entries.values()
+    .count(entry => entry.is_visit and entry.counts_on(today) and period.has(entry.purchase.date))
 }
 
 pub spec fn Ledger.has_credit(self, credit: Credit, period: Period, today: Date) -> Bool {
@@ -76,19 +81,28 @@ pub spec fn Ledger.first_meets(
 }
 
 // The purchases give each period just the credit that it has on `today`.
-pub spec fn Ledger.adds_up_to(self, purchases: [Purchase], today: Date) -> Bool {
+pub spec fn Ledger.adds_up_to(self, purchases: [KeptPurchase], today: Date) -> Bool {
   (every purchase in purchases { purchase.date <= today }) and every period: Period {
-    cents_in(purchases, period) == @cents(period, today)
-      and visits_in(purchases, period) == @visits(period, today)
+    cents_kept(purchases, period) == @cents(period, today)
+      and visits_kept(purchases, period) == @visits(period, today)
   }
 }
 
+pub spec fn cents_kept(purchases: [KeptPurchase], period: Period) -> Int {
+  purchases.sum(purchase => if period.has(purchase.date) { purchase.amount.units } else { 0 })
+}
+
+pub spec fn visits_kept(purchases: [KeptPurchase], period: Period) -> Int {
+  purchases.count(purchase => purchase.is_visit and period.has(purchase.date))
+}
+
+// The cents and the visits that new purchases would earn for a period.
 pub spec fn cents_in(purchases: [Purchase], period: Period) -> Int {
   purchases.sum(purchase => if period.has(purchase.date) { purchase.amount.units } else { 0 })
 }
 
-pub spec fn visits_in(purchases: [Purchase], period: Period) -> Int {
-  purchases.count(purchase => period.has(purchase.date))
+pub spec fn visits_in(purchases: [Purchase], period: Period, visit_minimum: Amount) -> Int {
+  purchases.count(purchase => purchase.amount >= visit_minimum and period.has(purchase.date))
 }
 
 pub spec fn Ledger.is_empty(self) -> Bool {
@@ -113,22 +127,35 @@ pub spec fn Ledger.can_refund_part(self, id: Str, part: PartRefund) -> Bool {
     and entry.can_refund_part(part.date, part.amount)
 }
 
-// From `date` on, each period that the purchase falls in has its amount and its visit more in this
+// From `date` on, each period that the purchase falls in has its amount and any visit more in this
 // ledger than in `other`. All other credit is the same in both.
-pub spec fn Ledger.exceeds(self, other: Ledger, purchase: Purchase, date: Date) -> Bool {
+pub spec fn Ledger.exceeds(
+  self,
+  other: Ledger,
+  purchase: Purchase,
+  is_visit: Bool,
+  date: Date,
+) -> Bool {
   every period: Period, today: Date {
     is_affected = date <= today and period.has(purchase.date)
     @cents(period, today)
         == other.cents(period, today) + if is_affected { purchase.amount.units } else { 0 }
-      and @visits(period, today) == other.visits(period, today) + if is_affected { 1 } else { 0 }
+      and @visits(period, today)
+        == other.visits(period, today) + if is_affected and is_visit { 1 } else { 0 }
   }
 }
 
 // This ledger is `before` with one more purchase, which counts from its own date.
-pub spec fn Ledger.has_added(self, before: Ledger, id: Str, purchase: Purchase) -> Bool {
+pub spec fn Ledger.has_added(
+  self,
+  before: Ledger,
+  id: Str,
+  purchase: Purchase,
+  visit_minimum: Amount,
+) -> Bool {
   @entries.get(id) is some(entry)
-    and entry.is_new(purchase)
-    and @exceeds(before, purchase, purchase.date)
+    and entry.is_new(purchase, visit_minimum)
+    and @exceeds(before, purchase, purchase.amount >= visit_minimum, purchase.date)
     and @has_used_id(before, none)
     and @agrees_except(before, id)
 }
@@ -138,13 +165,18 @@ pub spec fn Ledger.has_refunded(self, before: Ledger, id: Str, date: Day) -> Boo
   before.entries.get(id) is some(entry)
     and @entries.get(id) is some(now)
     and now.has_refunded(entry, date)
-    and before.exceeds(self, Purchase { ..entry.purchase, amount: entry.rest }, date)
+    and before.exceeds(
+      self,
+      Purchase { ..entry.purchase, amount: entry.rest },
+      entry.is_visit,
+      date,
+    )
     and (if entry.purchase.date < date { @differs_by_refunds(before, date) })
     and @agrees_except(before, id)
 }
 
 // This ledger is `before` without a part refund's amount, from its date until any refund of the
-// rest. The visit goes just when that amount was all that was left.
+// rest. Any visit goes just when that amount was all that was left.
 pub spec fn Ledger.has_refunded_part(self, before: Ledger, id: Str, part: PartRefund) -> Bool {
   before.entries.get(id) is some(entry)
     and @entries.get(id) is some(now)
@@ -153,10 +185,10 @@ pub spec fn Ledger.has_refunded_part(self, before: Ledger, id: Str, part: PartRe
       is_affected = part.date <= today
         and period.has(entry.purchase.date)
         and not (entry.refunded is some(last) and last <= today)
-      is_emptied = is_affected and entry.cents(today) == part.amount.units
+      loses_visit = is_affected and entry.is_visit and entry.cents(today) == part.amount.units
       @cents(period, today)
           == before.cents(period, today) - (if is_affected { part.amount.units } else { 0 })
-        and @visits(period, today) == before.visits(period, today) - if is_emptied { 1 } else { 0 }
+        and @visits(period, today) == before.visits(period, today) - if loses_visit { 1 } else { 0 }
     })
     and (if entry.purchase.date < part.date { @differs_by_refunds(before, part.date) })
     and @agrees_except(before, id)
@@ -199,10 +231,12 @@ pub spec fn Ledger.continues(
   before: Ledger,
   today: Date,
   more: [Purchase],
+  visit_minimum: Amount,
 ) -> Bool {
   every period: Period {
     @cents(period, later) == before.cents(period, today) + cents_in(more, period)
-      and @visits(period, later) == before.visits(period, today) + visits_in(more, period)
+      and @visits(period, later)
+        == before.visits(period, today) + visits_in(more, period, visit_minimum)
   }
 }
 
@@ -227,10 +261,10 @@ pub spec fn Ledger.ends_by(self, today: Date) -> Bool {
   every _, entry in @entries { entry.ends_by(today) }
 }
 
-pub proof fn Ledger.credit_stays(self, today: Date, later: Date) {
+pub proof fn Ledger.credit_stays(self, today: Date, later: Date, visit_minimum: Amount) {
   require today <= later and @ends_by(today)
 
-  claim @continues(later, self, today, [])
+  claim @continues(later, self, today, [], visit_minimum)
 
   prove every entry in @entries.values() {
     entry.cents(later) == entry.cents(today) and entry.counts_on(later) == entry.counts_on(today)
@@ -243,14 +277,14 @@ pub proof fn Ledger.has_no_credit_ahead(self, today: Date) {
   }
 }
 
-pub fn Ledger.add(edit self, id: Str, purchase: Purchase) fails LedgerError {
+pub fn Ledger.add(edit self, id: Str, purchase: Purchase, visit_minimum: Amount) fails LedgerError {
   claim succeeds == (old self).can_add(id, purchase)
   claim if fails { identical(self, old self) }
-  claim if succeeds { @has_added(old self, id, purchase) }
+  claim if succeeds { @has_added(old self, id, purchase, visit_minimum) }
 
   if @entries.has(id) { fail :repeated_purchase }
   @gross = @gross.checked_add(purchase.amount) else fail :total_too_large
-  @entries[id] = Entry.new(purchase)
+  @entries[id] = Entry.new(purchase, visit_minimum)
 }
 
 pub fn Ledger.refund(edit self, id: Str, date: Day, refund_id: Str? = none) fails LedgerError {
@@ -287,7 +321,7 @@ pub fn Ledger.credit(self, period: Period, today: Date) -> Credit {
   for _, entry in @entries {
     if period.has(entry.purchase.date) and entry.kept_on(today) is some(kept) {
       total.spend += kept.amount
-      total.visits += 1
+      if kept.is_visit { total.visits += 1 }
     }
   }
 
@@ -295,10 +329,10 @@ pub fn Ledger.credit(self, period: Period, today: Date) -> Credit {
 }
 
 // Returns what's left of the purchases that count on `today`, in no particular order.
-pub fn Ledger.kept_purchases(self, today: Date) -> List<Purchase> {
+pub fn Ledger.kept_purchases(self, today: Date) -> List<KeptPurchase> {
   claim @adds_up_to(result, today)
 
-  var purchases = List<Purchase>()
+  var purchases = List<KeptPurchase>()
   spec entries = @entries.values()
   for _, entry in @entries {
     invariant lists_kept(purchases, entries[..entries.size - _rest.size()], today)
@@ -317,7 +351,8 @@ pub spec fn Ledger.exceeds_by_entry(self, other: Ledger, entry: Entry, today: Da
     is_affected = entry.counts_on(today) and period.has(entry.purchase.date)
     @cents(period, today)
         == other.cents(period, today) + (if is_affected { entry.cents(today) } else { 0 })
-      and @visits(period, today) == other.visits(period, today) + if is_affected { 1 } else { 0 }
+      and @visits(period, today)
+        == other.visits(period, today) + if is_affected and entry.is_visit { 1 } else { 0 }
   }
 }
 
@@ -339,7 +374,9 @@ pub spec fn Ledger.cents_unrefunded(self, period: Period, date: Day) -> Int {
 
 pub spec fn Ledger.visits_unrefunded(self, period: Period, date: Day) -> Int {
   @entries.values().count(entry => {
-    (entry.counts_on(date) or entry.is_taken_back_on(date)) and period.has(entry.purchase.date)
+    entry.is_visit
+      and (entry.counts_on(date) or entry.is_taken_back_on(date))
+      and period.has(entry.purchase.date)
   })
 }
 

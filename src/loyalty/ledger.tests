@@ -8,9 +8,9 @@ fn Ledger.credit_of(self, year: Int, today: Str) -> Credit {
 
 fn sample_ledger() -> Ledger {
   var ledger = Ledger.new()
-  ledger.add("coat", Purchase { date: day("2025-12-31"), amount: 250.50 })
-  ledger.add("hat", Purchase { date: day("2026-01-01"), amount: 40 })
-  ledger.add("socks", Purchase { date: day("2025-01-01"), amount: 10 })
+  ledger.add("coat", Purchase { date: day("2025-12-31"), amount: 250.50 }, visit_minimum: 0)
+  ledger.add("hat", Purchase { date: day("2026-01-01"), amount: 40 }, visit_minimum: 0)
+  ledger.add("socks", Purchase { date: day("2025-01-01"), amount: 10 }, visit_minimum: 0)
   ledger
 }
 
@@ -40,11 +40,12 @@ test "a refund needs an earlier purchase that hasn't been refunded" {
 test "a purchase is refused if its id is taken, or the total wouldn't fit" {
   var ledger = sample_ledger()
   date = day("2026-02-01")
-  expect ledger.add("hat", Purchase { date, amount: 1 }) fails :repeated_purchase
-  expect ledger.add("moon", Purchase {
-    date,
-    amount: Money.units(Int.max_value()),
-  }) fails :total_too_large
+  expect ledger.add("hat", Purchase { date, amount: 1 }, visit_minimum: 0) fails :repeated_purchase
+  expect ledger.add(
+    "moon",
+    Purchase { date, amount: Money.units(Int.max_value()) },
+    visit_minimum: 0,
+  ) fails :total_too_large
 }
 
 test "a refund's id is used once, and only by a refund that's accepted" {
@@ -114,17 +115,37 @@ test "of two refunds that clash, the one that's recorded last is refused and cha
 
 test "a purchase of 0 is a visit until it's refunded without an amount" {
   var ledger = Ledger.new()
-  ledger.add("coat", Purchase { date: day("2026-01-01"), amount: 0 })
+  ledger.add("coat", Purchase { date: day("2026-01-01"), amount: 0 }, visit_minimum: 0)
   expect ledger.return_coat("r", "2026-01-10", 0.01) fails :parts_too_large
   ledger.return_coat("r", "2026-01-10", none)
   expect ledger.credit_of(2026, today: "2026-01-09") == worth(0, 1)
   expect ledger.credit_of(2026, today: "2026-01-10") == worth(0, 0)
 }
 
+test "a purchase below the minimum earns its amount and no visit, and its refunds take no visit" {
+  var ledger = Ledger.new()
+  ledger.add("hat", Purchase { date: day("2026-01-01"), amount: 10 }, visit_minimum: 10)
+  ledger.add("coat", Purchase { date: day("2026-01-01"), amount: 9.99 }, visit_minimum: 10)
+  ledger.return_coat("first", "2026-01-10", 4)
+  ledger.return_coat("last", "2026-01-20", each(5.99, none))
+  expect ledger.credit_of(2026, today: "2026-01-09") == worth(19.99, 1)
+  expect ledger.credit_of(2026, today: "2026-01-10") == worth(15.99, 1)
+  expect ledger.credit_of(2026, today: "2026-01-20") == worth(10, 1)
+}
+
+test "a visit that's refunded to below the minimum stays until the last cent goes" {
+  var ledger = Ledger.new()
+  ledger.add("coat", Purchase { date: day("2026-01-01"), amount: 10 }, visit_minimum: 10)
+  ledger.return_coat("first", each("2026-01-01", "2026-01-10"), 9.99)
+  ledger.return_coat("last", "2026-01-20", each(0.01, none))
+  expect ledger.credit_of(2026, today: "2026-01-10") == worth(0.01, 1)
+  expect ledger.credit_of(2026, today: "2026-01-20") == worth(0, 0)
+}
+
 test "parts of the largest amount can't overflow" {
   var ledger = Ledger.new()
   most = Money.units(Int.max_value())
-  ledger.add("coat", Purchase { date: day("2026-01-01"), amount: most })
+  ledger.add("coat", Purchase { date: day("2026-01-01"), amount: most }, visit_minimum: 0)
   ledger.return_coat("a", "2026-01-10", most - 0.01)
   expect ledger.return_coat("b", "2026-01-10", most) fails :parts_too_large
   expect ledger.credit_of(2026, today: "2026-01-10") == worth(0.01, 1)
@@ -147,7 +168,7 @@ fn go_together(refunds: [Tried]) -> Bool {
 
 test "a refund is accepted just when it goes with those accepted so far" (tries: List<Tried>) {
   var ledger = Ledger.new(), accepted = List<Tried>()
-  ledger.add("coat", Purchase { date: day("2026-01-02"), amount: 4 })
+  ledger.add("coat", Purchase { date: day("2026-01-02"), amount: 4 }, visit_minimum: 0)
   for id, tried in tries {
     amount = tried.amount.map(whole => PartAmount(Money(whole)))
     if go_together(accepted + [tried]) {

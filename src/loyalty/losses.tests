@@ -1,5 +1,6 @@
-import ./fixtures { day, member_with, platinum_offer, standing_on }
+import ./fixtures { day, member_with, platinum_offer, standing_on, worth }
 import ./ledger { Purchase }
+import ./program { Program, Terms, TierTerms }
 
 fn losses_on(member: Member, date: Str) -> List<Text> {
   standing_on(member, date).refund_losses.map(loss => {
@@ -49,6 +50,15 @@ test "losses come oldest first, and stay when the tier is won back" {
   member.refund("2001-03-01", day("2001-03-02"))
   expect losses_on(member, "9996-12-31")
     == ["2001-03-02 Silver to Member: 2001-03-01", "2030-01-02 Silver to Member: 2020-03-01"]
+}
+
+test "a year with no visit can earn a tier that asks for none, and a refund can lose it" {
+  tiers: List<TierTerms> = [TierTerms { name: "Silver", yearly: worth(9, 0) }]
+  var member = Member.new(Program.new(Terms { tiers, visit_minimum: 10 }))
+  member.purchase("pin", Purchase { date: day("2026-03-01"), amount: 9 })
+  member.refund("pin", day("2026-04-10"))
+  expect standing_on(member, "2026-04-09").tier.name == "Silver"
+  expect losses_on(member, "2026-04-10") == ["2026-04-10 Silver to Member: pin"]
 }
 
 test "the first and the last days can have a loss, of the largest amount" {

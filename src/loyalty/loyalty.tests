@@ -39,9 +39,10 @@ test "but for the losses, it's as if each purchase had been made for what's left
 ) {
   history = History.new(seed)
   person = history.recorded()
+  minimum = history.terms.visit_minimum
   for today in history.days {
     var smaller = copy history
-    for edit bought in smaller.purchases {
+    for id, edit bought in smaller.purchases {
       for part in bought.parts {
         if part.date > today { continue }
         bought.amount -= part.amount
@@ -49,6 +50,14 @@ test "but for the losses, it's as if each purchase had been made for what's left
       }
 
       bought.parts.clear()
+
+      // A visit stays one, so it's as if it had been made for the minimum and cut down that day.
+      if 0 < bought.amount < minimum <= history.purchases[id].amount {
+        bought.parts = [
+          PartRefund { id: "{id}", date: bought.date, amount: minimum - bought.amount },
+        ]
+        bought.amount = minimum
+      }
     }
 
     expected = Standing.new(smaller.recorded(), today)
@@ -94,11 +103,14 @@ test "the order of recording never changes a standing" (seed: u64) {
   }
 }
 
-// Spending takes at least one visit, even if the credit has none.
-fn purchases_worth(more: Credit, date: Day) -> List<Purchase> {
+// Spending takes at least one purchase, even if the credit has no visit. Each visit takes the
+// minimum, even if that comes to more than the credit's spending.
+fn History.purchases_worth(self, more: Credit, date: Day) -> List<Purchase> {
+  least: Amount = if more.visits > 0 { @terms.visit_minimum } else { 0 }
+  extra = max(more.spend - least * more.visits, 0)
   List.filled_by(max(more.visits, 1), at => Purchase {
     date,
-    amount: if at == 0 { more.spend } else { 0 },
+    amount: if at == 0 { least + extra } else { least },
   })
 }
 
@@ -116,9 +128,9 @@ fn near_misses(needed: Credit) -> List<Credit> {
   misses
 }
 
-fn completes(more: [Purchase], route: Route) -> Bool {
+fn History.completes(self, more: [Purchase], route: Route) -> Bool {
   counted = more.filter(each => route.opens <= each.date <= (route.closes else each.date))
-  counted.size >= route.shortfall.visits
+  counted.count(each => each.amount >= @terms.visit_minimum) >= route.shortfall.visits
     and counted.sum(each => each.amount.units) >= route.shortfall.spend.units
 }
 
@@ -142,9 +154,9 @@ test "a renewal's shortfall keeps the tier, and less doesn't" (seed: u64) {
     for route in due.routes + now.upgrades {
       for date in [route.opens, min(route.closes else ends, ends)] {
         for credit in near_misses(route.shortfall) + [route.shortfall] {
-          more = purchases_worth(credit, date)
+          more = history.purchases_worth(credit, date)
           is_kept = level_on(after_buying(person, more), due.falls_on) >= now.tier.level
-          expect is_kept == due.routes.any(listed => completes(more, listed))
+          expect is_kept == due.routes.any(listed => history.completes(more, listed))
         }
       }
     }
@@ -166,7 +178,7 @@ test "a route earns the tier that it names, in the way that it names" (seed: u64
     now = Standing.new(person, today)
     renewals = (now.renewal?.routes else []) + (now.earned_renewal?.routes else [])
     for route in renewals + now.upgrades {
-      buyer = after_buying(person, purchases_worth(route.shortfall, route.opens))
+      buyer = after_buying(person, history.purchases_worth(route.shortfall, route.opens))
       expect Standing.new(buyer, route.opens).claims.any(each => {
         each.starts == route.opens
           and each.tier == route.tier
@@ -195,7 +207,7 @@ test "any purchases keep the tier exactly when they complete a renewal's route" 
     for _ in 0..8 {
       more = random_purchases(edit rng, dates)
       is_kept = level_on(after_buying(person, more), due.falls_on) >= now.tier.level
-      expect is_kept == due.routes.any(route => completes(more, route))
+      expect is_kept == due.routes.any(route => history.completes(more, route))
     }
   }
 }
@@ -221,7 +233,7 @@ test "any purchases keep the earned tier exactly when they complete one of its r
     for route in due.routes + (now.renewal?.routes else []) + now.upgrades {
       for date in [min(route.opens, ends), min(route.closes else ends, ends)] {
         for credit in near_misses(route.shortfall) + [route.shortfall] {
-          tries.push(purchases_worth(credit, date))
+          tries.push(history.purchases_worth(credit, date))
         }
       }
     }
@@ -231,7 +243,7 @@ test "any purchases keep the earned tier exactly when they complete one of its r
     for more in tries {
       then = Standing.new(after_buying(person, more), due.falls_on)
       is_kept = then.earned_tier.level >= now.earned_tier.level
-      expect is_kept == due.routes.any(route => completes(more, route))
+      expect is_kept == due.routes.any(route => history.completes(more, route))
     }
   }
 }
@@ -245,8 +257,8 @@ test "an upgrade comes exactly when one of its routes is completed" (seed: u64) 
 
     for route in now.upgrades {
       for credit in near_misses(route.shortfall) + [route.shortfall] {
-        more = purchases_worth(credit, today)
-        best = now.upgrades.last_where(other => completes(more, other))?.tier else now.tier
+        more = history.purchases_worth(credit, today)
+        best = now.upgrades.last_where(other => history.completes(more, other))?.tier else now.tier
         expect level_on(after_buying(person, more), today) == best.level
       }
     }

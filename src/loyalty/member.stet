@@ -28,11 +28,14 @@ pub fn Member.new(program: Program) -> Member {
 pub fn Member.purchase(edit self, id: Str, purchase: Purchase) fails LedgerError {
   claim never panics
   claim succeeds == (old @ledger).can_add(id, purchase)
-  claim if succeeds { @ledger.has_added(old @ledger, id, purchase) }
+  claim if succeeds {
+    @ledger.has_added(old @ledger, id, purchase, @program.visit_minimum())
+  }
+
   claim if fails { identical(self, old self) }
   claim identical(self, Member { ..old self, ledger: @ledger })
 
-  @ledger.add(id, purchase)
+  @ledger.add(id, purchase, @program.visit_minimum())
 }
 
 // Refunds all that part refunds leave of a purchase that has been recorded.

@@ -34,7 +34,7 @@ fn History.credit(self, today: Date, counts: fn(Date) -> Bool) -> Credit {
     left = cents_left(bought, today)
     if bought.date <= today and counts(bought.date) and (left > 0 or not has_refund) {
       total.spend += Money.units(left)
-      total.visits += 1
+      total.visits += if bought.amount < @terms.visit_minimum { 0 } else { 1 }
     }
   }
 

@@ -2,7 +2,7 @@
 import json { Json }
 import time
 import ./calendar { Calendar }
-import ./credit { Target }
+import ./credit { Amount, Target }
 
 pub type Name = Text where not it.is_blank(), "can't be blank"
 
@@ -16,6 +16,7 @@ pub data Terms is Json {
   base: Name = "Member",        // the tier of a member who has no claim
   tiers: List<TierTerms>,       // lowest first
   first_month: time.Month = 1,  // when a qualifying year starts
+  visit_minimum: Amount = 0,    // a purchase that's made for less is no visit
 }
 
 // The base tier is level 0, and the first of the terms' tiers is level 1.
@@ -67,6 +68,7 @@ pub fn Program.new(take terms: Terms) -> Program fails TermsError {
   claim if succeeds {
     result.tier(0).name == terms.base
       and result.calendar().first_month == terms.first_month
+      and result.visit_minimum() == terms.visit_minimum
       and result.top_level() == terms.tiers.size
       and every at, tier in terms.tiers { result.terms_of(at + 1) == tier }
   }
@@ -93,6 +95,8 @@ fn TierTerms.is_harder_than(self, lower: TierTerms) -> Bool {
 fn asks_more(target: Target, than: Target) -> Bool { target.meets(than) and target != than }
 
 internal fn Program.calendar(self) -> Calendar { Calendar { first_month: @terms.first_month } }
+
+pub fn Program.visit_minimum(self) -> Amount { @terms.visit_minimum }
 
 pub fn Program.top_level(self) -> Size { @terms.tiers.size }
 

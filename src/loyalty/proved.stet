@@ -62,7 +62,8 @@ pub fn a_returned_purchase_gains_nothing(
 }
 
 // Once its part refunds have come, a purchase gives the tiers and the credit of one for what's
-// left. If they took it all, it's as if there had been no purchase.
+// left. If they took it all, it's as if there had been no purchase. This leaves out a visit that's
+// refunded to below the minimum, since it stays a visit.
 pub fn part_refunds_leave_a_smaller_purchase(
   member: Member,
   id: Str,
@@ -74,6 +75,7 @@ pub fn part_refunds_leave_a_smaller_purchase(
   proved require purchase.amount > 0 and purchase.date <= today
   proved require every part in parts { part.date <= today }
   proved require left.units == purchase.amount.units - parts.sum(part => part.amount.units)
+  proved require not (0 < left < member.program.visit_minimum() <= purchase.amount)
 
   claim if succeeds { result }
 
@@ -220,8 +222,9 @@ pub fn an_upgrade_is_exact(
   then = Standing.new(after_buying(member, today, ids, more, date), date)
   proof_only(
     if level > now.tier.level and now.year.has(date) {
-      (then.tier.level >= level)
-        == any route in now.upgrades { route.tier.level >= level and completes(more, route) }
+      (then.tier.level >= level) == any route in now.upgrades {
+        route.tier.level >= level and completes(more, route, member.program)
+      }
     }
   )
 }
@@ -243,7 +246,8 @@ pub fn a_renewal_is_exact(
   then = Standing.new(after_buying(member, today, ids, more, date), date)
   proof_only(
     if now.renewal is some(due) and due.falls_on == date {
-      (then.tier.level >= now.tier.level) == any route in due.routes { completes(more, route) }
+      (then.tier.level >= now.tier.level)
+        == any route in due.routes { completes(more, route, member.program) }
     }
   )
 }
@@ -266,7 +270,7 @@ pub fn an_earned_renewal_is_exact(
   proof_only(
     if now.earned_renewal is some(due) and due.falls_on == date {
       (then.earned_tier.level >= now.earned_tier.level)
-        == any route in due.routes { completes(more, route) }
+        == any route in due.routes { completes(more, route, member.program) }
     }
   )
 }
@@ -345,11 +349,12 @@ fn after_buying(member: Member, today: Day, ids: [Text], more: [Purchase], date:
 
   claim if succeeds { Future { buyer: result, more, date }.follows(member, today) }
 
-  proof member.ledger.credit_stays(today, date)
+  spec visit_minimum = member.program.visit_minimum()
+  proof member.ledger.credit_stays(today, date, visit_minimum)
   var buyer = copy member
   for at, purchase in more {
     invariant identical(buyer.program, member.program) and identical(buyer.trials, member.trials)
-    invariant buyer.ledger.continues(date, member.ledger, today, more[..at])
+    invariant buyer.ledger.continues(date, member.ledger, today, more[..at], visit_minimum)
 
     buyer.purchase(ids[at], purchase)
   }

@@ -116,7 +116,7 @@ fn renewal_routes(
   proof renewal_is_exact(routes, tier, ends, falls_on, member, today)
 
   // Credit that came later would only win the tier back, after a gap.
-  proof closing_changes_nothing(routes, ends)
+  proof closing_changes_nothing(routes, ends, member)
   routes.map(route => route.closing_by(ends))
 }
 

@@ -2,11 +2,11 @@
 import time { Date }
 import ./calendar { Calendar, Day, Period, Year }
 import ./credit { Credit, Target }
-import ./ledger { Ledger, Purchase, cents_in, visits_in }
+import ./ledger { KeptPurchase, Ledger, cents_kept, visits_kept }
 
 // It remembers where its purchases came from, so that its claims can be about the ledger's credit.
 pub type Timeline {
-  purchases: List<Purchase>,
+  purchases: List<KeptPurchase>,
   pub readonly ledger: ProofOnly<Ledger>,
   pub readonly today: ProofOnly<Day>,
 }
@@ -34,14 +34,14 @@ pub fn Timeline.day_reached(self, period: Period, target: Target) -> Day? {
   var total = Credit {}
   for at in start..@purchases.size {
     invariant every done in @purchases[start..at] { period.has(done.date) }
-    invariant total.spend.units == cents_in(@purchases[..at], period)
-    invariant total.visits == visits_in(@purchases[..at], period)
+    invariant total.spend.units == cents_kept(@purchases[..at], period)
+    invariant total.visits == visits_kept(@purchases[..at], period)
     invariant not total.meets(target)
 
     purchase = @purchases[at]
     if purchase.date > period.last { break }
     total.spend += purchase.amount
-    total.visits += 1
+    if purchase.is_visit { total.visits += 1 }
     if total.meets(target) {
       proof splits_credit(@purchases, at, period)
       return purchase.date
@@ -55,7 +55,7 @@ pub fn Timeline.day_reached(self, period: Period, target: Target) -> Day? {
 pub fn Timeline.years(self, calendar: Calendar) -> List<Int> {
   claim every year in result { 0 <= year <= calendar.year_of(@today) }
   claim every year: Year {
-    result.has(year) or @ledger.visits(calendar.period(year), @today) == 0
+    result.has(year) or @ledger.has_credit(Credit {}, calendar.period(year), @today)
   }
 
   var years = @purchases.map(purchase => calendar.year_of(purchase.date))
@@ -65,19 +65,19 @@ pub fn Timeline.years(self, calendar: Calendar) -> List<Int> {
 
 // By a purchase's day, the credit includes it and all before it in the list. By an earlier day, it
 // includes no more than those before it.
-proof fn splits_credit(purchases: [Purchase], at: Int, period: Period) {
+proof fn splits_credit(purchases: [KeptPurchase], at: Int, period: Period) {
   require 0 <= at < purchases.size and period.has(purchases[at].date)
   require every later in 0..purchases.size {
     every earlier in 0..later { purchases[earlier].date <= purchases[later].date }
   }
 
   spec date = purchases[at].date
-  claim cents_in(purchases, period.until(date)) >= cents_in(purchases[..at + 1], period)
-  claim visits_in(purchases, period.until(date)) >= visits_in(purchases[..at + 1], period)
+  claim cents_kept(purchases, period.until(date)) >= cents_kept(purchases[..at + 1], period)
+  claim visits_kept(purchases, period.until(date)) >= visits_kept(purchases[..at + 1], period)
   claim every earlier: Date {
     if earlier < date {
-      cents_in(purchases, period.until(earlier)) <= cents_in(purchases[..at], period)
-        and visits_in(purchases, period.until(earlier)) <= visits_in(purchases[..at], period)
+      cents_kept(purchases, period.until(earlier)) <= cents_kept(purchases[..at], period)
+        and visits_kept(purchases, period.until(earlier)) <= visits_kept(purchases[..at], period)
     }
   }
 }

@@ -1,9 +1,10 @@
 import ./fixtures { day, worth }
+import ./ledger { Purchase }
 
 test "only purchases inside the period count toward its target" {
   var ledger = Ledger.new()
   for date in ["2026-04-01", "2026-03-31", "2026-02-28", "2026-03-01"] {
-    ledger.add(date, Purchase { date: day(date), amount: 50 })
+    ledger.add(date, Purchase { date: day(date), amount: 50 }, visit_minimum: 0)
   }
 
   timeline = Timeline.new(ledger, day("2026-04-01"))
@@ -26,7 +27,7 @@ test "a target is reached on the first day that the ledger's credit meets it" (
 ) {
   var ledger = Ledger.new()
   for id, (date, amount, is_refunded) in purchases {
-    ledger.add("{id}", Purchase { date: may(date), amount: credit.Money(amount) })
+    ledger.add("{id}", Purchase { date: may(date), amount: credit.Money(amount) }, visit_minimum: 0)
     if is_refunded { ledger.refund("{id}", may(9)) }
   }
 

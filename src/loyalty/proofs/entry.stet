@@ -10,12 +10,12 @@ pub spec fn Entry.cents_returned_by(self, period: Period, day: Date) -> Int {
   @cents_bought_by(period, day) - if period.has(@purchase.date) { @cents(day) } else { 0 }
 }
 
-pub spec fn Entry.is_bought_by(self, period: Period, day: Date) -> Bool {
-  period.has(@purchase.date) and @purchase.date <= day and @counts_on(@purchase.date)
+pub spec fn Entry.gains_visit_by(self, period: Period, day: Date) -> Bool {
+  @is_visit and period.has(@purchase.date) and @purchase.date <= day and @counts_on(@purchase.date)
 }
 
-pub spec fn Entry.is_returned_by(self, period: Period, day: Date) -> Bool {
-  @is_bought_by(period, day) and not @counts_on(day)
+pub spec fn Entry.loses_visit_by(self, period: Period, day: Date) -> Bool {
+  @gains_visit_by(period, day) and not @counts_on(day)
 }
 
 // Putting back a day's refunds leaves the purchase as it was the day before.

@@ -2,15 +2,16 @@
 // refunds.
 part of ledger
 
-spec fn lists_kept(purchases: [Purchase], entries: [Entry], today: Date) -> Bool {
+spec fn lists_kept(purchases: [KeptPurchase], entries: [Entry], today: Date) -> Bool {
   (every purchase in purchases { purchase.date <= today }) and every period: Period {
-    cents_in(purchases, period) == entries.sum(entry => if period.has(entry.purchase.date) {
+    cents_kept(purchases, period) == entries.sum(entry => if period.has(entry.purchase.date) {
       entry.cents(today)
     } else {
       0
     })
-      and visits_in(purchases, period)
-        == entries.count(entry => entry.counts_on(today) and period.has(entry.purchase.date))
+      and visits_kept(purchases, period) == entries.count(
+        entry => entry.is_visit and entry.counts_on(today) and period.has(entry.purchase.date)
+      )
   }
 }
 
@@ -19,7 +20,7 @@ spec fn lists_purchases(postings: [Posting], entries: [Entry]) -> Bool {
     and every period: Period, day: Date {
       cents_by(postings, period, day) == entries.sum(entry => entry.cents_bought_by(period, day))
         and visits_by(postings, period, day)
-          == entries.count(entry => entry.is_bought_by(period, day))
+          == entries.count(entry => entry.gains_visit_by(period, day))
     }
 }
 
@@ -28,7 +29,7 @@ spec fn lists_refunds(postings: [Posting], entries: [Entry]) -> Bool {
     and every period: Period, day: Date {
       cents_by(postings, period, day) == entries.sum(entry => entry.cents_returned_by(period, day))
         and visits_by(postings, period, day)
-          == entries.count(entry => entry.is_returned_by(period, day))
+          == entries.count(entry => entry.loses_visit_by(period, day))
     }
 }
 
@@ -41,8 +42,8 @@ proof fn Ledger.postings_add_up(self, bought: [Posting], returned: [Posting]) {
     @visits(period, day) == visits_by(bought, period, day) - visits_by(returned, period, day)
   } by {
     prove every entry in @entries.values() {
-      (entry.counts_on(day) and period.has(entry.purchase.date))
-        == (entry.is_bought_by(period, day) and not entry.is_returned_by(period, day))
+      (entry.is_visit and entry.counts_on(day) and period.has(entry.purchase.date))
+        == (entry.gains_visit_by(period, day) and not entry.loses_visit_by(period, day))
     } by {
       entry.never_comes_back(day)
     }
@@ -57,9 +58,11 @@ proof fn Ledger.postings_add_up(self, bought: [Posting], returned: [Posting]) {
     }
   } by {
     prove every entry in @entries.values() {
-      ((entry.counts_on(day) or entry.is_taken_back_on(day)) and period.has(entry.purchase.date))
-          == (entry.is_bought_by(period, day) and not entry.is_returned_by(period, eve))
-        and (if entry.is_returned_by(period, eve) { entry.is_bought_by(period, day) })
+      (entry.is_visit
+            and (entry.counts_on(day) or entry.is_taken_back_on(day))
+            and period.has(entry.purchase.date))
+          == (entry.gains_visit_by(period, day) and not entry.loses_visit_by(period, eve))
+        and (if entry.loses_visit_by(period, eve) { entry.gains_visit_by(period, day) })
         and entry.cents_bought_by(period, day) - entry.cents_returned_by(period, eve)
           == if period.has(entry.purchase.date) {
             entry.cents(day) + entry.cents_taken_on(day)

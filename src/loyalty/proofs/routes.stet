@@ -7,7 +7,7 @@ part of routes
 spec fn aims_at(route: Route, target: Credit, period: Period, member: Member, today: Day) -> Bool {
   every future: Future {
     if future.follows(member, today) {
-      completes(future.more, route) == future.meets(target, period)
+      completes(future.more, route, member.program) == future.meets(target, period)
     }
   }
 }
@@ -74,8 +74,9 @@ proof fn upgrades_are_exact(routes: [Route], current: Tier, member: Member, toda
     if future.follows(member, today)
         and calendar.year_of(future.date) == calendar.year_of(today)
         and level > current.level {
-      future.has_level(level)
-        == any route in routes { route.tier.level >= level and completes(future.more, route) }
+      future.has_level(level) == any route in routes {
+        route.tier.level >= level and completes(future.more, route, member.program)
+      }
     }
   } by {
     upgrade_is_exact(future, level, routes, current, member, today)
@@ -97,12 +98,15 @@ proof fn upgrade_is_exact(
   require future.follows(member, today) and member.program.calendar().year_of(future.date) == year
   require level > current.level
 
-  claim future.has_level(level)
-    == any route in routes { route.tier.level >= level and completes(future.more, route) }
+  claim future.has_level(level) == any route in routes {
+    route.tier.level >= level and completes(future.more, route, member.program)
+  }
 
   past_is_settled(future, member, today)
   prove every route in routes {
-    if route.tier.level >= level and completes(future.more, route) { future.has_level(level) }
+    if route.tier.level >= level and completes(future.more, route, member.program) {
+      future.has_level(level)
+    }
   }
 
   prove not is_lent(future.buyer, future.date, level, future.date)
@@ -110,8 +114,9 @@ proof fn upgrade_is_exact(
   prove every earned: Size, earned_in: Year {
     if qualifies(future.buyer, future.date, earned, earned_in)
         and level <= level_left(earned, earned_in, year) {
-      earned_in == year
-        and any route in routes { route.tier.level >= level and completes(future.more, route) }
+      earned_in == year and any route in routes {
+        route.tier.level >= level and completes(future.more, route, member.program)
+      }
     }
   } by {
     prove if earned_in < year { qualifies(member, today, earned, earned_in) }
@@ -234,7 +239,8 @@ proof fn renewal_is_exact(
 
   claim every future: Future {
     if future.follows(member, today) and future.is_in_time_for(falls_on) {
-      future.has_earned_level(tier.level) == any route in routes { completes(future.more, route) }
+      future.has_earned_level(tier.level)
+        == any route in routes { completes(future.more, route, member.program) }
     }
   } by {
     a_route_keeps_the_tier(future, routes, tier, ends, member, today)
@@ -254,7 +260,7 @@ proof fn a_route_keeps_the_tier(
     and lists_renewals(routes, tier, ends, future.date, member, today)
 
   claim every route in routes {
-    if completes(future.more, route) { future.has_earned_level(tier.level) }
+    if completes(future.more, route, member.program) { future.has_earned_level(tier.level) }
   } by {
     spec calendar = member.program.calendar()
     if route.way == :yearly {
@@ -278,7 +284,7 @@ proof fn nothing_else_keeps_the_tier(
 ) {
   spec calendar = member.program.calendar()
   spec year = calendar.year_of(future.date)
-  spec is_completed = any route in routes { completes(future.more, route) }
+  spec is_completed = any route in routes { completes(future.more, route, member.program) }
 
   require member.program.has_tier(tier) and earned_runs_out(member, today, tier.level, ends)
   require today <= ends < future.date and every purchase in future.more { purchase.date <= ends }
@@ -310,15 +316,18 @@ proof fn nothing_else_keeps_the_tier(
 }
 
 // Purchases that are made by a day complete the same routes if those close on that day.
-proof fn closing_changes_nothing(routes: [Route], last: Date) {
+proof fn closing_changes_nothing(routes: [Route], last: Date, member: Member) {
   claim every future: Future {
     if every purchase in future.more { purchase.date <= last } {
-      (any route in routes { completes(future.more, route) })
-        == any route in routes.map(each => each.closing_by(last)) { completes(future.more, route) }
+      (any route in routes { completes(future.more, route, member.program) })
+        == any route in routes.map(each => each.closing_by(last)) {
+          completes(future.more, route, member.program)
+        }
     }
   } by {
     prove every route in routes {
-      completes(future.more, route) == completes(future.more, route.closing_by(last))
+      completes(future.more, route, member.program)
+        == completes(future.more, route.closing_by(last), member.program)
     }
   }
 }
