@@ -56,7 +56,8 @@ fn chosen_names(members: Map<Text, Member>, wanted: Text?) -> List<Text> {
 }
 
 fn run(options: Options) {
-  members = load_members(load_program(options.terms), options.activity)
+  program = load_program(options.terms)
+  members = load_members(program, options.activity)
   names = chosen_names(members, options.member)
   today: Day = options.on else time.date(Clock.now())
   io.with_stdout(add => {
@@ -66,7 +67,7 @@ fn run(options: Options) {
         add(json.encode(MemberStanding { member: name, standing }) + "\n")
       } else {
         if at > 0 { add("\n") }
-        add(report.describe(name, standing, options.history))
+        add(report.describe(name, standing, program.visit_minimum(), options.history))
       }
     }
   })

@@ -2,11 +2,12 @@
 import printf
 import time { Date }
 import ./loyalty/loyalty {
-  Basis, Claim, Credit, Period, RefundLoss, Renewal, Route, Standing, Tier,
+  Amount, Basis, Claim, Credit, Period, RefundLoss, Renewal, Route, Standing, Tier,
 }
 
-pub fn describe(name: Str, standing: Standing, shows_history: Bool) -> Text {
+pub fn describe(name: Str, standing: Standing, visit_minimum: Amount, shows_history: Bool) -> Text {
   lines = summary_lines(name, standing)
+    + minimum_lines(visit_minimum)
     + claim_lines(standing, shows_history)
     + loss_lines(standing, shows_history)
     + route_lines(standing)
@@ -27,6 +28,11 @@ fn summary_lines(name: Str, standing: Standing) -> List<Text> {
     "  This year ({standing.year.first} to {standing.year.last}): {total(standing.year_credit)}",
     "  Lifetime: {total(standing.lifetime_credit)}",
   ]
+}
+
+fn minimum_lines(visit_minimum: Amount) -> List<Text> {
+  if visit_minimum == 0 { return [] }
+  ["  A visit is a purchase of {visit_minimum.text().with_commas()} or more."]
 }
 
 fn claim_lines(standing: Standing, shows_history: Bool) -> List<Text> {

@@ -3,7 +3,7 @@ import ./loyalty/loyalty { Member, PartRefund, Program, Purchase, Terms }
 
 test "a member with no claim is shown every way up, to the cent" {
   standing = standing_on(member_with([("2026-03-01", 99.99)]), "2026-06-01")
-  expect describe("dee", standing, shows_history: true).lines() == [
+  expect describe("dee", standing, visit_minimum: 0, shows_history: true).lines() == [
     "dee is Member on 2026-06-01: no claim to a higher tier",
     "  This year (2026-01-01 to 2026-12-31): spent 99.99 in 1 visit",
     "  Lifetime: spent 99.99 in 1 visit",
@@ -19,13 +19,13 @@ test "a member with no claim is shown every way up, to the cent" {
 
 test "a member who lacks only a visit isn't asked to spend" {
   standing = standing_on(member_with([("2026-03-01", 300)]), "2026-06-01")
-  expect describe("dee", standing, shows_history: false)
+  expect describe("dee", standing, visit_minimum: 0, shows_history: false)
     .contains("    Gold: make 1 more visit by 2026-12-31 (yearly threshold)\n")
 }
 
 test "a claim is listed as current on its first day and on its last" {
   standing = standing_on(member_with([("2025-03-01", 100)]), each("2025-03-01", "2026-12-31"))
-  shown = describe("dee", standing, shows_history: true)
+  shown = describe("dee", standing, visit_minimum: 0, shows_history: true)
   expect shown.contains("  Claims:\n    Silver from 2025-03-01 through 2026-12-31: ")
   expect not shown.contains("Ended claims")
 }
@@ -47,7 +47,7 @@ test "a loss is shown for its qualifying year and the next, and after that only 
     ("2027-04-01", false, ""),
     ("2027-04-01", true, heading + older + newer),
   )
-  expect describe("dee", standing_on(member, date), shows_history)
+  expect describe("dee", standing_on(member, date), visit_minimum: 0, shows_history: shows_history)
     .contains("in 0 visits\n{expected}  Member needs no renewal.\n")
 }
 
@@ -65,6 +65,6 @@ test "a loss gives an amount just where its day's refunds took less than the pur
   })
 
   member.refund_part("whole", PartRefund { id: "b", date: day("2026-04-10"), amount: 5 })
-  expect describe("dee", standing_on(member, "2026-04-10"), shows_history: false)
+  expect describe("dee", standing_on(member, "2026-04-10"), visit_minimum: 0, shows_history: false)
     .contains("Member in place of Platinum, after the refund of free, 1,499.50 of rest, whole\n")
 }
