@@ -77,6 +77,15 @@ awk 'BEGIN {
 timeout 10 "$PROGRAM" demo_terms activity --on 2026-12-31 --json > out
 expect_count 100000 '"parts":[{"purchase":"7","amount":25.50}]'
 
+# With a minimum of 250.00, every purchase that's left is still a visit. With a cent more, none is.
+sed '1s/{/{"visit_minimum": 250, /' demo_terms > minimum_terms
+timeout 10 "$PROGRAM" minimum_terms activity --on 2026-12-31 > out
+expect_count 100000 'Lifetime: spent 4,398.00 in 18 visits'
+
+sed '1s/{/{"visit_minimum": 250.01, /' demo_terms > minimum_terms
+timeout 10 "$PROGRAM" minimum_terms activity --on 2026-12-31 > out
+expect_count 100000 'Lifetime: spent 4,398.00 in 0 visits'
+
 # Prints a purchase, and the parts of 0.10 in which it all comes back, ten a day. The argument is
 # how many parts.
 returned_in_parts() {
@@ -101,6 +110,12 @@ timeout 10 "$PROGRAM" demo_terms activity --on 9996-12-31 --history > out
 expect_count 1 'Member in place of Silver, after the refund of 1.00 of p'
 
 # The largest amount.
-echo '{"type":"purchase","member":"m","id":"p","date":"2025-01-01","amount":92233720368547758.07}' |
-  "$PROGRAM" terms - --on 2025-01-01 > out
+echo '{"type":"purchase","member":"m","id":"p","date":"2025-01-01","amount":92233720368547758.07}' > activity
+"$PROGRAM" terms activity --on 2025-01-01 > out
 expect_count 1 'Lifetime: spent 92,233,720,368,547,758.07 in 1 visit'
+
+# The largest minimum.
+sed '1s/{/{"visit_minimum": 92233720368547758.07, /' terms > minimum_terms
+"$PROGRAM" minimum_terms activity --on 2025-01-01 > out
+expect_count 1 'Lifetime: spent 92,233,720,368,547,758.07 in 1 visit'
+expect_count 1 'A visit is a purchase of 92,233,720,368,547,758.07 or more.'
