@@ -1,6 +1,6 @@
 // The rules that compare two standings. Each makes the same calls as a user of the library would.
 // They're here to be proved, so nothing calls them.
-import ./calendar { Day }
+import ./calendar { Day, Period }
 import ./claims { Claim }
 import ./credit { Amount }
 import ./entitlement { credit_keeps_levels, for_life, has_earned, is_entitled }
@@ -131,6 +131,70 @@ pub fn refunds_take_no_more_than_was_earned(
     returner.ledger.covers(today, member.ledger, today)
       and buyer.ledger.covers(today, returner.ledger, today)
   )
+}
+
+// The lifetime credit gains all that part refunds leave of a purchase, however little that is.
+// It gains a visit just when the purchase was made for the minimum or more.
+pub fn a_visit_goes_by_the_original_amount(
+  member: Member,
+  id: Str,
+  purchase: Purchase,
+  parts: [PartRefund],
+  today: Day,
+) -> ProofOnly<Bool> {
+  spec left = purchase.amount.units - parts.sum(part => part.amount.units)
+
+  proved require purchase.date <= today and every part in parts { part.date <= today }
+  proved require parts.is_empty() or left > 0
+
+  claim if succeeds { result }
+
+  var buyer = copy member
+  buyer.purchase(id, purchase)
+  spec is_visit = purchase.amount >= member.program.visit_minimum()
+  for at, part in parts {
+    invariant buyer.ledger.entry_of(id) is some(entry)
+      and entry.purchase == purchase
+      and entry.is_visit == is_visit
+      and entry.refunded is none
+      and entry.cents(today) == purchase.amount.units - parts[..at].sum(done => done.amount.units)
+      and buyer.ledger.exceeds_by_entry(member.ledger, entry, today)
+
+    buyer.refund_part(id, part)
+  }
+
+  before = Standing.new(member, today).lifetime_credit
+  after = Standing.new(buyer, today).lifetime_credit
+  proof_only(
+    after.spend.units == before.spend.units + left
+      and after.visits == before.visits + if is_visit { 1 } else { 0 }
+  )
+}
+
+// On no day does a purchase below the minimum give a visit, and none of its refunds costs one.
+pub fn a_small_purchase_never_changes_visits(
+  member: Member,
+  id: Str,
+  purchase: Purchase,
+  refunds: [Refund],
+  period: Period,
+  today: Day,
+) -> ProofOnly<Bool> {
+  proved require purchase.amount < member.program.visit_minimum()
+
+  claim succeeds == member.ledger.can_add(id, purchase)
+  claim if succeeds { result }
+
+  var buyer = copy member
+  buyer.purchase(id, purchase)
+  for refund in refunds {
+    invariant buyer.ledger.entry_of(id) is some(entry) and not entry.is_visit
+    invariant buyer.ledger.visits(period, today) == member.ledger.visits(period, today)
+
+    refund.record(edit buyer, id) catch _ {}
+  }
+
+  proof_only(buyer.ledger.visits(period, today) == member.ledger.visits(period, today))
 }
 
 // No period's credit differs, so neither do the levels that are owed.
