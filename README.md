@@ -3,7 +3,7 @@
 A Stet library that turns purchases, refunds and trial offers into loyalty tiers, with a small command that drives it. For any date, it gives a member's tier, why they hold it, and what they need to keep it or to move up.
 
 ## How tiers work
-A purchase earns its amount and one visit. A threshold is met when both its spending and its visits are. A member holds the highest tier among their unexpired claims, or the base tier if they have none.
+A purchase earns its amount, and one visit if it's made for the terms' visit minimum or more. Smaller ones never add up to a visit. A threshold is met when both its spending and its visits are. A member holds the highest tier among their unexpired claims, or the base tier if they have none.
 
 | Claim | Starts | Ends |
 |-|-|-|
@@ -15,7 +15,7 @@ A purchase earns its amount and one visit. A threshold is met when both its spen
 
 A member's *earned tier* is the highest among their unexpired claims other than loans. While a trial holds them above it, they're shown how to keep both.
 
-From the day of a part refund, everything is worked out as if its purchase had been made for that much less. The visit stays while any of the purchase is left. From the day that refunds have taken it all, it's as if it had never been made.
+From the day of a part refund, everything is worked out as if its purchase had been made for that much less. But a visit stays while any of its purchase is left, even less than the minimum. From the day that refunds have taken it all, it's as if it had never been made.
 
 A refund's one trace is the list of *losses*: the days on which the member's tier was lower than it would have been without that day's refunds. A refund that leaves that day's tier alone is no loss, even if it lowers the earned tier or shortens a claim. The renewal shows what to do about that.
 
@@ -37,6 +37,10 @@ prints
         Gold: spend 910.50 more and make 1 more visit by 2026-12-31 (yearly threshold)
         Platinum: spend 2,910.50 more and make 2 more visits by 2026-12-31 (yearly threshold)
 
+Where the visit minimum is above 0, one more line follows "Lifetime:":
+
+      A visit is a purchase of 10.00 or more.
+
 A higher tier can be the easiest way to keep this one, by its lifetime threshold or by the soft landing that follows it. Such a route is listed too, and ends with "which earns Gold".
 
 Under a higher trial, a second renewal follows the first, unless the earned tier is the base or is held for life:
@@ -55,7 +59,7 @@ An amount is the total of that day's refunds, where they took less than the purc
 
 Without `--member` it shows everyone, and without `--on` it uses today's date in UTC. `--history` adds the claims that have ended and the older losses. `--json` prints a line of JSON for each member, with the whole standing: that includes `earned_tier`, any `earned_renewal`, and all the `refund_losses`. Each loss has `purchases`, and `parts` for those that are shown with an amount, as in `[{"purchase":"e1","amount":400.00}]`. It exits with 1 for bad data or an unknown member, and with 2 for a bad command line, a file that can't be read or output that can't be written.
 
-The terms, as in [demo/terms.json](demo/terms.json), list the tiers from lowest to highest. `base` (the base tier's name), `first_month` (when a qualifying year starts) and a tier's `lifetime` are optional, and a threshold may leave out `spend` or `visits`.
+The terms, as in [demo/terms.json](demo/terms.json), list the tiers from lowest to highest. `base` (the base tier's name), `first_month` (when a qualifying year starts), `visit_minimum` (an amount, 0 if it's left out) and a tier's `lifetime` are optional, and a threshold may leave out `spend` or `visits`.
 
 The activity file, or `-` for standard input, has these lines in any order:
 
@@ -80,15 +84,15 @@ Make a `Program` from your terms and a `Member` for each person. Call `purchase`
 
 ## What's proved, and what's tested
 Proved of the library, for every ladder, history and date:
-- **Terms** are accepted exactly when their names differ and their thresholds rise. The program then has just the names, thresholds and first month that it was given.
-- **A purchase** adds its amount and one visit to its own year, from its date on. A valid purchase or offer is accepted, and a refund is accepted exactly when the list above allows it. Whatever is refused changes nothing.
-- **A part refund** takes just its amount, from its purchase's year and no other, from the refund's date on. The visit goes exactly when nothing of the purchase is left. **A refund without an amount** takes just the rest and the visit, in the same way.
+- **Terms** are accepted exactly when their names differ and their thresholds rise. The program then has just the names, thresholds, first month and visit minimum that it was given.
+- **A purchase** adds its whole amount to its own year, from its date on, and one visit exactly when it's made for the minimum or more. One below the minimum never changes the visits of a year, a trial or a lifetime, however it's refunded. A valid purchase or offer is accepted, and a refund is accepted exactly when the list above allows it. Whatever is refused changes nothing.
+- **A part refund** takes just its amount, from its purchase's year and no other, from the refund's date on. A visit goes exactly when nothing of its purchase is left, whatever the minimum. **A refund without an amount** takes just the rest and any visit, in the same way.
 - **A purchase's refunds never take back more than it earned,** however they're split or ordered.
 - **The claims** in a standing are those in the table above. A threshold or target that's met gives its claim, from the first day on which it's met to the day in the table, and one that isn't met gives none. A soft landing is given when it's due, and only then.
 - **The tier** is the highest that any unexpired claim supports. Its basis is the claim that lasts longest, and then an earned one before a loan. The credit that's shown is that of the purchases that count on the day.
 - **The earned tier** is the highest that an unexpired claim other than a loan supports. It has a renewal of its own exactly when a loan is above it, and it's neither the base tier nor held for life.
 - **Unless a refund comes between two days,** an earned tier falls by at most one level for each review between them, and lifetime status lasts.
-- **Buying** never lowers the tier. Recording a purchase and then its refund leaves the tier, the earned tier and the credit as they were, from the refund's day on. With part refunds instead, once their days have come, those are as if it had been made for what's left, or not at all if nothing is.
+- **Buying** never lowers the tier. Recording a purchase and then its refund leaves the tier, the earned tier and the credit as they were, from the refund's day on. With part refunds instead, once their days have come, those are as if it had been made for what's left, or not at all if nothing is. That leaves out a visit that's refunded to below the minimum, which stays a visit.
 - **A renewal is exact.** What a member buys by their tier's last day keeps that tier, or gives a higher one, exactly when it completes one of the routes. If they do nothing, they fall to the tier that's shown.
 - **The earned tier's renewal is exact** too. Loans count neither as keeping that tier nor toward the one that it falls to.
 - **An upgrade is exact** in the same way, for the rest of the qualifying year. Each of its routes is to a higher tier, opens on the standing's day, and closes with the year unless it's for lifetime status.
@@ -96,19 +100,19 @@ Proved of the library, for every ladder, history and date:
 - **Checking terms, recording activity and working out a standing never panic,** unless memory runs out.
 
 Where the proofs stop:
-- The three on routes suppose that nothing else happens after the standing's day: no refund, no new offer, and nothing recorded ahead of its date. They also suppose that the new purchases are accepted, and that the day of the fall is no later than the year 9996.
+- The three on routes count a new purchase as a visit only if it's for the minimum or more. They suppose that nothing else happens after the standing's day: no refund, no new offer, and nothing recorded ahead of its date. They also suppose that the new purchases are accepted, and that the day of the fall is no later than the year 9996.
 - They end at the `Standing`. Nothing in the command is proved.
 - They hold the code to this README as it's restated in [entry.stet](src/loyalty/entry.stet), [ledger.stet](src/loyalty/ledger.stet), [rules.stet](src/loyalty/rules.stet), [review.stet](src/loyalty/review.stet), [trial.stet](src/loyalty/trial.stet), [future.stet](src/loyalty/future.stet) and [losses.stet](src/loyalty/losses.stet), so they can't show that the spec was read rightly. Those read the terms and compare dates through a few of the code's own one-line helpers. `Program.new`'s claims cover the ones that read the terms, and the model below uses none of them.
 
 The claims to start from are on `Program.new`, `Standing.new` and `Member`'s methods, and in [proved.stet](src/loyalty/proved.stet).
 
-Only tested, on generated histories with up to five tiers and any first month:
+Only tested, on generated histories with up to five tiers, any first month, and a visit minimum or none:
 - That no claim is listed twice, and that the oldest comes first. A plain model checks this, along with every claim's basis and dates.
 - That each route names the tier that it earns, and the right threshold or trial. That a renewal's routes open no earlier than the standing's day, and each asks for something.
 - That a refunded purchase, or part of one, leaves no trace in the rest of a standing but for the losses, and that anything dated after its day leaves none at all.
 - That a loss names no purchase twice. The plain model checks this, along with the rest of each loss and the earned tier.
 - That the order in which activity was recorded never changes a standing.
 
-Only tested on examples: the order of routes, that trials which tie go by their ids, which reason a refusal gives, reading the files, the command line, and the report in words and in JSON.
+Only tested on examples: the order of routes, that trials which tie go by their ids, which reason a refusal gives, reading the files, the command line, and the report in words and in JSON. That includes the line on the minimum, and that a minimum of 0 leaves the report as it is with none.
 
 Checked at run time: that amounts, dates, targets and names are in range as they're made or read, and that a level given to `Program.tier` or `Program.terms_of` exists.
