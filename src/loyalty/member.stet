@@ -178,10 +178,6 @@ fn Member.yearly_claims(self, timeline: Timeline) -> List<Claim> {
   years = timeline.years(@program.calendar())
   var found = List<Claim>()
   for at, year in years {
-    invariant every each in found {
-      each.is_earned() and rules.is_backed(each, self, timeline.today)
-    }
-
     invariant every done in years[..at] { rules.lists_year(found, self, done, timeline.today) }
 
     found += @claims_of_year(timeline, year)

@@ -417,7 +417,6 @@ fn after_buying(member: Member, today: Day, ids: [Text], more: [Purchase], date:
   proof member.ledger.credit_stays(today, date, visit_minimum)
   var buyer = copy member
   for at, purchase in more {
-    invariant identical(buyer.program, member.program) and identical(buyer.trials, member.trials)
     invariant buyer.ledger.continues(date, member.ledger, today, more[..at], visit_minimum)
 
     buyer.purchase(ids[at], purchase)

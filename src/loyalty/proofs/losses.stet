@@ -63,6 +63,7 @@ proof fn no_refund_costs_nothing(member: Member, date: Day) {
       is_entitled(member, date, level, date)
     }
   } by {
+    // With nothing to put back, both have the same credit, and so the same levels.
     credit_keeps_levels(other, date, member, date)
   }
 }
