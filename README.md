@@ -85,23 +85,28 @@ Make a `Program` from your terms and a `Member` for each person. Call `purchase`
 ## What's proved, and what's tested
 Proved of the library, for every ladder, history and date:
 - **Terms** are accepted exactly when their names differ and their thresholds rise. The program then has just the names, thresholds, first month and visit minimum that it was given.
-- **A purchase** adds its whole amount to its own year, from its date on, and one visit exactly when it's made for the minimum or more. One below the minimum never changes the visits of a year, a trial or a lifetime, however it's refunded. A valid purchase or offer is accepted, and a refund is accepted exactly when the list above allows it. Whatever is refused changes nothing.
+- **A valid purchase or offer is accepted,** and so is a refund, unless it's one of those that are listed as refused under "The command". Nothing else is accepted, and whatever is refused changes nothing.
+- **A purchase** adds its whole amount to its own year, from its date on, and one visit exactly when it's made for the minimum or more. One below the minimum never changes the visits of a year, a trial or a lifetime, however it's refunded.
 - **A part refund** takes just its amount, from its purchase's year and no other, from the refund's date on. A visit goes exactly when nothing of its purchase is left, whatever the minimum. **A refund without an amount** takes just the rest and any visit, in the same way.
 - **A purchase's refunds never take back more than it earned,** however they're split or ordered.
 - **The claims** in a standing are those in the table above. A threshold or target that's met gives its claim, from the first day on which it's met to the day in the table, and one that isn't met gives none. A soft landing is given when it's due, and only then.
 - **The tier** is the highest that any unexpired claim supports. Its basis is the claim that lasts longest, and then an earned one before a loan. The credit that's shown is that of the purchases that count on the day.
 - **The earned tier** is the highest that an unexpired claim other than a loan supports. It has a renewal of its own exactly when a loan is above it, and it's neither the base tier nor held for life.
 - **Unless a refund comes between two days,** an earned tier falls by at most one level for each review between them, and lifetime status lasts.
-- **Buying** never lowers the tier. Recording a purchase and then its refund leaves the tier, the earned tier and the credit as they were, from the refund's day on. With part refunds instead, once their days have come, those are as if it had been made for what's left, or not at all if nothing is. That leaves out a visit that's refunded to below the minimum, which stays a visit.
+- **Buying** never lowers the tier.
+- **A purchase that has all been refunded gains nothing.** From that day on, the tier, the earned tier and the credit are as if it had never been made.
+- **A purchase that has been partly refunded** gives the tier, the earned tier and the credit of one for what's left. The exception is that a visit stays a visit, even if what's left is below the minimum.
 - **A renewal is exact.** What a member buys by their tier's last day keeps that tier, or gives a higher one, exactly when it completes one of the routes. If they do nothing, they fall to the tier that's shown.
 - **The earned tier's renewal is exact** too. Loans count neither as keeping that tier nor toward the one that it falls to.
 - **An upgrade is exact** in the same way, for the rest of the qualifying year. Each of its routes is to a higher tier, opens on the standing's day, and closes with the year unless it's for lifetime status.
-- **The losses** are just the days, up to the standing's, on which refunds lowered the tier, oldest first. Each has the tiers with and without that day's refunds, and names the earlier purchases that were refunded that day, in byte order. Its parts are just those of which that day's refunds took less than the original amount, with what they took.
+- **The losses** are just the days so far on which the tier would have been higher without that day's refunds of earlier purchases, oldest first. The member may never have held that higher tier, and a refund on its purchase's own day is never a loss. Each loss has both tiers, and names those purchases in byte order. It gives the amount that came back of a purchase that day exactly when that's less than its original amount.
 - **Checking terms, recording activity and working out a standing never panic,** unless memory runs out.
 
 Where the proofs stop:
-- The three on routes count a new purchase as a visit only if it's for the minimum or more. They suppose that nothing else happens after the standing's day: no refund, no new offer, and nothing recorded ahead of its date. They also suppose that the new purchases are accepted, and that the day of the fall is no later than the year 9996.
-- They end at the `Standing`. Nothing in the command is proved.
+- They suppose that the terms never change. New terms, such as a higher visit minimum, apply to the whole history. So they can drop a member by several levels at once, or take lifetime status away.
+- Completing a route takes both its spending and its visits, and each visit takes a purchase of the minimum or more. So a route can cost more than the spending that it shows.
+- Renewals and upgrades are proved exact only if nothing happens but new purchases: no refund, no new offer, no late record of an earlier purchase, and nothing already recorded for a later day. The new purchases have to be accepted, and the day of the fall can be no later than the year 9996.
+- The proofs end at the `Standing`. Nothing in the command is proved.
 - They hold the code to this README as it's restated in [entry.stet](src/loyalty/entry.stet), [ledger.stet](src/loyalty/ledger.stet), [rules.stet](src/loyalty/rules.stet), [review.stet](src/loyalty/review.stet), [trial.stet](src/loyalty/trial.stet), [future.stet](src/loyalty/future.stet) and [losses.stet](src/loyalty/losses.stet), so they can't show that the spec was read rightly. Those read the terms and compare dates through a few of the code's own one-line helpers. `Program.new`'s claims cover the ones that read the terms, and the model below uses none of them.
 
 The claims to start from are on `Program.new`, `Standing.new` and `Member`'s methods, and in [proved.stet](src/loyalty/proved.stet).
