@@ -19,3 +19,25 @@ These follow the rules as they're written, but could hurt a member or an operato
 5. **A refund under a loan can cost a tier with no loss shown.** Buy for 300.00 on 2026-02-01, and return it on 2026-05-10, while Platinum is lent from 2026-05-01 to 2026-07-31. On 2026-08-01 the member is Member in place of Silver, and even `--history` shows neither Silver nor the refund. Should a fall in the earned tier be a loss?
 6. **An exchange can show the loss of a tier that was never held.** Buy for 600.00 on 2026-02-01. On 2026-03-01 return it, and buy for 600.00 again. The member is Silver on every day from the first purchase, but is told "Silver in place of Gold, after the refund". Should that be listed?
 7. **A renewal can warn of a fall that won't come.** Record Platinum offers from 2026-05-01 to 2026-07-31 and from 2026-08-01 to 2026-09-30. On 2026-06-01 the member is told what to spend so as not to "drop to Member on 2026-08-01". They buy nothing, and are Platinum that day. Should a renewal know of offers that haven't started?
+
+## 2027-01-06, at 637edf9
+No bug was found. This review looked where the one above didn't.
+
+### What was tried
+- 30,000 generated reports in words, against their JSON as README.md says to word it. They had up to seven tiers and any first month, and half had `--history`. All agreed to the byte, including which older losses are left out.
+- 71,508 routes of upgrades, renewals and earned renewals, each followed on its last day if it has one. Each gave a claim to the tier that it names, by the threshold or trial that it names. None of 100,046 tries that were a cent or a visit short gave that claim.
+- 4,000 small files of refunds that may clash, with their lines and fields shuffled, against README.md's list of refusals. Each was accepted, or refused at the right line with no report.
+- The command line: missing, swapped and repeated arguments, odd dates, pipes and folders in place of files, closed input or output, and input that stalls for 70 s. The exit codes are as README.md says, its sample report is right, and demo/example.stet runs.
+- Names with Unicode line breaks, escapes and direction marks. None forges a line, and JSON gives each back unchanged. `--member` can't find a name with the private-use character U+10FE80, which no real name has.
+- An activity file that's replaced, overwritten, added to or removed during a run. The command reported on the old contents, or exited with 2.
+- A file of 4.4 GB, with 1,000,000 members of 20 purchases each. Every lifetime total was right, in 25 s and 9.5 GB of memory.
+
+### For the owner to decide
+These too follow the rules as they're written, but could hurt a member or an operator. The worst is first. All use the demo's terms, and the seven above are still open.
+
+1. **A loan hides a lower tier that's within reach.** Buy for 240.00 on 2026-02-01, and be lent Platinum from 2026-11-01 to 2027-01-31, with a target of 800.00. On 2026-10-31 the report says "Silver: spend 10.00 more by 2026-12-31". On 2026-12-30 it doesn't mention Silver, and the cheapest way that it gives not to "drop to Member" costs 800.00. The member ends up Member for want of 10.00. Should "To move up" start from the earned tier?
+2. **A higher trial hides a lower one's target.** Offer Gold from 2026-05-01 to 2026-06-30 with a target of 50.00, and Platinum from 2026-05-01 to 2026-07-31 with 800.00. On 2026-06-01 the 50.00 is in neither the words nor the JSON. Spending it gives Gold through 2027-12-31, and without it the member is Member on 2026-08-01. Should every open trial show its shortfall?
+3. **An even exchange can cost a tier.** Win a Platinum trial that ends on 2026-07-31 by one purchase of 800.00, its target. On 2026-08-02 return it, and buy for 800.00 again. The member has spent the same, and falls from Platinum to Silver that day. An exchange in January of a December purchase can take a yearly tier in the same way. Should README.md tell operators to record only an exchange's difference?
+4. **Splitting a bill makes visits.** With a minimum of 10.00, one purchase of 3,000.00 gives Silver, and three of 1,000.00 on that same day give Platinum. The minimum was meant to reward members who come back. Should a day count as one visit at most?
+5. **One member's bad line stops everyone's report.** If b has a refund of a purchase that's too old to be in the file, even `--member a` exits with 1 and no report. Should the other members still be shown?
+6. **Names and ids that look the same can differ, without warning.** Two purchases of 600.00 by "José", with the é as one character and as two, give two Silver members in place of one Gold. One purchase of 600.00 that's sent as `"p1"` and again as `"p1 "` counts twice, and gives Gold. Should such near matches be refused?
