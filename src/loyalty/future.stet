@@ -42,15 +42,15 @@ pub spec fn completes(more: [Purchase], route: Route, program: Program) -> Bool 
     and visits_in(more, days, program.visit_minimum()) >= route.shortfall.visits
 }
 
-// For the rest of this qualifying year, the member reaches a higher level exactly when they
-// complete a route to it, or to one above it.
-pub spec fn are_exact_upgrades(routes: [Route], current: Tier, member: Member, today: Day) -> Bool {
+// For the rest of this qualifying year, the member earns a higher level exactly when they complete
+// a route to it, or to one above it. What's on loan makes no difference.
+pub spec fn are_exact_upgrades(routes: [Route], earned: Tier, member: Member, today: Day) -> Bool {
   calendar = member.program.calendar()
   every future: Future, level: Size {
     if future.follows(member, today)
         and calendar.year_of(future.date) == calendar.year_of(today)
-        and level > current.level {
-      future.has_level(level) == any route in routes {
+        and level > earned.level {
+      future.has_earned_level(level) == any route in routes {
         route.tier.level >= level and completes(future.more, route, member.program)
       }
     }

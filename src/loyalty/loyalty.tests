@@ -258,8 +258,11 @@ test "an upgrade comes exactly when one of its routes is completed" (seed: u64) 
     for route in now.upgrades {
       for credit in near_misses(route.shortfall) + [route.shortfall] {
         more = history.purchases_worth(credit, today)
-        best = now.upgrades.last_where(other => history.completes(more, other))?.tier else now.tier
-        expect level_on(after_buying(person, more), today) == best.level
+        best = now.upgrades.last_where(other => history.completes(more, other))?.tier
+          else now.earned_tier
+        then = Standing.new(after_buying(person, more), today)
+        expect then.earned_tier == best
+        expect then.tier.level == max(best.level, now.tier.level)
       }
     }
   }

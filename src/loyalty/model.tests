@@ -6,6 +6,7 @@ import ./credit { Credit, Money, Target }
 import ./histories { Bought, History, shifted }
 import ./losses { RefundLoss, RefundedPart }
 import ./program { Tier }
+import ./routes { Route }
 import ./standing { Standing }
 
 fn History.year_of(self, date: Date) -> Int {
@@ -108,6 +109,44 @@ test "the tier and the earned tier match a plain model" (seed: u64) {
     now = Standing.new(person, date)
     expect now.tier == history.tier(history.model_level(date))
     expect now.earned_tier == history.tier(history.model_earned_level(date))
+  }
+}
+
+fn History.lacking(self, target: Target, today: Date, counts: fn(Date) -> Bool) -> Credit {
+  total = @credit(today, counts)
+  Credit { spend: max(target.spend - total.spend, 0), visits: max(target.visits - total.visits, 0) }
+}
+
+// Each tier above the earned one has its open trials, its yearly threshold and any lifetime one.
+fn History.model_upgrades(self, today: Date) -> List<Route> {
+  year = @year_of(today)
+  var found = List<Route>()
+  for level in @model_earned_level(today) + 1..=@terms.tiers.size {
+    (tier, terms) = (@tier(level), @terms.tiers[level - 1])
+
+    // An offer's id is one digit, so this is byte order.
+    for id, offer in @offers {
+      if offer.tier != tier.name or not (offer.starts <= today <= offer.ends) { continue }
+      shortfall = @lacking(offer.target, today, date => offer.starts <= date)
+      found.push(Route { tier, way: :trial("{id}"), shortfall, opens: today, closes: offer.ends })
+    }
+
+    shortfall = @lacking(terms.yearly, today, date => @year_of(date) == year)
+    found.push(Route { tier, way: :yearly, shortfall, opens: today, closes: @last_day(year) })
+    if terms.lifetime is some(target) {
+      for_life = @lacking(target, today, _ => true)
+      found.push(Route { tier, way: :lifetime, shortfall: for_life, opens: today, closes: none })
+    }
+  }
+
+  found
+}
+
+test "the upgrades and their order match a plain model, whatever is on loan" (seed: u64) {
+  history = History.new(seed)
+  person = history.recorded()
+  for today in history.watched_days() {
+    expect Standing.new(person, today).upgrades == history.model_upgrades(today)
   }
 }
 

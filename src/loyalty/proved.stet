@@ -267,8 +267,8 @@ pub proof fn a_review_takes_one_level_at_most(member: Member, held: Claim, today
   }
 }
 
-// In the rest of this year, purchases reach a higher level exactly when they complete a route that
-// goes at least that high.
+// In the rest of this year, purchases earn a higher level exactly when they complete a route that
+// goes at least that high, whatever is on loan. The same goes for holding a higher level.
 pub fn an_upgrade_is_exact(
   member: Member,
   today: Day,
@@ -284,11 +284,14 @@ pub fn an_upgrade_is_exact(
 
   now = Standing.new(member, today)
   then = Standing.new(after_buying(member, today, ids, more, date), date)
+  spec is_completed = any route in now.upgrades {
+    route.tier.level >= level and completes(more, route, member.program)
+  }
+
   proof_only(
-    if level > now.tier.level and now.year.has(date) {
-      (then.tier.level >= level) == any route in now.upgrades {
-        route.tier.level >= level and completes(more, route, member.program)
-      }
+    if now.year.has(date) {
+      (if level > now.earned_tier.level { (then.earned_tier.level >= level) == is_completed })
+        and if level > now.tier.level { (then.tier.level >= level) == is_completed }
     }
   )
 }

@@ -22,17 +22,15 @@ fn Route.closing_by(self, last: Date) -> Route {
   Route { ..self, closes: min(@closes else last, last) }
 }
 
-// The route is to a higher tier, and is open now. It closes with the year, unless it's for life.
-pub spec fn Route.leads_up(self, current: Tier, member: Member, today: Day) -> Bool {
+// The route is to a higher tier, and is open now. It closes with the year or its offer, unless it's
+// for life.
+pub spec fn Route.leads_up(self, earned: Tier, member: Member, today: Day) -> Bool {
   calendar = member.program.calendar()
-  member.program.has_tier(@tier)
-    and @tier.level > current.level
-    and @opens == today
-    and match @way {
-      :yearly => @closes == calendar.last_day(calendar.year_of(today))
-      :lifetime => @closes is none
-      :trial(_) => false
-    }
+  member.program.has_tier(@tier) and @tier.level > earned.level and @opens == today and match @way {
+    :yearly => @closes == calendar.last_day(calendar.year_of(today))
+    :lifetime => @closes is none
+    :trial(id) => member.trials.get(id) is some(trial) and @closes == trial.offer.ends
+  }
 }
 
 pub data Renewal {

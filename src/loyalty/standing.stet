@@ -138,11 +138,14 @@ pub fn Standing.new(member: Member, today: Day) -> Standing {
       }
   }
 
-  // A higher tier comes with the shortfall that's shown for it, and with nothing less.
-  claim are_exact_upgrades(result.upgrades, result.tier, member, today)
+  // A tier above the earned one comes with a shortfall that's shown for it, and with nothing less.
+  claim are_exact_upgrades(result.upgrades, result.earned_tier, member, today)
 
   // That stops at the year's end, so this says which routes stay open after it.
-  claim every route in result.upgrades { route.leads_up(result.tier, member, today) }
+  claim every route in result.upgrades { route.leads_up(result.earned_tier, member, today) }
+
+  // Each such tier's thresholds and open trials all have a route, with just what they still lack.
+  claim routes.lists_upgrades(result.upgrades, result.earned_tier, member, today)
 
   // There's a loss for each day on which refunds lowered the tier, and for no other.
   claim are_all_losses(result.refund_losses, member, today)

@@ -31,8 +31,17 @@ spec fn is_lifetime(route: Route, member: Member, today: Day) -> Bool {
     and aims_at(route, threshold, all_time, member, today)
 }
 
+spec fn is_open_trial(route: Route, member: Member, today: Day) -> Bool {
+  route.way is :trial(id)
+    and member.trials.get(id) is some(trial)
+    and route.tier == trial.tier
+    and trial.offer.starts <= today <= trial.offer.ends
+    and aims_at(route, trial.offer.target, trial.period(), member, today)
+}
+
 spec fn is_upgrade(route: Route, member: Member, today: Day) -> Bool {
-  is_yearly(route, member.program.calendar().year_of(today), member, today)
+  is_open_trial(route, member, today)
+    or is_yearly(route, member.program.calendar().year_of(today), member, today)
     or is_lifetime(route, member, today)
 }
 
@@ -56,10 +65,16 @@ proof fn past_is_settled(future: Future, member: Member, today: Day) {
   }
 }
 
-spec fn lists_upgrades(routes: [Route], current: Tier, member: Member, today: Day) -> Bool {
+// Each route aims at a threshold or an open trial, and none above the earned tier is left out.
+pub spec fn lists_upgrades(routes: [Route], earned: Tier, member: Member, today: Day) -> Bool {
   (every route in routes { is_upgrade(route, member, today) })
-    and every level in current.level + 1..=member.program.top_level() {
+    and (every level in earned.level + 1..=member.program.top_level() {
       has_routes(routes, level, member)
+    })
+    and every id, trial in member.trials {
+      if trial.tier.level > earned.level and trial.offer.starts <= today <= trial.offer.ends {
+        any route in routes { route.way == :trial(id) }
+      }
     }
 }
 
