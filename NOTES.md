@@ -16,7 +16,8 @@
 10. A part refund takes back exactly its amount, from the year that earned it, and my visit goes only when nothing of the purchase is left.
 11. However a purchase's refunds are split or ordered, together they never take back more than it earned.
 12. A purchase below the visit minimum earns me its whole amount, and never a visit.
-13. Where the visit minimum is 0 or left out, my reports are just what they were before the terms had that setting.
+13. A visit minimum of 0 gives me the same reports as no minimum.
+14. The shortfalls that I'm shown for moving up from my earned tier are exact, and no loan hides one.
 
 ## Other rules
 - Amounts are in one currency, with at most two decimal places, and can't be negative. A member's purchases, including refunded ones, can't add up to more than 92,233,720,368,547,758.07.
@@ -42,6 +43,7 @@
 - A renewal lists its routes by the tier that they earn, lowest first, with a tier's trials before its yearly threshold. A lifetime threshold comes last.
 - The earned tier is the highest that an unexpired claim other than a loan supports, or else the base tier. While a loan holds the member above it, it has a renewal of its own, unless it's the base tier or held for life.
 - In the earned tier's renewal, loans neither keep the tier nor count toward the one that it falls to. Winning an open trial is a route wherever that would keep the earned tier, by a soft landing too.
+- The upgrades are listed by tier, lowest first. A tier's open trials come first, in the byte order of their ids, then its yearly threshold, and then its lifetime one. A route is listed there even if a renewal has it too.
 - A loss is a day on which the member's tier was lower than it would have been without that day's refunds. It names all the purchases refunded that day, in the byte order of their ids. A refund on its purchase's own day, whole or part, is neither named nor put back.
 - A refund that leaves that day's tier alone is no loss, even if it lowers the earned tier or shortens a claim.
 - A loss gives the total that its day's refunds took of a purchase wherever that's less than the original amount. So a refund without an amount is shown with one, if a part came back on an earlier day.

@@ -49,6 +49,15 @@ Under a higher trial, a second renewal follows the first, unless the earned tier
         spend 10.00 more by 2026-12-31 (yearly threshold)
         or spend 800.00 more by 2026-12-31 (target of trial winter), which earns Platinum
 
+The upgrades are the routes to every tier above the earned one, including the target of each open trial of such a tier. While a loan holds the member above their earned tier, the heading names it:
+
+      To move up from Member as the earned tier:
+        Silver: spend 10.00 more by 2026-12-31 (yearly threshold)
+        Silver: spend 4,760.00 more (lifetime threshold)
+        Gold: spend 760.00 more and make 1 more visit by 2026-12-31 (yearly threshold)
+        Platinum: spend 800.00 more by 2027-01-31 (target of trial winter)
+        Platinum: spend 2,760.00 more and make 2 more visits by 2026-12-31 (yearly threshold)
+
 Losses from this qualifying year and the one before follow the claims:
 
       Lost to refunds:

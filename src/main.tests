@@ -122,7 +122,7 @@ test "under a higher trial, the earned tier's renewal follows the loan's" with s
   ]
 
   with_tool(() => {
-    expect shown_for(dee, "--on 2026-12-30").lines().last_items(7) == [
+    expect shown_for(dee, "--on 2026-12-30").lines().last_items(10) == [
       "  To keep Platinum, and not drop to Silver on 2027-02-01:",
       "    spend 800.00 more by 2027-01-31 (target of trial winter)",
       "    or spend 2,010.00 more and make 1 more visit by 2026-12-31 (yearly threshold)",
@@ -130,6 +130,9 @@ test "under a higher trial, the earned tier's renewal follows the loan's" with s
       "  To keep Gold as the earned tier, and not drop to Silver on 2027-01-01:",
       "    spend 10.00 more by 2026-12-31 (yearly threshold)",
       "    or spend 800.00 more by 2026-12-31 (target of trial winter), which earns Platinum",
+      "  To move up from Gold as the earned tier:",
+      "    Platinum: spend 800.00 more by 2027-01-31 (target of trial winter)",
+      "    Platinum: spend 2,010.00 more and make 1 more visit by 2026-12-31 (yearly threshold)",
     ]
 
     expect shown_for(dee, "--on 2026-12-30 --json").contains(
@@ -150,11 +153,14 @@ test "a won trial's soft landing is a way to keep the earned tier" with scenario
   ]
 
   with_tool(() => {
-    expect shown_for(dan, "--on 2026-06-01").lines().last_items(4) == [
+    expect shown_for(dan, "--on 2026-06-01").lines().last_items(7) == [
       "  To keep Gold as the earned tier, and not drop to Silver on 2028-01-01:",
       "    spend 1,000.00 more and make 2 more visits by 2027-12-31 (yearly threshold, counting from 2027-01-01)",
       "    or spend 800.00 more by 2026-07-31 (target of trial summer), which earns Platinum",
       "    or spend 2,000.00 more and make 1 more visit by 2026-12-31 (yearly threshold), which earns Platinum",
+      "  To move up from Gold as the earned tier:",
+      "    Platinum: spend 800.00 more by 2026-07-31 (target of trial summer)",
+      "    Platinum: spend 2,000.00 more and make 1 more visit by 2026-12-31 (yearly threshold)",
     ]
   })
 }

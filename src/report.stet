@@ -53,10 +53,7 @@ fn is_recent(date: Date, this_year: Period) -> Bool {
 }
 
 fn route_lines(standing: Standing) -> List<Text> {
-  upgrades = section(
-    "To move up",
-    standing.upgrades.map(route => "{route.tier.name}: {route_line(route, standing)}"),
-  )
+  upgrades = upgrade_lines(standing)
   due = standing.renewal else return ["  {standing.tier.name} needs no renewal."] + upgrades
   var lines = renewal_lines(standing.tier.name, standing.tier, due, standing)
   if standing.earned_renewal is some(earned_due) {
@@ -65,6 +62,16 @@ fn route_lines(standing: Standing) -> List<Text> {
   }
 
   lines + upgrades
+}
+
+fn upgrade_lines(standing: Standing) -> List<Text> {
+  title = if standing.earned_tier == standing.tier {
+    "To move up"
+  } else {
+    "To move up from {standing.earned_tier.name} as the earned tier"
+  }
+
+  section(title, standing.upgrades.map(route => "{route.tier.name}: {route_line(route, standing)}"))
 }
 
 fn renewal_lines(goal: Str, kept: Tier, due: Renewal, standing: Standing) -> List<Text> {

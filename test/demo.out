@@ -27,6 +27,10 @@ bob is Platinum on 2026-06-01: lent by trial summer
     or spend 680.00 more and make 1 more visit by 2026-12-31 (yearly threshold), which earns Gold
     or spend 480.00 more and make 1 more visit by 2026-07-31 (target of trial summer), which earns Platinum
     or spend 4,680.00 more by 2027-12-31 (lifetime threshold)
+  To move up from Silver as the earned tier:
+    Gold: spend 680.00 more and make 1 more visit by 2026-12-31 (yearly threshold)
+    Platinum: spend 480.00 more and make 1 more visit by 2026-07-31 (target of trial summer)
+    Platinum: spend 2,680.00 more and make 2 more visits by 2026-12-31 (yearly threshold)
 
 cho is Silver on 2026-06-01: met the lifetime threshold
   This year (2026-01-01 to 2026-12-31): spent 0.00 in 0 visits

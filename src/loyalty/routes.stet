@@ -118,23 +118,28 @@ fn renewal_routes(
   routes.map(route => route.closing_by(ends))
 }
 
-// Returns the routes to each tier above the member's current one, lowest first. An open trial is
-// never among them, since its tier has already been lent.
-pub fn upgrades(member: Member, current: Tier, today: Day) -> List<Route> {
-  proved require not is_entitled(member, today, current.level + 1, today)
+// Returns the routes to each tier above the member's earned one, lowest first. A tier's open trials
+// come before its yearly threshold, and that before its lifetime one.
+pub fn upgrades(member: Member, earned: Tier, today: Day) -> List<Route> {
+  spec this_year = member.program.calendar().year_of(today)
 
-  claim are_exact_upgrades(result, current, member, today)
-  claim every route in result { route.leads_up(current, member, today) }
+  proved require not has_earned(member, today, earned.level + 1, this_year)
 
+  claim are_exact_upgrades(result, earned, member, today)
+  claim every route in result { route.leads_up(earned, member, today) }
+  claim lists_upgrades(result, earned, member, today)
+
+  if earned.level >= member.program.top_level() { return [] }
   year = member.program.calendar().year_of(today)
-  var routes = List<Route>()
-  for level in current.level + 1..=member.program.top_level() {
+  var routes = trial_routes(member, member.program.tier(earned.level + 1), today, today)
+  for level in earned.level + 1..=member.program.top_level() {
     tier = member.program.tier(level)
     routes.push(yearly_route(member, tier, year, today))
     if lifetime_route(member, tier, today) is some(route) { routes.push(route) }
   }
 
-  proof upgrades_are_exact(routes, current, member, today)
+  routes.sort_by(route => route.tier.level)
+  proof upgrades_are_exact(routes, earned, member, today)
   routes
 }
 

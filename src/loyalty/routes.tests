@@ -121,6 +121,26 @@ test "each higher tier has its routes" {
   ]
 }
 
+test "a tier's upgrades are its open trials in byte order, and then its thresholds" {
+  var member = member_with([("2026-03-01", 100)])
+  summer = platinum_offer("2026-05-01", "2026-07-31")
+  member.offer_trial("A", summer)
+  for id in ["b", "a9", "a10", "Z"] { member.offer_trial(id, Offer { ..summer, tier: "Gold" }) }
+  member.offer_trial("earned", Offer { ..summer, tier: "Silver" })
+  member.offer_trial("over", platinum_offer("2026-05-01", "2026-05-31"))
+  member.offer_trial("to come", platinum_offer("2026-06-02", "2026-07-31"))
+  expect standing_on(member, "2026-06-01").upgrades.map(route => route.way) == [
+    :trial("Z"),
+    :trial("a10"),
+    :trial("a9"),
+    :trial("b"),
+    :yearly,
+    :lifetime,
+    :trial("A"),
+    :yearly,
+  ]
+}
+
 test "the first and the last day have a renewal, whenever the year starts" {
   terms = Terms { ..fixtures.sample_terms(), first_month: each(1, 2, 12) }
   date = each("0001-01-01", "9996-12-31")

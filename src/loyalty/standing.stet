@@ -22,8 +22,8 @@ pub data Standing is Json {
   renewal: Renewal?,         // none if the tier never ends
   earned_tier: Tier,         // the tier that the member would have without loans
   earned_renewal: Renewal?,  // none unless a loan is above the earned tier, and that tier ends
-  upgrades: List<Route>,
-  year: Period,  // the current qualifying year
+  upgrades: List<Route>,     // the routes to every tier above the earned one, lowest first
+  year: Period,              // the current qualifying year
   year_credit: Credit,
   lifetime_credit: Credit,
   claims: List<Claim>,  // every claim so far, oldest first, including those that have ended
@@ -189,7 +189,7 @@ pub fn Standing.new(member: Member, today: Day) -> Standing {
     } else {
       none
     },
-    upgrades: routes.upgrades(member, tier, today),
+    upgrades: routes.upgrades(member, earned_tier, today),
     year,
     year_credit: member.ledger.credit(year, today),
     lifetime_credit: member.ledger.credit(all_time, today),
