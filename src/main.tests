@@ -325,6 +325,49 @@ fn losses_in(shown: Str) -> List<Text> {
   shown.lines().filter(line => line.contains(" in place of ")).map(line => "{line.trim()}")
 }
 
+test "an exchange that leaves the tier as it was is no loss" with scenarios {
+  kim = [
+    purchase("k1", "2026-02-01", 600),
+    refund("k1", "2026-03-01"),
+    purchase("k2", "2026-03-01", 600),
+  ]
+
+  with_tool(() => {
+    shown = shown_for(kim, "--on 2026-03-01")
+    expect shown.starts_with("m is Silver ") and losses_in(shown) == []
+    expect shown_for(kim, "--on 2026-03-01 --json").contains(`"refund_losses":[]`)
+  })
+}
+
+test "a loss is of no higher a tier than was held the day before" with scenarios {
+  eve = eve_with([
+    refund("e1", "2026-04-10"),
+    refund("e2", "2026-04-10"),
+    purchase("e3", "2026-04-10", 2000),
+  ])
+
+  with_tool(() => {
+    expect losses_in(shown_for(eve, "--on 2026-04-10"))
+      == ["2026-04-10: Silver in place of Gold, after the refund of e1, e2"]
+    expect shown_for(eve, "--on 2026-04-10 --json")
+      .contains(`"from":{"level":2,"name":"Gold"},"to":{"level":1,"name":"Silver"}`)
+  })
+}
+
+test "a loss on a review's day is of the tier that the review would have left" with scenarios {
+  lee = [
+    purchase("l1", "2025-02-01", 600),
+    purchase("l2", "2025-03-01", 400),
+    refund("l2", "2027-01-01"),
+  ]
+
+  with_tool(() => {
+    expect shown_for(lee, "--on 2026-12-31").starts_with("m is Gold ")
+    expect losses_in(shown_for(lee, "--on 2027-01-01"))
+      == ["2027-01-01: Member in place of Silver, after the refund of l2"]
+  })
+}
+
 test "a part refund keeps the visit, and costs a tier at the first cent too many" with scenarios {
   with_tool(() => {
     before = shown_for(eve_short_a_cent(), "--on 2026-04-10")
