@@ -113,6 +113,15 @@ fn random_days(edit rng: Rng, first_month: Int) -> List<Day> {
   days
 }
 
+// Each purchase that's refunded without an amount is made again on that day.
+pub fn History.with_exchanges(self) -> History {
+  again = @purchases.filter_map(bought => {
+    Bought { date: try bought.refunded, amount: bought.amount, parts: [], refunded: none }
+  })
+
+  History { ..self, purchases: @purchases + again }
+}
+
 pub fn shifted(date: Date, days: Int) -> Day {
   date.plus_days(days) else panic("a history is far from the ends of the calendar")
 }

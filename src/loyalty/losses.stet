@@ -47,7 +47,24 @@ pub spec fn is_unrefunded(other: Member, member: Member, date: Day) -> Bool {
     and other.ledger.undoes_refunds(member.ledger, date)
 }
 
-// The loss has the member's tiers with and without its day's refunds, and names just those refunds.
+// The member had a level on the day before `date`, and would have it on that day without its
+// refunds, exactly when it's no higher than `at_stake`.
+pub spec fn is_at_stake(member: Member, date: Day, at_stake: Int) -> Bool {
+  every other: Member, eve: Day, level: Size {
+    if level >= 1 and is_unrefunded(other, member, date) and is_eve(eve, date) {
+      (at_stake >= level)
+        == (is_entitled(member, eve, level, eve) and is_entitled(other, date, level, date))
+    }
+  }
+}
+
+// The member had at least this level on the day before `date`.
+pub spec fn was_held(member: Member, date: Day, level: Int) -> Bool {
+  any eve: Day { is_eve(eve, date) and is_entitled(member, eve, level, eve) }
+}
+
+// The loss is from the tier that was at stake to the one that was left, and names just its day's
+// refunds.
 pub spec fn RefundLoss.is_right(self, member: Member, today: Day) -> Bool {
   1 <= @date.year
     and @date <= today
@@ -55,9 +72,8 @@ pub spec fn RefundLoss.is_right(self, member: Member, today: Day) -> Bool {
     and member.program.has_tier(@from)
     and @to == member.program.tier(@to.level)
     and has_level(member, @date, @to.level)
-    and (every other: Member {
-      if is_unrefunded(other, member, @date) { has_level(other, @date, @from.level) }
-    })
+    and is_at_stake(member, @date, @from.level)
+    and was_held(member, @date, @from.level)
     and @purchases.is_sorted()
     and (every id: Text { @purchases.has(id) == member.ledger.takes_back(id, @date) })
     and are_parts_of(@parts, @purchases, member.ledger, @date)
@@ -71,10 +87,15 @@ spec fn are_parts_of(parts: [RefundedPart], purchases: [Text], ledger: Ledger, d
     }
 }
 
-// Without this day's refunds, the member would have had no level that they didn't have.
+// The member still has each level that they had on the day before, and would have without this
+// day's refunds.
 pub spec fn costs_nothing(member: Member, date: Day) -> Bool {
-  every other: Member, level: Size {
-    if level >= 1 and is_unrefunded(other, member, date) and is_entitled(other, date, level, date) {
+  every other: Member, eve: Day, level: Size {
+    if level >= 1
+        and is_unrefunded(other, member, date)
+        and is_eve(eve, date)
+        and is_entitled(member, eve, level, eve)
+        and is_entitled(other, date, level, date) {
       is_entitled(member, date, level, date)
     }
   }

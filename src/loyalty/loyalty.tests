@@ -92,6 +92,15 @@ test "without a refund, an earned tier falls one level at most, and only as a ye
   }
 }
 
+test "a loss is a fall from the day before, even where each refund is an exchange" (seed: u64) {
+  history = History.new(seed).with_exchanges()
+  person = history.recorded()
+  for loss in Standing.new(person, history.days[history.days.size - 1]).refund_losses {
+    expect loss.to.level == level_on(person, loss.date)
+    expect loss.to.level < loss.from.level <= level_on(person, shifted(loss.date, -1))
+  }
+}
+
 test "the order of recording never changes a standing" (seed: u64) {
   var history = History.new(seed), rng = random.new(~seed)
 

@@ -162,19 +162,20 @@ fn History.model_loss(self, date: Date) -> RefundLoss? {
     if amount < bought.amount { parts.push(RefundedPart { purchase: "{id}", amount }) }
   }
 
-  (from, to) = (unrefunded.model_level(date), @model_level(date))
-  if to >= from { return none }
+  (held, without, to) =
+    (@model_level(shifted(date, -1)), unrefunded.model_level(date), @model_level(date))
+  if not (to < held and to < without) { return none }
   RefundLoss {
     date,
     purchases: purchases.sorted(),
-    from: @tier(from),
+    from: @tier(min(held, without)),
     to: @tier(to),
     parts: parts.sorted_by(part => part.purchase),
   }
 }
 
 test "the losses match a plain model, and later activity never changes one" (seed: u64) {
-  history = History.new(seed)
+  history = each(History.new(seed), History.new(seed).with_exchanges())
   person = history.recorded()
   var expected = List<RefundLoss>()
   for today in history.watched_days() {

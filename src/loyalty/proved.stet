@@ -1,6 +1,6 @@
 // The rules that compare two standings. Each makes the same calls as a user of the library would.
 // They're here to be proved, so nothing calls them.
-import ./calendar { Day, Period }
+import ./calendar { Day, Period, is_eve }
 import ./claims { Claim }
 import ./credit { Amount }
 import ./entitlement { credit_keeps_levels, for_life, has_earned, is_entitled }
@@ -342,25 +342,41 @@ pub fn an_earned_renewal_is_exact(
   )
 }
 
-// Once a day's refunds are recorded, that day has a loss exactly when they lowered its tier. The
-// loss has the tiers from before and after, and names those purchases.
+// A member is never told that they lost a tier above the one that they held the day before.
+pub fn a_lost_tier_was_held(member: Member, eve: Day, today: Day) -> ProofOnly<Bool> {
+  claim result
+
+  held = Standing.new(member, eve).tier
+  losses = Standing.new(member, today).refund_losses
+  proof_only(
+    every loss in losses {
+      if is_eve(eve, loss.date) { loss.from.level <= held.level }
+    }
+  )
+}
+
+// Once a day's refunds are recorded, that day has a loss exactly when its tier is lower both than
+// it was without them and than on the day before. The loss is from the lower of those two, and
+// names those purchases.
 pub fn a_loss_is_what_refunds_cost(
   member: Member,
   ids: [Text],
   refunds: [Refund],
+  eve: Day,
   date: Day,
   today: Day,
 ) -> ProofOnly<Bool> {
   proved require ids.size == refunds.size and every refund in refunds { refund.date() == date }
-  proved require date <= today and member.ledger.takes_nothing_back(date)
+  proved require is_eve(eve, date) and date <= today and member.ledger.takes_nothing_back(date)
   proved require every id in ids { member.ledger.was_bought_before(id, date) }
 
   claim if succeeds { result }
 
   returner = after_refunding(member, ids, refunds, date)
-  (before, after) = (Standing.new(member, date).tier, Standing.new(returner, date).tier)
+  (without, after) = (Standing.new(member, date).tier, Standing.new(returner, date).tier)
+  held = Standing.new(returner, eve).tier
+  before = if held.level < without.level { held } else { without }
   losses = Standing.new(returner, today).refund_losses
-  proof has_one_level(member, date, before.level)
   proof has_one_level(returner, date, after.level)
   prove every loss in losses {
     if loss.date == date {
