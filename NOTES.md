@@ -18,6 +18,7 @@
 12. A purchase below the visit minimum earns me its whole amount, and never a visit.
 13. A visit minimum of 0 gives me the same reports as no minimum.
 14. The shortfalls that I'm shown for moving up from my earned tier are exact, and no loan hides one.
+15. I'm never told that I lost a tier above the one that I held the day before.
 
 ## Other rules
 - Amounts are in one currency, with at most two decimal places, and can't be negative. A member's purchases, including refunded ones, can't add up to more than 92,233,720,368,547,758.07.
@@ -44,7 +45,8 @@
 - The earned tier is the highest that an unexpired claim other than a loan supports, or else the base tier. While a loan holds the member above it, it has a renewal of its own, unless it's the base tier or held for life.
 - In the earned tier's renewal, loans neither keep the tier nor count toward the one that it falls to. Winning an open trial is a route wherever that would keep the earned tier, by a soft landing too.
 - The upgrades are listed by tier, lowest first. A tier's open trials come first, in the byte order of their ids, then its yearly threshold, and then its lifetime one. A route is listed there even if a renewal has it too.
-- A loss is a day on which the member's tier was lower than it would have been without that day's refunds. It names all the purchases refunded that day, in the byte order of their ids. A refund on its purchase's own day, whole or part, is neither named nor put back.
+- A loss is a day on which the member's tier was lower both than on the day before and than it would have been without that day's refunds. It's "in place of" the lower of those two. That's what rule 8 means by refunds lowering a tier.
+- A loss names all the purchases refunded that day, in the byte order of their ids. A refund on its purchase's own day, whole or part, is neither named nor put back.
 - A refund that leaves that day's tier alone is no loss, even if it lowers the earned tier or shortens a claim.
 - A loss gives the total that its day's refunds took of a purchase wherever that's less than the original amount. So a refund without an amount is shown with one, if a part came back on an earlier day.
 - Activity that's dated after a loss never changes it, though a late record of earlier activity can. A loss changes no tier, claim, credit or route, and is the only trace of a refunded purchase.

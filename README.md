@@ -17,7 +17,7 @@ A member's *earned tier* is the highest among their unexpired claims other than 
 
 From the day of a part refund, everything is worked out as if its purchase had been made for that much less. But a visit stays while any of its purchase is left, even less than the minimum. From the day that refunds have taken it all, it's as if it had never been made.
 
-A refund's one trace is the list of *losses*: the days on which the member's tier was lower than it would have been without that day's refunds. A refund that leaves that day's tier alone is no loss, even if it lowers the earned tier or shortens a claim. The renewal shows what to do about that.
+A refund's one trace is the list of *losses*: the days on which the member's tier was lower both than on the day before and than it would have been without that day's refunds. The tier that was lost is the lower of those two. A refund that leaves that day's tier alone is no loss, even if it lowers the earned tier or shortens a claim. The renewal shows what to do about that.
 
 ## The command
     stet build

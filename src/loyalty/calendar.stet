@@ -5,6 +5,8 @@ import time { Date }
 // and ahead to the end of the second one after it, so days in the outermost years are refused.
 pub type Day = Date where 1 <= it.year <= 9996, "must be in the years 1 to 9996"
 
+pub const earliest_day = Date { year: 1, month: 1, day: 1 }
+
 pub type Year = Int where 0 <= it <= 9998
 
 // A run of days that includes both its ends.

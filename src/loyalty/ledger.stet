@@ -4,7 +4,7 @@
 part proofs/ledger
 
 import time { Date }
-import ./calendar { Day, Period, is_eve }
+import ./calendar { Day, Period, earliest_day, is_eve }
 import ./credit { Amount, Credit, PartAmount }
 import ./entry { Entry }
 
@@ -451,7 +451,7 @@ pub fn Ledger.postings(self) -> (List<Posting>, List<Posting>) {
 // Returns the ids of the earlier purchases that had a refund, for each day up to `today` that has
 // any.
 pub fn Ledger.refunds_by_day(self, today: Date) -> Map<Day, List<Text>> {
-  claim every date, _ in result { date <= today }
+  claim every date, _ in result { earliest_day < date <= today }
   claim every date: Day, id: Text {
     (result.get(date) is some(ids) and ids.has(id)) == (date <= today and @takes_back(id, date))
   }

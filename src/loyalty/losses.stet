@@ -5,7 +5,7 @@
 part proofs/losses
 
 import time { Date }
-import ./calendar { Day, Period, Year, all_time, is_eve }
+import ./calendar { Day, Period, Year, all_time, earliest_day, is_eve }
 import ./credit { Amount, Credit, Target }
 import ./entitlement {
   by_threshold, by_trial, credit_keeps_levels, for_life, is_entitled, is_lent, level_left,
@@ -22,7 +22,7 @@ pub data RefundedPart { purchase: Text, amount: Amount }
 pub data RefundLoss {
   date: Date,
   purchases: List<Text>,  // the ids of those refunded that day, in byte order
-  from: Tier,  // the tier that the member would have had that day without the refunds
+  from: Tier,  // the lower of the day before's tier, and that day's without the refunds
   to: Tier,  // the tier that they had
   parts: List<RefundedPart> = [],  // those purchases that didn't come back whole that day
 }
@@ -196,20 +196,24 @@ fn Balance.new(member: Member) -> Balance {
   }
 }
 
-// Moves on through a day, and returns the member's level without that day's refunds and with them.
+// Moves on through a day, and returns the level that was at stake and the one that the member has.
+// The first is the lower of the day before's, and this day's without its refunds.
 fn Balance.pass_day(edit self, member: Member, date: Day) -> (Size, Size) {
-  proved require @is_of(member) and @is_before(date)
+  proved require @is_of(member) and @is_before(date) and earliest_day < date
 
   claim @is_of(member) and every later: Day { later <= date or @is_before(later) }
   claim result.0 <= member.program.top_level() and has_level(member, date, result.1)
-  claim every other: Member {
-    if is_unrefunded(other, member, date) { has_level(other, date, result.0) }
-  }
+  claim is_at_stake(member, date, result.0)
+    and if result.0 >= 1 { was_held(member, date, result.0) }
 
-  eve = date.plus_days(-1) else panic("a day comes after the first date")
+  eve: Day = date.plus_days(-1) else panic("a day comes after the first date")
   prove is_eve(eve, date)
-  @bought.count_through(date)
+  @bought.count_through(eve)
   @returned.count_through(eve)
+  prove @matches(member, member, eve)
+  held = @level(member, eve)
+
+  @bought.count_through(date)
   prove every other: Member {
     if is_unrefunded(other, member, date) { @matches(other, member, date) }
   }
@@ -217,7 +221,7 @@ fn Balance.pass_day(edit self, member: Member, date: Day) -> (Size, Size) {
   without = @level(member, date)
   @returned.count_through(date)
   prove @matches(member, member, date)
-  (without, @level(member, date))
+  (min(held, without), @level(member, date))
 }
 
 // Returns the level that this credit gives the member on a day.

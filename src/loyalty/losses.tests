@@ -27,6 +27,10 @@ test "a loss names all of its day's refunds in byte order, but for that day's ow
 test "a purchase on the refund's day counts on both sides of the comparison" {
   var member = member_with([("2026-03-01", 200), ("2026-04-10", 100)])
   member.refund("2026-03-01", day("2026-04-10"))
+  expect losses_on(member, "2026-04-10") == []
+
+  // With a loan on the day before, Gold is no higher than the tier that was held.
+  member.offer_trial("spring", platinum_offer("2026-04-01", "2026-04-09"))
   expect losses_on(member, "2026-04-10") == ["2026-04-10 Gold to Silver: 2026-03-01"]
 }
 
