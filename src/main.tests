@@ -1,5 +1,6 @@
 // These tests run the real main on a simulated machine.
 import random
+import shlex
 import server/scenarios { CommandResult, run_command, write_file }
 
 const demo_terms: [u8] = embed "../demo/terms.json"
@@ -91,6 +92,24 @@ test "members are listed in the byte order of their names" with scenarios {
     shown = run_command("terms - --json", input: lines.join("\n")).stdout
     expect shown.lines().map(line => json.decode_strict<MemberStanding>(line).member)
       == ["Cho", "ann", "bob"]
+  })
+}
+
+// Asks for the member whose name has these bytes, which needn't be UTF-8.
+fn run_for_member(name: [u8], lines: [Text], options: Str = "") -> CommandResult {
+  argument = shlex.join(["--member={system.decode_file_name(name)}"])
+  run_command("terms - --on 2026-03-01 {options} {argument}", input: lines.join("\n"))
+}
+
+test "a name with a private-use character is found by its own bytes alone" with scenarios {
+  lines = [purchase("p", "2026-02-01", 600).replace(`"m"`, `"x\udbff\ude80"`)]
+  with_tool(() => {
+    everyone = shown_for(lines, "--on 2026-03-01")
+    expect everyone.starts_with("x\u{fffd} is Silver ")
+    expect run_for_member([0x78, 0xf4, 0x8f, 0xba, 0x80], lines)
+      == CommandResult { stdout: everyone }
+    expect run_for_member([0x78, 0x80], lines)
+      == refusal(1, `there's no activity for member x\x{80}`)
   })
 }
 
