@@ -113,6 +113,47 @@ test "a name with a private-use character is found by its own bytes alone" with 
   })
 }
 
+// Joins a few pieces that an argument might not carry as they are: control and private-use
+// characters, parts of them, and what a command line gives a meaning to.
+fn random_name(edit rng: random.Rng) -> List<u8> {
+  characters = ["x", "X", "-", "=", " ", "'", "\n", "é", "e\u{301}", "\u{fffd}", "\u{10ffff}"]
+  byte = u8(rng.between(0x80, 0xff))
+  var name = List<u8>()
+  for _ in 0..rng.between(1, 3) {
+    match rng.below(4) {
+      0 => name.push(byte)
+      1 => name.extend(system.decode_file_name([byte]))
+      else => name.extend(characters[rng.below(characters.size)])
+    }
+  }
+
+  name
+}
+
+test "--member shows just the listed member whose name has the bytes given" (seed: u64)
+    with scenarios {
+  var rng = random.new(seed)
+
+  // Each name comes with the texts that it could be taken for.
+  asked = List.filled_by(4, _ => random_name(edit rng)).flat_map(name => {
+    [name, system.decode_file_name(name).into_bytes(), concat([name.utf8_lossy()])]
+  })
+
+  names =
+    Set.of(asked.filter_map(name => name.into_text())).keys().filter(name => not name.is_blank())
+  lines = names.map(name => purchase("p", "2026-02-01", 600).replace(`"m"`, json.quote(name)))
+  with_tool(() => {
+    rows = shown_for(lines, "--on 2026-03-01 --json").lines()
+    expect rows.size == names.size
+    for name in asked {
+      found = run_for_member(name, lines, "--json")
+      listed = rows.filter(row => json.decode_strict<MemberStanding>(row).member.bytes == name)
+      expect found.stdout.lines() == listed
+      expect found.exit_code == if listed.is_empty() { 1 } else { 0 }
+    }
+  })
+}
+
 test "two like trials go by their ids, in either order of lines" with scenarios {
   b = trial("b", "Gold", "2026-05-01", "2026-07-31", 800)
   a = trial("a", "Gold", "2026-05-01", "2026-07-31", 500)
