@@ -2,6 +2,7 @@
 
 ## Open questions about the spec
 - Should a part refund that leaves less than the visit minimum take the visit? For now it doesn't, since rule 10 says that the visit goes only when nothing is left, and the ticket on the minimum doesn't name that rule. So with a minimum of 10.00, a member who buys for 10.00 and gets 9.99 back, even on the same day, has a visit for 0.01. To stop that, rule 10 would have to change.
+- Should a name that no command line can carry be refused? A name may hold U+0000, or be longer than the system lets an argument be. The full report lists that member, but `--member` can't be given the name, so rule 16 can't reach them. For now such a name is accepted, since refusing it would stop files that are read today.
 
 ## Rules that must always hold
 1. I hold the highest tier that any of my unexpired claims supports.
@@ -19,6 +20,7 @@
 13. A visit minimum of 0 gives me the same reports as no minimum.
 14. The shortfalls that I'm shown for moving up from my earned tier are exact, and no loan hides one.
 15. I'm never told that I lost a tier above the one that I held the day before.
+16. `--member` finds every member that the full report lists, and shows nobody else.
 
 ## Other rules
 - Amounts are in one currency, with at most two decimal places, and can't be negative. A member's purchases, including refunded ones, can't add up to more than 92,233,720,368,547,758.07.

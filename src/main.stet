@@ -47,12 +47,14 @@ fn load_members(program: Program, file: cli.FileOrDash) -> Map<Text, Member> {
 }
 
 fn chosen_names(members: Map<Text, Member>, wanted: Text?) -> List<Text> {
-  name = wanted else return members.keys().sorted()
-  if not members.has(name) {
-    fail Refused { message: "there's no activity for member {name}" }
+  argument = wanted else return members.keys().sorted()
+
+  // An argument comes with some of its bytes escaped, and the activity's names don't.
+  if system.raw_name_bytes(argument).into_text() is some(name) and members.has(name) {
+    return [name]
   }
 
-  [name]
+  fail Refused { message: "there's no activity for member {argument}" }
 }
 
 fn run(options: Options) {

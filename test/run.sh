@@ -109,6 +109,15 @@ returned_in_parts 1000000 > activity
 timeout 10 "$PROGRAM" demo_terms activity --on 9996-12-31 --history > out
 expect_count 1 'Member in place of Silver, after the refund of 1.00 of p'
 
+# A real argument's bytes, which a simulated machine only stands in for.
+printf '%s\n' '{"type":"purchase","member":"x\udbff\ude80","id":"p","date":"2026-02-01","amount":600}' > activity
+"$PROGRAM" demo_terms activity --on 2026-03-01 > everyone
+"$PROGRAM" demo_terms activity --on 2026-03-01 --member "$(printf 'x\364\217\272\200')" > out
+cmp everyone out
+code=0
+"$PROGRAM" demo_terms activity --on 2026-03-01 --member "$(printf 'x\200')" > out 2> err || code=$?
+[ "$code" = 1 ] && [ ! -s out ] || { echo "expected no report and exit code 1, but got $code"; exit 1; }
+
 # The largest amount.
 echo '{"type":"purchase","member":"m","id":"p","date":"2025-01-01","amount":92233720368547758.07}' > activity
 "$PROGRAM" terms activity --on 2025-01-01 > out
