@@ -19,6 +19,14 @@ From the day of a part refund, everything is worked out as if its purchase had b
 
 A refund's one trace is the list of *losses*: the days on which the member's tier was lower both than on the day before and than it would have been without that day's refunds. The tier that was lost is the lower of those two. A refund that leaves that day's tier alone is no loss, even if it lowers the earned tier or shortens a claim. The renewal shows what to do about that.
 
+### Exchanges
+The activity can't tell an exchange from a return and a new purchase, so even an exchange at the same price can cost a tier if it's recorded as both. The refund takes credit from the old purchase's year and trials, and the new purchase counts only on its own date. That can undo a won trial whose offer has ended, or a tier that a December purchase earned if it's exchanged in January.
+
+So record only an exchange's difference:
+- nothing, if it's even;
+- a part refund of the old purchase, if the new item costs less;
+- a purchase, if it costs more.
+
 ## The command
     stet build
     tmp/main demo/terms.json demo/activity.jsonl --on 2026-06-01 --member ann

@@ -428,6 +428,24 @@ test "a loss on a review's day is of the tier that the review would have left" w
   })
 }
 
+test "an even exchange costs a won trial, unless it's left unrecorded" with scenarios {
+  mo: List<Text> = [
+    trial("t", "Platinum", "2026-05-01", "2026-07-31", 800),
+    purchase("m1", "2026-07-20", 800),
+  ]
+  exchange = [refund("m1", "2026-08-02"), purchase("m2", "2026-08-02", 800)]
+  with_tool(() => {
+    recorded = shown_for(mo + exchange, "--on 2026-08-02")
+    expect recorded.starts_with("m is Silver ")
+    expect losses_in(recorded)
+      == ["2026-08-02: Silver in place of Platinum, after the refund of m1"]
+
+    left_out = shown_for(mo, "--on 2026-08-02")
+    expect left_out.starts_with("m is Platinum ")
+    expect left_out.contains("    Platinum from 2026-07-20 through 2027-12-31: ")
+  })
+}
+
 test "a part refund keeps the visit, and costs a tier at the first cent too many" with scenarios {
   with_tool(() => {
     before = shown_for(eve_short_a_cent(), "--on 2026-04-10")

@@ -86,6 +86,16 @@ sed '1s/{/{"visit_minimum": 250.01, /' demo_terms > minimum_terms
 timeout 10 "$PROGRAM" minimum_terms activity --on 2026-12-31 > out
 expect_count 100000 'Lifetime: spent 4,398.00 in 0 visits'
 
+# The same members, each with an open trial as well.
+awk 'BEGIN {
+  for (member = 0; member < 100000; member++) {
+    printf "{\"type\":\"trial\",\"member\":\"m%d\",\"id\":\"winter\",\"tier\":\"Platinum\",", member
+    printf "\"starts\":\"2026-11-01\",\"ends\":\"2027-01-31\",\"target\":{\"spend\":800}}\n"
+  }
+}' >> activity
+timeout 10 "$PROGRAM" demo_terms activity --on 2026-12-31 --json > out
+expect_count 100000 '"upgrades":[{"tier":{"level":2,"name":"Gold"},"way":"yearly","shortfall":{"spend":25.50,'
+
 # Prints a purchase, and the parts of 0.10 in which it all comes back, ten a day. The argument is
 # how many parts.
 returned_in_parts() {
