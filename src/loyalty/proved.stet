@@ -6,7 +6,7 @@ import ./credit { Amount }
 import ./entitlement { credit_keeps_levels, for_life, has_earned, is_entitled }
 import ./future { Future, completes }
 import ./ledger { PartRefund, Purchase }
-import ./losses { has_level, has_one_level, is_unrefunded }
+import ./losses { costs_nothing, has_level, has_one_level, is_at_stake, is_unrefunded, was_held_on }
 import ./member { Member }
 import ./rules
 import ./standing { Standing }
@@ -348,6 +348,13 @@ pub fn a_lost_tier_was_held(member: Member, eve: Day, today: Day) -> ProofOnly<B
 
   held = Standing.new(member, eve).tier
   losses = Standing.new(member, today).refund_losses
+  prove every loss in losses {
+    if is_eve(eve, loss.date) { is_entitled(member, eve, loss.from.level, eve) }
+  } by {
+    prove loss.is_right(member, today)
+    was_held_on(member, eve, loss.date, loss.from.level)
+  }
+
   proof_only(
     every loss in losses {
       if is_eve(eve, loss.date) { loss.from.level <= held.level }
@@ -378,10 +385,22 @@ pub fn a_loss_is_what_refunds_cost(
   before = if held.level < without.level { held } else { without }
   losses = Standing.new(returner, today).refund_losses
   proof has_one_level(returner, date, after.level)
+  prove every level: Size {
+    if level >= 1 {
+      (before.level >= level)
+        == (is_entitled(returner, eve, level, eve) and is_entitled(member, date, level, date))
+    }
+  }
+
+  prove if after.level < before.level { not costs_nothing(returner, date) }
   prove every loss in losses {
     if loss.date == date {
       loss.from.level == before.level and loss.to.level == after.level
     }
+  } by {
+    prove is_at_stake(returner, date, loss.from.level)
+    prove loss.from.level <= before.level
+    prove loss.from.level >= before.level
   }
 
   proof_only(

@@ -130,16 +130,32 @@ pub fn upgrades(member: Member, earned: Tier, today: Day) -> List<Route> {
   claim lists_upgrades(result, earned, member, today)
 
   if earned.level >= member.program.top_level() { return [] }
-  year = member.program.calendar().year_of(today)
   var routes = trial_routes(member, member.program.tier(earned.level + 1), today, today)
+  prove every route in routes {
+    is_open_trial(route, member, today) and route.leads_up(earned, member, today)
+  }
+
+  routes += threshold_upgrades(member, earned, today)
+  routes.sort_by(route => route.tier.level)
+  proof upgrades_are_exact(routes, earned, member, today)
+  routes
+}
+
+fn threshold_upgrades(member: Member, earned: Tier, today: Day) -> List<Route> {
+  claim every route in result { is_upgrade(route, member, today) }
+  claim every route in result { route.leads_up(earned, member, today) }
+  claim every level in earned.level + 1..=member.program.top_level() {
+    has_routes(result, level, member)
+  }
+
+  year = member.program.calendar().year_of(today)
+  var routes = List<Route>()
   for level in earned.level + 1..=member.program.top_level() {
     tier = member.program.tier(level)
     routes.push(yearly_route(member, tier, year, today))
     if lifetime_route(member, tier, today) is some(route) { routes.push(route) }
   }
 
-  routes.sort_by(route => route.tier.level)
-  proof upgrades_are_exact(routes, earned, member, today)
   routes
 }
 

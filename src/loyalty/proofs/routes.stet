@@ -78,23 +78,24 @@ pub spec fn lists_upgrades(routes: [Route], earned: Tier, member: Member, today:
     }
 }
 
-proof fn upgrades_are_exact(routes: [Route], current: Tier, member: Member, today: Day) {
-  require not is_entitled(member, today, current.level + 1, today)
-  require lists_upgrades(routes, current, member, today)
-
-  claim are_exact_upgrades(routes, current, member, today)
-
+proof fn upgrades_are_exact(routes: [Route], earned: Tier, member: Member, today: Day) {
   spec calendar = member.program.calendar()
+
+  require not has_earned(member, today, earned.level + 1, calendar.year_of(today))
+  require lists_upgrades(routes, earned, member, today)
+
+  claim are_exact_upgrades(routes, earned, member, today)
+
   prove every future: Future, level: Size {
     if future.follows(member, today)
         and calendar.year_of(future.date) == calendar.year_of(today)
-        and level > current.level {
-      future.has_level(level) == any route in routes {
+        and level > earned.level {
+      future.has_earned_level(level) == any route in routes {
         route.tier.level >= level and completes(future.more, route, member.program)
       }
     }
   } by {
-    upgrade_is_exact(future, level, routes, current, member, today)
+    upgrade_is_exact(future, level, routes, earned, member, today)
   }
 }
 
@@ -102,40 +103,44 @@ proof fn upgrade_is_exact(
   future: Future,
   level: Size,
   routes: [Route],
-  current: Tier,
+  earned: Tier,
   member: Member,
   today: Day,
 ) {
   spec year = member.program.calendar().year_of(today)
 
-  require not is_entitled(member, today, current.level + 1, today)
-  require lists_upgrades(routes, current, member, today)
+  require not has_earned(member, today, earned.level + 1, year)
+  require lists_upgrades(routes, earned, member, today)
   require future.follows(member, today) and member.program.calendar().year_of(future.date) == year
-  require level > current.level
+  require level > earned.level
 
-  claim future.has_level(level) == any route in routes {
+  claim future.has_earned_level(level) == any route in routes {
     route.tier.level >= level and completes(future.more, route, member.program)
   }
 
   past_is_settled(future, member, today)
   prove every route in routes {
     if route.tier.level >= level and completes(future.more, route, member.program) {
-      future.has_level(level)
+      future.has_earned_level(level)
     }
   }
 
-  prove not is_lent(future.buyer, future.date, level, future.date)
-  prove not by_trial(future.buyer, future.date, level, year)
-  prove every earned: Size, earned_in: Year {
-    if qualifies(future.buyer, future.date, earned, earned_in)
-        and level <= level_left(earned, earned_in, year) {
+  prove if by_trial(future.buyer, future.date, level, year) {
+    any route in routes {
+      route.tier.level >= level and completes(future.more, route, member.program)
+    }
+  }
+
+  prove every reached: Size, earned_in: Year {
+    if qualifies(future.buyer, future.date, reached, earned_in)
+        and level <= level_left(reached, earned_in, year) {
       earned_in == year and any route in routes {
         route.tier.level >= level and completes(future.more, route, member.program)
       }
     }
   } by {
-    prove if earned_in < year { qualifies(member, today, earned, earned_in) }
-    prove has_routes(routes, earned, member)
+    prove if earned_in < year { qualifies(member, today, reached, earned_in) }
+    prove has_routes(routes, reached, member)
   }
 }
 
@@ -200,6 +205,8 @@ spec fn is_trial_renewal(
   route.way is :trial(id)
     and member.trials.get(id) is some(trial)
     and route.tier == trial.tier
+    and route.opens == today
+    and route.closes == trial.offer.ends
     and can_renew(trial, tier, falls_on, member, today)
     and aims_at(route, trial.offer.target, trial.period(), member, today)
 }
