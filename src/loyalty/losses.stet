@@ -63,17 +63,6 @@ pub spec fn was_held(member: Member, date: Day, level: Int) -> Bool {
   any eve: Day { is_eve(eve, date) and is_entitled(member, eve, level, eve) }
 }
 
-// A day has only one day before it.
-pub proof fn was_held_on(member: Member, eve: Day, date: Day, level: Int) {
-  claim if is_eve(eve, date) {
-    was_held(member, date, level) == is_entitled(member, eve, level, eve)
-  }
-
-  prove every other: Day {
-    if is_eve(eve, date) and is_eve(other, date) { other <= eve and eve <= other }
-  }
-}
-
 // The loss is from the tier that was at stake to the one that was left, and names just its day's
 // refunds.
 pub spec fn RefundLoss.is_right(self, member: Member, today: Day) -> Bool {

@@ -6,7 +6,7 @@ import ./credit { Amount }
 import ./entitlement { credit_keeps_levels, for_life, has_earned, is_entitled }
 import ./future { Future, completes }
 import ./ledger { PartRefund, Purchase }
-import ./losses { costs_nothing, has_level, has_one_level, is_at_stake, is_unrefunded, was_held_on }
+import ./losses { costs_nothing, has_level, has_one_level, is_at_stake, is_unrefunded }
 import ./member { Member }
 import ./rules
 import ./standing { Standing }
@@ -288,6 +288,11 @@ pub fn an_upgrade_is_exact(
     route.tier.level >= level and completes(more, route, member.program)
   }
 
+  // Buying lends nothing, so a level above the one that's held can only be earned.
+  prove if level > now.tier.level {
+    (then.tier.level >= level) == (then.earned_tier.level >= level)
+  }
+
   proof_only(
     if now.year.has(date) {
       (if level > now.earned_tier.level { (then.earned_tier.level >= level) == is_completed })
@@ -352,7 +357,6 @@ pub fn a_lost_tier_was_held(member: Member, eve: Day, today: Day) -> ProofOnly<B
     if is_eve(eve, loss.date) { is_entitled(member, eve, loss.from.level, eve) }
   } by {
     prove loss.is_right(member, today)
-    was_held_on(member, eve, loss.date, loss.from.level)
   }
 
   proof_only(
