@@ -1,7 +1,6 @@
 # Notes
 
 ## Open questions about the spec
-- Should a part refund that leaves less than the visit minimum take the visit? For now it doesn't, since rule 10 says that the visit goes only when nothing is left, and the ticket on the minimum doesn't name that rule. So with a minimum of 10.00, a member who buys for 10.00 and gets 9.99 back, even on the same day, has a visit for 0.01. To stop that, rule 10 would have to change.
 - Should a name that no command line can carry be refused? A name may hold U+0000, or be longer than the system lets an argument be. The full report lists that member, but `--member` can't be given the name, so rule 16 can't reach them. For now such a name is accepted, since refusing it would stop files that are read today.
 
 ## Rules that must always hold

@@ -13,7 +13,7 @@ A purchase earns its amount, and one visit if it's made for the terms' visit min
 | Won trial | when purchases during the offer meet its target | with the qualifying year after the one in which the offer ends |
 | Lifetime | when all years' credit meets the tier's lifetime threshold | never |
 
-A member's *earned tier* is the highest among their unexpired claims other than loans. While a trial holds them above it, they're shown how to keep both.
+A member's *earned tier* is the highest among their unexpired claims other than loans. While a trial holds them above it, they're shown how to keep both, and how to move up from the earned one.
 
 From the day of a part refund, everything is worked out as if its purchase had been made for that much less. But a visit stays while any of its purchase is left, even less than the minimum. From the day that refunds have taken it all, it's as if it had never been made.
 
@@ -117,8 +117,10 @@ Proved of the library, for every ladder, history and date:
 - **A purchase that has been partly refunded** gives the tier, the earned tier and the credit of one for what's left. The exception is that a visit stays a visit, even if what's left is below the minimum.
 - **A renewal is exact.** What a member buys by their tier's last day keeps that tier, or gives a higher one, exactly when it completes one of the routes. If they do nothing, they fall to the tier that's shown.
 - **The earned tier's renewal is exact** too. Loans count neither as keeping that tier nor toward the one that it falls to.
-- **An upgrade is exact** in the same way, for the rest of the qualifying year. Each of its routes is to a higher tier, opens on the standing's day, and closes with the year unless it's for lifetime status.
-- **The losses** are just the days so far on which the tier would have been higher without that day's refunds of earlier purchases, oldest first. The member may never have held that higher tier, and a refund on its purchase's own day is never a loss. Each loss has both tiers, and names those purchases in byte order. It gives the amount that came back of a purchase that day exactly when that's less than its original amount.
+- **An upgrade is exact** in the same way, for the rest of the qualifying year. What a member buys earns a tier above their earned one exactly when it completes a route to that tier or a higher one, whatever is on loan.
+- **No loan hides an upgrade.** Every tier above the earned one has a route for its yearly threshold, any lifetime threshold and each of its open trials, and there's no other route. Completing one is just what it takes to meet that threshold or target. Each opens on the standing's day, and closes with the year or the offer, or never if it's for lifetime status.
+- **The losses** are just the days so far on which the tier was lower both than on the day before and than it would have been without that day's refunds of earlier purchases, oldest first. A refund on its purchase's own day is never a loss. Each loss is from the lower of those two tiers to the one that was left, and names those purchases in byte order. It gives the amount that came back of a purchase that day exactly when that's less than its original amount.
+- **A loss is never of a tier above the one that the member held the day before.**
 - **Checking terms, recording activity and working out a standing never panic,** unless memory runs out.
 
 Where the proofs stop:
@@ -126,17 +128,20 @@ Where the proofs stop:
 - Completing a route takes both its spending and its visits, and each visit takes a purchase of the minimum or more. So a route can cost more than the spending that it shows.
 - Renewals and upgrades are proved exact only if nothing happens but new purchases: no refund, no new offer, no late record of an earlier purchase, and nothing already recorded for a later day. The new purchases have to be accepted, and the day of the fall can be no later than the year 9996.
 - The proofs end at the `Standing`. Nothing in the command is proved.
-- They hold the code to this README as it's restated in [entry.stet](src/loyalty/entry.stet), [ledger.stet](src/loyalty/ledger.stet), [rules.stet](src/loyalty/rules.stet), [review.stet](src/loyalty/review.stet), [trial.stet](src/loyalty/trial.stet), [future.stet](src/loyalty/future.stet) and [losses.stet](src/loyalty/losses.stet), so they can't show that the spec was read rightly. Those read the terms and compare dates through a few of the code's own one-line helpers. `Program.new`'s claims cover the ones that read the terms, and the model below uses none of them.
+- They hold the code to this README as it's restated in [entry.stet](src/loyalty/entry.stet), [ledger.stet](src/loyalty/ledger.stet), [rules.stet](src/loyalty/rules.stet), [review.stet](src/loyalty/review.stet), [trial.stet](src/loyalty/trial.stet), [future.stet](src/loyalty/future.stet), [proofs/routes.stet](src/loyalty/proofs/routes.stet) and [losses.stet](src/loyalty/losses.stet), so they can't show that the spec was read rightly. Those read the terms and compare dates through a few of the code's own one-line helpers. `Program.new`'s claims cover the ones that read the terms, and the model below uses none of them.
 
 The claims to start from are on `Program.new`, `Standing.new` and `Member`'s methods, and in [proved.stet](src/loyalty/proved.stet).
 
 Only tested, on generated histories with up to five tiers, any first month, and a visit minimum or none:
 - That no claim is listed twice, and that the oldest comes first. A plain model checks this, along with every claim's basis and dates.
 - That each route names the tier that it earns, and the right threshold or trial. That a renewal's routes open no earlier than the standing's day, and each asks for something.
+- That the upgrades are in order, and none is listed twice. The plain model checks the whole list.
 - That a refunded purchase, or part of one, leaves no trace in the rest of a standing but for the losses, and that anything dated after its day leaves none at all.
 - That a loss names no purchase twice. The plain model checks this, along with the rest of each loss and the earned tier.
 - That the order in which activity was recorded never changes a standing.
 
-Only tested on examples: the order of routes, that trials which tie go by their ids, which reason a refusal gives, reading the files, the command line, and the report in words and in JSON. That includes the line on the minimum, and that a minimum of 0 leaves the report as it is with none.
+That `--member` shows just the member whose name has the bytes given is only tested, on generated names.
+
+Only tested on examples: the order of a renewal's routes, that trials which tie go by their ids, which reason a refusal gives, reading the files, the rest of the command line, and the report in words and in JSON. That includes the line on the minimum, and that a minimum of 0 leaves the report as it is with none.
 
 Checked at run time: that amounts, dates, targets and names are in range as they're made or read, and that a level given to `Program.tier` or `Program.terms_of` exists.

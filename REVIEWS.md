@@ -1,4 +1,5 @@
 # Reviews
+The owner has since settled every question below. The first review's 6 and the second's 1 and 2 are fixed, as is `--member`, and README.md answers the second's 3. The others keep their rules.
 
 ## 2027-01-06, at 9315cbc
 No bug was found.
