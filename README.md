@@ -74,7 +74,7 @@ Losses from this qualifying year and the one before follow the claims:
 
 An amount is the total of that day's refunds, where they took less than the purchase's original amount.
 
-`--member` shows the member whose name has exactly the bytes given, so a name that isn't UTF-8 is unknown. Join a name that starts with a dash to the option, as in `--member=-x`.
+`--member` shows the member whose name has exactly the bytes given, so a name that isn't UTF-8 is unknown. Join a name that starts with a dash to the option, as in `--member=-x`. No argument can carry a name that holds U+0000, or one that's longer than the system allows. Such a name is accepted and is in the full report, but `--member` can't find it.
 
 Without `--member` it shows everyone, and without `--on` it uses today's date in UTC. `--history` adds the claims that have ended and the older losses. `--json` prints a line of JSON for each member, with the whole standing: that includes `earned_tier`, any `earned_renewal`, and all the `refund_losses`. Each loss has `purchases`, and `parts` for those that are shown with an amount, as in `[{"purchase":"e1","amount":400.00}]`. It exits with 1 for bad data or an unknown member, and with 2 for a bad command line, a file that can't be read or output that can't be written.
 
