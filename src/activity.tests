@@ -86,8 +86,8 @@ test "a value that's out of range is refused by its name" {
   expect complaint([refunded_with(each(`"id":" "`, `"id":null`))]).starts_with(`1: "id"`)
 }
 
-test "a partial refund isn't taken for a whole one" {
-  expect complaint([bought, refunded.replace(`"date"`, `"amount":5,"date"`)])
+test "a part refund without an id is refused" {
+  expect complaint([bought, refunded_with(`"amount":5`)])
     == "2: a refund with an amount must have an id"
 }
 

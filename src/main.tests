@@ -2,6 +2,7 @@
 import random
 import shlex
 import server/scenarios { CommandResult, run_command, write_file }
+import ./end_to_end/lines { part, purchase, refund, trial }
 
 const demo_terms: [u8] = embed "../demo/terms.json"
 const demo_activity: [u8] = embed "../demo/activity.jsonl"
@@ -18,24 +19,6 @@ fn with_tool(scene: fn()) {
 
 fn refusal(exit_code: u8, message: Str) -> CommandResult {
   CommandResult { exit_code, stderr: "loyalty: {message}\n" }
-}
-
-fn purchase(id: Str, date: Str, amount: loyalty.Money) -> Text {
-  `{"type":"purchase","member":"m",` + "\"id\":\"{id}\",\"date\":\"{date}\",\"amount\":{amount}}"
-}
-
-fn refund(id: Str, date: Str) -> Text {
-  `{"type":"refund","member":"m",` + "\"purchase\":\"{id}\",\"date\":\"{date}\"}"
-}
-
-fn part(refund_id: Str, id: Str, date: Str, amount: Str) -> Text {
-  refund(id, date).replace("}", ",\"id\":\"{refund_id}\",\"amount\":{amount}}")
-}
-
-fn trial(id: Str, tier: Str, starts: Str, ends: Str, spend: Int) -> Text {
-  `{"type":"trial","member":"m",`
-    + "\"id\":\"{id}\",\"tier\":\"{tier}\",\"starts\":\"{starts}\",\"ends\":\"{ends}\","
-    + "\"target\":\{\"spend\":{spend}}}"
 }
 
 // Returns what the command prints for these lines of activity, on the demo's terms.
@@ -63,12 +46,13 @@ test "one member, whose renewal is a year away" with scenarios {
 }
 
 test "a won trial, from standard input, for a name that would forge a line" with scenarios {
-  input = `{"type":"purchase","member":"a\nb","id":"p","date":"2026-01-01","amount":0}`
-    + "\n"
-    + `{"type":"trial","member":"a\nb","id":"t","tier":"Gold",`
-    + `"starts":"2026-01-01","ends":"2026-01-01","target":{"visits":1}}`
+  lines = [
+    purchase("p", "2026-01-01", 0, member: "a\nb"),
+    trial("t", "Gold", "2026-01-01", "2026-01-01", spend: 0, visits: 1, member: "a\nb"),
+  ]
+
   with_tool(() => {
-    expect run_command("terms - --on 2026-01-01", input: input).stdout.lines()[0]
+    expect shown_for(lines, "--on 2026-01-01").lines()[0]
       == "a\u{fffd}b is Gold on 2026-01-01: met the target of trial t"
   })
 }
@@ -84,10 +68,7 @@ test "JSON has a line for each member, with the whole standing" with scenarios {
 }
 
 test "members are listed in the byte order of their names" with scenarios {
-  lines = ["bob", "ann", "Cho"].map(name => {
-    `{"type":"purchase","id":"p","date":"2026-01-01","amount":1,"member":` + json.quote(name) + "}"
-  })
-
+  lines = ["bob", "ann", "Cho"].map(name => purchase("p", "2026-01-01", 1, member: name))
   with_tool(() => {
     shown = run_command("terms - --json", input: lines.join("\n")).stdout
     expect shown.lines().map(line => json.decode_strict<MemberStanding>(line).member)
@@ -102,7 +83,7 @@ fn run_for_member(name: [u8], lines: [Text], options: Str = "") -> CommandResult
 }
 
 test "a name with a private-use character is found by its own bytes alone" with scenarios {
-  lines = [purchase("p", "2026-02-01", 600).replace(`"m"`, `"x\udbff\ude80"`)]
+  lines = [purchase("p", "2026-02-01", 600, member: "x\u{10fe80}")]
   with_tool(() => {
     everyone = shown_for(lines, "--on 2026-03-01")
     expect everyone.starts_with("x\u{fffd} is Silver ")
@@ -141,7 +122,7 @@ test "--member shows just the listed member whose name has the bytes given" (see
 
   names =
     Set.of(asked.filter_map(name => name.into_text())).keys().filter(name => not name.is_blank())
-  lines = names.map(name => purchase("p", "2026-02-01", 600).replace(`"m"`, json.quote(name)))
+  lines = names.map(name => purchase("p", "2026-02-01", 600, member: name))
   with_tool(() => {
     rows = shown_for(lines, "--on 2026-03-01 --json").lines()
     expect rows.size == names.size
@@ -228,7 +209,7 @@ test "a won trial's soft landing is a way to keep the earned tier" with scenario
 test "an earned tier that's the base, or held for life, has no renewal" with scenarios {
   (name, date, tier, earned) =
     each(("bob", "2026-05-05", "Platinum", "Member"), ("cho", "2026-06-01", "Gold", "Silver"))
-  offer = trial("t", "Gold", "2026-05-01", "2026-07-31", 800).replace(`"m"`, `"cho"`)
+  offer = trial("t", "Gold", "2026-05-01", "2026-07-31", 800, member: "cho")
   with_tool(() => {
     shown = shown_for([demo_activity.utf8_lossy(), offer], "--on {date} --member {name} --json")
     standing = json.decode_strict<MemberStanding>(shown).standing
@@ -503,28 +484,30 @@ test "a part refund in a new year comes off the old one, with no soft landing" w
 
 // Returns the report on one of the demo's members, with more activity of theirs.
 fn demo_member_with(name: Str, more: [Text], date: Str) -> Text {
-  lines = more.map(line => line.replace(`"m"`, json.quote(name)))
-  shown_for(lines + [demo_activity.utf8_lossy()], "--on {date} --member {name}")
+  shown_for(more + [demo_activity.utf8_lossy()], "--on {date} --member {name}")
 }
 
 test "a part refund undoes a won trial, which is a loss once the loan is over" with scenarios {
-  won = purchase("b2", "2026-06-01", 500)
+  won = purchase("b2", "2026-06-01", 500, member: "bob")
+  early = part("r1", "b2", "2026-06-10", "50", member: "bob")
+  late = part("r1", "b2", "2026-08-10", "50", member: "bob")
   with_tool(() => {
-    during = demo_member_with("bob", [won, part("r1", "b2", "2026-06-10", "50")], "2026-06-10")
+    during = demo_member_with("bob", [won, early], "2026-06-10")
     expect during.starts_with("bob is Platinum on 2026-06-10: lent by trial summer\n")
     expect during.contains("Platinum from 2026-05-01 through 2026-07-31: lent")
     expect during.contains("    spend 30.00 more by 2026-07-31 (target of trial summer)\n")
     expect during.contains("To keep Silver as the earned tier") and losses_in(during) == []
 
-    after = demo_member_with("bob", [won, part("r1", "b2", "2026-08-10", "50")], "2026-08-10")
+    after = demo_member_with("bob", [won, late], "2026-08-10")
     expect losses_in(after)
       == ["2026-08-10: Silver in place of Platinum, after the refund of 50.00 of b2"]
   })
 }
 
 test "a part refund takes lifetime status away" with scenarios {
+  refunded = part("r1", "c2", "2026-06-01", "1", member: "cho")
   with_tool(() => {
-    shown = demo_member_with("cho", [part("r1", "c2", "2026-06-01", "1")], "2026-06-01")
+    shown = demo_member_with("cho", [refunded], "2026-06-01")
     expect shown.starts_with("cho is Member ")
     expect shown.contains("Lifetime: spent 4,999.00 in 2 visits\n")
     expect shown.contains("Silver: spend 1.00 more (lifetime threshold)\n")
@@ -591,10 +574,7 @@ test "one bad part refund refuses the file" with scenarios {
       part("r1", "e2", "2026-04-10", "1.005"),
       `"amount": must have at most 2 digits after the point`,
     ),
-    (
-      part("r1", "e2", "2026-04-10", "10").replace(`"id":"r1",`, ""),
-      "a refund with an amount must have an id",
-    ),
+    (part(none, "e2", "2026-04-10", "10"), "a refund with an amount must have an id"),
     (part("r1", "e2", "2026-02-28", "10"), "the refund is dated before its purchase"),
   )
   with_tool(() => {
@@ -612,10 +592,9 @@ test "a part and the rest on one day are a whole refund, in either order" with s
   })
 }
 
-// Gives the demo's terms a visit minimum.
-fn set_minimum(minimum: Str) {
-  terms = demo_terms.utf8_lossy().replace(`"tiers"`, "\"visit_minimum\": {minimum}, \"tiers\"")
-  write_file("terms", terms)
+// Saves the demo's terms, or others, with a visit minimum.
+fn set_minimum(minimum: Str, terms: [u8] = demo_terms) {
+  write_file("terms", terms.replace(`"tiers"`, "\"visit_minimum\": {minimum}, \"tiers\""))
 }
 
 // Ida makes a large purchase and one of 0, and then these on one day.
@@ -726,7 +705,7 @@ test "a part refund that leaves less than the minimum keeps the visit" with scen
 
 test "a small purchase is no visit toward a trial's target" with scenarios {
   kim = [
-    trial("t", "Platinum", "2026-05-01", "2026-07-31", 800).replace("}}", `,"visits":2}}`),
+    trial("t", "Platinum", "2026-05-01", "2026-07-31", 800, visits: 2),
     purchase("k1", "2026-05-09", 800),
     purchase("k2", "2026-06-01", 2),
   ]
@@ -752,9 +731,7 @@ test "a month of small purchases is no visit toward a yearly threshold" with sce
 }
 
 test "a small purchase is no visit toward a lifetime threshold" with scenarios {
-  terms = demo_terms.utf8_lossy()
-    .replace(`"tiers"`, `"visit_minimum": 10, "tiers"`)
-    .replace(`{"spend": 5000}`, `{"visits": 3}`)
+  terms = demo_terms.replace(`{"spend": 5000}`, `{"visits": 3}`)
   bought = [
     purchase("m1", "2020-06-01", 20),
     purchase("m2", "2021-06-01", 20),
@@ -762,7 +739,7 @@ test "a small purchase is no visit toward a lifetime threshold" with scenarios {
   ]
 
   with_tool(() => {
-    write_file("terms", terms)
+    set_minimum("10", terms)
     shown = shown_for(bought, "--on 2026-06-01")
     expect shown.starts_with("m is Member ")
     expect shown.contains("  Lifetime: spent 49.00 in 2 visits\n")
