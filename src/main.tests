@@ -808,3 +808,93 @@ test "bad data exits with 1, and a bad command line with 2" with scenarios {
       == refusal(2, "--on: must be in the years 1 to 9996 (see --help)")
   })
 }
+
+test "an empty activity file has no report, and no member to ask for" with scenarios {
+  with_tool(() => {
+    write_file("empty", "")
+    for format in ["", "--json"] {
+      expect run_command("terms empty {format}") == CommandResult {}
+      expect run_command("terms empty {format} --member ann")
+        == refusal(1, "there's no activity for member ann")
+    }
+  })
+}
+
+test "a member whose activity is all to come is listed, with no credit" with scenarios {
+  pat = [purchase("p", "2026-07-01", 600, member: "pat")]
+  with_tool(() => {
+    expect shown_for(pat, each("--on 2026-06-01", "--on 2026-06-01 --member pat")).lines() == [
+      "pat is Member on 2026-06-01: no claim to a higher tier",
+      "  This year (2026-01-01 to 2026-12-31): spent 0.00 in 0 visits",
+      "  Lifetime: spent 0.00 in 0 visits",
+      "  Member needs no renewal.",
+      "  To move up:",
+      "    Silver: spend 250.00 more and make 1 more visit by 2026-12-31 (yearly threshold)",
+      "    Silver: spend 5,000.00 more (lifetime threshold)",
+      "    Gold: spend 1,000.00 more and make 2 more visits by 2026-12-31 (yearly threshold)",
+      "    Platinum: spend 3,000.00 more and make 3 more visits by 2026-12-31 (yearly threshold)",
+    ]
+  })
+}
+
+test "terms with no tiers leave a member nothing to renew or move up to" with scenarios {
+  with_tool(() => {
+    write_file("terms", `{"tiers":[]}`)
+    expect shown_for([purchase("p", "2026-02-01", 600, member: "pat")], "--on 2026-06-01").lines()
+      == [
+        "pat is Member on 2026-06-01: no claim to a higher tier",
+        "  This year (2026-01-01 to 2026-12-31): spent 600.00 in 1 visit",
+        "  Lifetime: spent 600.00 in 1 visit",
+        "  Member needs no renewal.",
+      ]
+  })
+}
+
+test "a loan of the earned tier is its basis, and nothing speaks of the earned tier"
+    with scenarios {
+  ray = [
+    purchase("r1", "2025-03-01", 600),
+    purchase("r2", "2025-04-01", 400),
+    trial("winter", "Gold", "2026-11-01", "2027-01-31", 300),
+  ]
+
+  with_tool(() => {
+    shown = shown_for(ray, "--on 2026-12-01")
+    expect shown.starts_with("m is Gold on 2026-12-01: lent by trial winter\n")
+    expect not shown.contains("earned")
+    expect shown.lines().last_items(6) == [
+      "  To keep Gold, and not drop to Silver on 2027-02-01:",
+      "    spend 300.00 more by 2027-01-31 (target of trial winter)",
+      "    or spend 1,000.00 more and make 2 more visits by 2026-12-31 (yearly threshold)",
+      "    or spend 1,000.00 more and make 2 more visits by 2027-01-31 (yearly threshold, counting from 2027-01-01)",
+      "  To move up:",
+      "    Platinum: spend 3,000.00 more and make 3 more visits by 2026-12-31 (yearly threshold)",
+    ]
+  })
+}
+
+test "an exchange's difference is a visit, unless it's below the minimum" with scenarios {
+  sue = [purchase("s1", "2026-02-01", 1000), purchase("s2", "2026-02-10", 20)]
+  with_tool(() => {
+    counted = shown_for(sue, "--on 2026-02-10")
+    expect counted.starts_with("m is Gold ")
+    expect counted.contains("2026-12-31): spent 1,020.00 in 2 visits\n")
+
+    set_minimum("25")
+    too_small = shown_for(sue, "--on 2026-02-10")
+    expect too_small.starts_with("m is Silver ")
+    expect too_small.contains("2026-12-31): spent 1,020.00 in 1 visit\n")
+    expect too_small.contains(
+      "    or make 1 more visit by 2026-12-31 (yearly threshold), which earns Gold\n"
+    )
+  })
+}
+
+test "a name with U+0000 is in the full report, and isn't found by its start" with scenarios {
+  line = `{"type":"purchase","member":"a\u0000b","id":"p","date":"2026-02-01","amount":600}`
+  with_tool(() => {
+    expect shown_for([line], "--on 2026-03-01").starts_with("a\u{fffd}b is Silver ")
+    expect shown_for([line], "--on 2026-03-01 --json").starts_with(`{"member":"a\u0000b",`)
+    expect run_for_member("a", [line]) == refusal(1, "there's no activity for member a")
+  })
+}

@@ -138,3 +138,12 @@ sed '1s/{/{"visit_minimum": 92233720368547758.07, /' terms > minimum_terms
 "$PROGRAM" minimum_terms activity --on 2025-01-01 > out
 expect_count 1 'Lifetime: spent 92,233,720,368,547,758.07 in 1 visit'
 expect_count 1 'A visit is a purchase of 92,233,720,368,547,758.07 or more.'
+
+# The demo's report, when standard output is on a full disk. Not every system has such a device.
+if [ -c /dev/full ]; then
+  demo=$(dirname "$0")/../demo
+  code=0
+  "$PROGRAM" "$demo/terms.json" "$demo/activity.jsonl" --on 2026-06-01 > /dev/full 2> out || code=$?
+  [ "$code" = 2 ] || { echo "expected exit code 2 on a full disk, but got $code"; exit 1; }
+  expect_count 1 'loyalty: "standard output": the disk is full'
+fi
