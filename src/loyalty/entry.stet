@@ -4,7 +4,8 @@ part proofs/entry
 import time { Date }
 import ./calendar { Day, Period, is_eve }
 import ./credit { Amount, PartAmount }
-import ./ledger { KeptPurchase, LedgerError, Posting, Purchase, cents_by, cents_posted, visits_by }
+import ./ledger { KeptPurchase, LedgerError, Purchase }
+import ./postings { Posting, cents_by, cents_posted, visits_by }
 
 // The total of each day's part refunds.
 type Parts = Map<Day, PartAmount>
@@ -216,8 +217,12 @@ pub fn Entry.post_purchase(self, edit bought: List<Posting>) {
   }
 
   if @kept_on(@purchase.date) is some(kept) {
-    purchase = Purchase { ..@purchase, amount: kept.amount }
-    bought.push(Posting { day: kept.date, purchase, has_visit: @is_visit })
+    bought.push(Posting {
+      day: kept.date,
+      bought_on: kept.date,
+      amount: kept.amount,
+      has_visit: @is_visit,
+    })
   }
 }
 
@@ -233,8 +238,7 @@ pub fn Entry.post_refunds(self, edit returned: List<Posting>) {
 
   post_parts(@parts(), @purchase.date, edit returned)
   if @day_emptied() is some(day) and day > @purchase.date {
-    purchase = Purchase { ..@purchase, amount: @rest }
-    returned.push(Posting { day, purchase, has_visit: @is_visit })
+    returned.push(Posting { day, bought_on: @purchase.date, amount: @rest, has_visit: @is_visit })
   }
 }
 
@@ -264,7 +268,7 @@ fn post_parts(parts: Parts, bought: Day, edit returned: List<Posting>) {
 
     (day, amount) = (part.key, part.value)
     if day > bought {
-      returned.push(Posting { day, purchase: Purchase { date: bought, amount }, has_visit: false })
+      returned.push(Posting { day, bought_on: bought, amount, has_visit: false })
     }
   }
 }

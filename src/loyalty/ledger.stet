@@ -4,7 +4,7 @@
 part proofs/ledger
 
 import time { Date }
-import ./calendar { Day, Period, earliest_day, is_eve }
+import ./calendar { Day, Period, earliest_day }
 import ./credit { Amount, Credit, PartAmount }
 import ./entry { Entry }
 
@@ -14,10 +14,6 @@ pub data PartRefund { id: Text, date: Day, amount: PartAmount }
 
 // What refunds have left of a purchase on some day.
 pub data KeptPurchase { date: Day, amount: Amount, is_visit: Bool }
-
-// Some or all of a purchase, under the day on which it starts to count, or the day on which it
-// stops.
-pub data Posting { day: Day, purchase: Purchase, has_visit: Bool = true }
 
 pub table LedgerError    | message: Str {
   repeated_purchase      | "the member already has a purchase with this id"
@@ -35,8 +31,11 @@ LedgerError is Shown {
   fn text(self) -> Text { @message }
 }
 
-// `gross` includes refunded purchases. It's kept so that no sum of purchases can overflow.
-pub type Ledger { entries: Map<Text, Entry>, gross: Amount, refund_ids: Set<Text> }
+pub type Ledger {
+  pub readonly entries: Map<Text, Entry>,  // by the purchase's id
+  gross: Amount,  // includes refunded purchases, so that no sum can overflow
+  refund_ids: Set<Text>,
+}
   claim @gross.units == @entries.values().sum(entry => entry.purchase.amount.units)
 
 pub fn Ledger.new() -> Ledger {
@@ -386,66 +385,6 @@ pub spec fn Ledger.undoes_refunds(self, actual: Ledger, date: Day) -> Bool {
     @cents(period, date) == actual.cents_unrefunded(period, date)
       and @visits(period, date) == actual.visits_unrefunded(period, date)
   }
-}
-
-// The cents and the visits that have been posted by a day, for the purchases within a period.
-pub spec fn cents_by(postings: [Posting], period: Period, day: Date) -> Int {
-  postings.sum(posting => {
-    if posting.day <= day and period.has(posting.purchase.date) {
-      posting.purchase.amount.units
-    } else {
-      0
-    }
-  })
-}
-
-pub spec fn visits_by(postings: [Posting], period: Period, day: Date) -> Int {
-  postings.count(
-    posting => posting.has_visit and posting.day <= day and period.has(posting.purchase.date)
-  )
-}
-
-pub spec fn cents_posted(postings: [Posting]) -> Int {
-  postings.sum(posting => posting.purchase.amount.units)
-}
-
-// The amounts can be added up without overflow.
-pub spec fn fits(postings: [Posting]) -> Bool { cents_posted(postings) <= Int.max_value() }
-
-// A day's credit is what's been bought by then, less what's been returned. Without that day's
-// refunds, it's less only what had been returned by the day before.
-pub spec fn Ledger.is_posted_as(self, bought: [Posting], returned: [Posting]) -> Bool {
-  (every period: Period, day: Date {
-    @cents(period, day) == cents_by(bought, period, day) - cents_by(returned, period, day)
-      and @visits(period, day) == visits_by(bought, period, day) - visits_by(returned, period, day)
-  })
-    and every period: Period, eve: Date, day: Day {
-      if is_eve(eve, day) {
-        @cents_unrefunded(period, day)
-            == cents_by(bought, period, day) - cents_by(returned, period, eve)
-          and @visits_unrefunded(period, day)
-            == visits_by(bought, period, day) - visits_by(returned, period, eve)
-      }
-    }
-}
-
-// Returns each purchase that ever counts under its own date, and what later refunds take of them
-// under the refunds' dates.
-pub fn Ledger.postings(self) -> (List<Posting>, List<Posting>) {
-  claim @is_posted_as(result.0, result.1) and fits(result.0) and fits(result.1)
-
-  entries = @entries.values()
-  var bought = List<Posting>(), returned = List<Posting>()
-  for at, entry in entries {
-    invariant lists_purchases(bought, entries[..at])
-    invariant lists_refunds(returned, entries[..at])
-
-    entry.post_purchase(edit bought)
-    entry.post_refunds(edit returned)
-  }
-
-  proof @postings_add_up(bought, returned)
-  (bought, returned)
 }
 
 // Returns the ids of the earlier purchases that had a refund, for each day up to `today` that has

@@ -12,6 +12,7 @@ import ./entitlement {
 }
 import ./ledger { Ledger }
 import ./member { Member }
+import ./postings { Postings, is_posted_as }
 import ./program { Tier }
 import ./tally { Tally }
 import ./trial { Trial }
@@ -189,7 +190,7 @@ fn Balance.new(member: Member) -> Balance {
 
   calendar = member.program.calendar()
   periods = member.trials.values().map(trial => trial.period()) + [all_time]
-  (bought, returned) = member.ledger.postings()
+  Postings { bought, returned } = Postings.new(member.ledger)
   Balance {
     bought: Tally.new(calendar, periods, bought),
     returned: Tally.new(calendar, periods, returned),

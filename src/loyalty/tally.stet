@@ -2,7 +2,7 @@
 import time { Date }
 import ./calendar { Calendar, Period, Year }
 import ./credit { Credit }
-import ./ledger { Posting, cents_by, fits, visits_by }
+import ./postings { Posting, cents_by, fits, visits_by }
 
 pub type Tally {
   pub readonly calendar: Calendar,
@@ -21,13 +21,11 @@ pub type Tally {
   claim every period, total in @periods { is_total(total, @postings[..@counted], period) }
 
 spec fn cents_of(postings: [Posting], period: Period) -> Int {
-  postings.sum(posting => {
-    if period.has(posting.purchase.date) { posting.purchase.amount.units } else { 0 }
-  })
+  postings.sum(posting => if period.has(posting.bought_on) { posting.amount.units } else { 0 })
 }
 
 spec fn visits_of(postings: [Posting], period: Period) -> Int {
-  postings.count(posting => posting.has_visit and period.has(posting.purchase.date))
+  postings.count(posting => posting.has_visit and period.has(posting.bought_on))
 }
 
 spec fn is_total(total: Credit, postings: [Posting], period: Period) -> Bool {
@@ -92,17 +90,17 @@ fn Tally.count_next(edit self) {
 
   posting = @postings[@counted]
   proof has_room(@postings, @counted)
-  year = @calendar.year_of(posting.purchase.date)
+  year = @calendar.year_of(posting.bought_on)
   earn(edit @years.get_or_insert(year, Credit {}), posting)
   for period, edit total in @periods {
-    if period.has(posting.purchase.date) { earn(edit total, posting) }
+    if period.has(posting.bought_on) { earn(edit total, posting) }
   }
 
   @counted += 1
 }
 
 fn earn(edit total: Credit, posting: Posting) {
-  total.spend += posting.purchase.amount
+  total.spend += posting.amount
   if posting.has_visit { total.visits += 1 }
 }
 
@@ -126,7 +124,7 @@ proof fn has_room(postings: [Posting], at: Int) {
   require 0 <= at < postings.size and fits(postings)
 
   claim every period: Period {
-    cents_of(postings[..at], period) + postings[at].purchase.amount.units <= Int.max_value()
+    cents_of(postings[..at], period) + postings[at].amount.units <= Int.max_value()
       and visits_of(postings[..at], period) <= at
   }
 }

@@ -1,8 +1,7 @@
 import ./fixtures { day, worth }
-import ./ledger { Purchase }
 
 fn posted(on: Str, bought: Str, amount: Int) -> Posting {
-  Posting { day: day(on), purchase: Purchase { date: day(bought), amount: credit.Money(amount) } }
+  Posting { day: day(on), bought_on: day(bought), amount: credit.Money(amount), has_visit: true }
 }
 
 test "a purchase is counted once, on its posting's day, toward the periods of its own date" {

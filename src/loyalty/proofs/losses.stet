@@ -13,7 +13,7 @@ spec fn Balance.tracks(self, member: Member) -> Bool {
 }
 
 spec fn Balance.is_of(self, member: Member) -> Bool {
-  @tracks(member) and member.ledger.is_posted_as(@bought.postings, @returned.postings)
+  @tracks(member) and is_posted_as(member.ledger, @bought.postings, @returned.postings)
 }
 
 spec fn Balance.is_before(self, date: Day) -> Bool {
