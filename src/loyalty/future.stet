@@ -1,9 +1,9 @@
 // What a member might go on to buy, for claims about their routes. None of this runs.
 import time { Date }
 import ./calendar { Day, Period, all_time }
-import ./credit { Credit }
+import ./credit { Amount, Credit }
 import ./entitlement { has_earned, is_entitled }
-import ./ledger { Purchase, cents_in, visits_in }
+import ./ledger { Ledger, Purchase }
 import ./member { Member }
 import ./program { Program, Tier }
 import ./routes { Renewal, Route }
@@ -18,7 +18,43 @@ pub spec fn Future.follows(self, member: Member, today: Day) -> Bool {
     and identical(@buyer.trials, member.trials)
     and (every _, trial in member.trials { trial.offer.starts <= today })
     and (every purchase in @more { today <= purchase.date <= @date })
-    and @buyer.ledger.continues(@date, member.ledger, today, @more, member.program.visit_minimum())
+    and continues(@buyer.ledger, @date, member.ledger, today, @more, member.program.visit_minimum())
+}
+
+// The cents and the visits that new purchases would earn for a period.
+pub spec fn cents_in(purchases: [Purchase], period: Period) -> Int {
+  purchases.sum(purchase => if period.has(purchase.date) { purchase.amount.units } else { 0 })
+}
+
+pub spec fn visits_in(purchases: [Purchase], period: Period, visit_minimum: Amount) -> Int {
+  purchases.count(purchase => purchase.amount >= visit_minimum and period.has(purchase.date))
+}
+
+// Each period has the credit in `after` on `later` that it has in `before` on `today`, plus that of
+// `more`.
+pub spec fn continues(
+  after: Ledger,
+  later: Date,
+  before: Ledger,
+  today: Date,
+  more: [Purchase],
+  visit_minimum: Amount,
+) -> Bool {
+  every period: Period {
+    after.cents(period, later) == before.cents(period, today) + cents_in(more, period)
+      and after.visits(period, later)
+        == before.visits(period, today) + visits_in(more, period, visit_minimum)
+  }
+}
+
+pub proof fn credit_stays(ledger: Ledger, today: Date, later: Date, visit_minimum: Amount) {
+  require today <= later and ledger.ends_by(today)
+
+  claim continues(ledger, later, ledger, today, [], visit_minimum)
+
+  prove every entry in ledger.entries.values() {
+    entry.cents(later) == entry.cents(today) and entry.counts_on(later) == entry.counts_on(today)
+  }
 }
 
 pub spec fn Future.meets(self, target: Credit, period: Period) -> Bool {

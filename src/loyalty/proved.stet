@@ -4,7 +4,7 @@ import ./calendar { Day, Period, is_eve }
 import ./claims { Claim }
 import ./credit { Amount }
 import ./entitlement { credit_keeps_levels, for_life, has_earned, is_entitled }
-import ./future { Future, completes }
+import ./future { Future, completes, continues, credit_stays }
 import ./ledger { PartRefund, Purchase }
 import ./losses { costs_nothing, has_level, has_one_level, is_at_stake, is_unrefunded }
 import ./member { Member }
@@ -82,7 +82,7 @@ pub fn part_refunds_leave_a_smaller_purchase(
   var returner = copy member, keeper = copy member
   returner.purchase(id, purchase)
   for at, part in parts {
-    invariant returner.ledger.entry_of(id) is some(entry)
+    invariant returner.ledger.entries.get(id) is some(entry)
       and entry.purchase == purchase
       and entry.refunded is none
       and entry.cents(today) == purchase.amount.units - parts[..at].sum(done => done.amount.units)
@@ -111,7 +111,7 @@ pub fn refunds_take_no_more_than_was_earned(
   buyer.purchase(id, purchase)
   var returner = copy buyer
   for refund in refunds {
-    invariant returner.ledger.entry_of(id) is some(entry)
+    invariant returner.ledger.entries.get(id) is some(entry)
       and entry.purchase == purchase
       and returner.ledger.exceeds_by_entry(member.ledger, entry, today)
 
@@ -153,7 +153,7 @@ pub fn a_visit_goes_by_the_original_amount(
   buyer.purchase(id, purchase)
   spec is_visit = purchase.amount >= member.program.visit_minimum()
   for at, part in parts {
-    invariant buyer.ledger.entry_of(id) is some(entry)
+    invariant buyer.ledger.entries.get(id) is some(entry)
       and entry.purchase == purchase
       and entry.is_visit == is_visit
       and entry.refunded is none
@@ -188,7 +188,7 @@ pub fn a_small_purchase_never_changes_visits(
   var buyer = copy member
   buyer.purchase(id, purchase)
   for refund in refunds {
-    invariant buyer.ledger.entry_of(id) is some(entry) and not entry.is_visit
+    invariant buyer.ledger.entries.get(id) is some(entry) and not entry.is_visit
     invariant buyer.ledger.visits(period, today) == member.ledger.visits(period, today)
 
     refund.record(edit buyer, id) catch _ {}
@@ -456,10 +456,10 @@ fn after_buying(member: Member, today: Day, ids: [Text], more: [Purchase], date:
   claim if succeeds { Future { buyer: result, more, date }.follows(member, today) }
 
   spec visit_minimum = member.program.visit_minimum()
-  proof member.ledger.credit_stays(today, date, visit_minimum)
+  proof credit_stays(member.ledger, today, date, visit_minimum)
   var buyer = copy member
   for at, purchase in more {
-    invariant buyer.ledger.continues(date, member.ledger, today, more[..at], visit_minimum)
+    invariant continues(buyer.ledger, date, member.ledger, today, more[..at], visit_minimum)
 
     buyer.purchase(ids[at], purchase)
   }
