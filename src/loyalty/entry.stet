@@ -5,7 +5,7 @@ import time { Date }
 import ./calendar { Day, Period, is_eve }
 import ./credit { Amount, PartAmount }
 import ./ledger { KeptPurchase, LedgerError, Purchase }
-import ./postings { Posting, cents_by, cents_posted, visits_by }
+import ./postings { Posting, cents_in_all_postings, cents_posted_by, visits_posted_by }
 
 // The total of each day's part refunds.
 type Parts = Map<Day, PartAmount>
@@ -20,7 +20,7 @@ pub type Entry {
   pub readonly refunded: Day?,  // the day of the refund that takes the rest
 }
   // Part refunds never take more than the purchase, and leave something for a refund of the rest.
-  claim @rest.units == @purchase.amount.units - cents_of(unboxed(@boxed_parts))
+  claim @rest.units == @purchase.amount.units - cents_in_all_parts(unboxed(@boxed_parts))
   claim if @refunded is not none and @purchase.amount > 0 { @rest > 0 }
   claim @purchase.date <= (@refunded else @purchase.date)
   claim every day, _ in unboxed(@boxed_parts) { @purchase.date <= day <= (@refunded else day) }
@@ -38,12 +38,12 @@ fn unboxed(boxed: Box<Parts>?) -> read Parts {
 
 fn Entry.parts(self) -> read Parts { unboxed(@boxed_parts) }
 
-spec fn cents_of(parts: Parts) -> Int { parts.entry_list().sum(part => part.value.units) }
+spec fn cents_in_all_parts(parts: Parts) -> Int { parts.entry_list().sum(part => part.value.units) }
 
 spec fn cents_on(parts: Parts, date: Day) -> Int { parts.get(date)?.units else 0 }
 
 spec fn cents_through(parts: Parts, today: Date) -> Int {
-  claim 0 <= result <= cents_of(parts)
+  claim 0 <= result <= cents_in_all_parts(parts)
 
   parts.entry_list().sum(part => if part.key <= today { part.value.units } else { 0 })
 }
@@ -181,7 +181,7 @@ pub fn Entry.kept_on(self, today: Date) -> KeptPurchase? {
 }
 
 fn total_through(parts: Parts, today: Date) -> Amount {
-  proved require cents_of(parts) <= Int.max_value()
+  proved require cents_in_all_parts(parts) <= Int.max_value()
 
   claim never panics
   claim result.units == cents_through(parts, today)
@@ -208,12 +208,13 @@ fn Entry.day_emptied(self) -> Day? {
 
 // Posts the purchase as its own day left it.
 pub fn Entry.post_purchase(self, edit bought: List<Posting>) {
-  claim cents_posted(bought) <= cents_posted(old bought) + @purchase.amount.units
+  claim cents_in_all_postings(bought) <= cents_in_all_postings(old bought) + @purchase.amount.units
   claim every period: Period, day: Date {
-    cents_by(bought, period, day)
-        == cents_by(old bought, period, day) + @cents_bought_by(period, day)
-      and visits_by(bought, period, day)
-        == visits_by(old bought, period, day) + if @gains_visit_by(period, day) { 1 } else { 0 }
+    cents_posted_by(bought, period, day)
+        == cents_posted_by(old bought, period, day) + @cents_bought_by(period, day)
+      and visits_posted_by(bought, period, day)
+        == visits_posted_by(old bought, period, day)
+          + if @gains_visit_by(period, day) { 1 } else { 0 }
   }
 
   if @kept_on(@purchase.date) is some(kept) {
@@ -228,12 +229,14 @@ pub fn Entry.post_purchase(self, edit bought: List<Posting>) {
 
 // Posts what refunds took after that day.
 pub fn Entry.post_refunds(self, edit returned: List<Posting>) {
-  claim cents_posted(returned) <= cents_posted(old returned) + @purchase.amount.units
+  claim cents_in_all_postings(returned)
+    <= cents_in_all_postings(old returned) + @purchase.amount.units
   claim every period: Period, day: Date {
-    cents_by(returned, period, day)
-        == cents_by(old returned, period, day) + @cents_returned_by(period, day)
-      and visits_by(returned, period, day)
-        == visits_by(old returned, period, day) + if @loses_visit_by(period, day) { 1 } else { 0 }
+    cents_posted_by(returned, period, day)
+        == cents_posted_by(old returned, period, day) + @cents_returned_by(period, day)
+      and visits_posted_by(returned, period, day)
+        == visits_posted_by(old returned, period, day)
+          + if @loses_visit_by(period, day) { 1 } else { 0 }
   }
 
   post_parts(@parts(), @purchase.date, edit returned)
@@ -243,27 +246,28 @@ pub fn Entry.post_refunds(self, edit returned: List<Posting>) {
 }
 
 fn post_parts(parts: Parts, bought: Day, edit returned: List<Posting>) {
-  claim cents_posted(returned) <= cents_posted(old returned) + cents_of(parts)
+  claim cents_in_all_postings(returned)
+    <= cents_in_all_postings(old returned) + cents_in_all_parts(parts)
   claim every period: Period, day: Date {
     taken = cents_through(parts, day) - cents_through(parts, bought)
-    cents_by(returned, period, day)
-        == cents_by(old returned, period, day)
+    cents_posted_by(returned, period, day)
+        == cents_posted_by(old returned, period, day)
           + (if period.has(bought) and bought <= day { taken } else { 0 })
-      and visits_by(returned, period, day) == visits_by(old returned, period, day)
+      and visits_posted_by(returned, period, day) == visits_posted_by(old returned, period, day)
   }
 
   listed = parts.entry_list()
   for at, part in listed {
-    invariant cents_posted(returned)
-      <= cents_posted(old returned) + listed[..at].sum(done => done.value.units)
+    invariant cents_in_all_postings(returned)
+      <= cents_in_all_postings(old returned) + listed[..at].sum(done => done.value.units)
     invariant every period: Period, date: Date {
-      visits_by(returned, period, date) == visits_by(old returned, period, date)
+      visits_posted_by(returned, period, date) == visits_posted_by(old returned, period, date)
     }
 
     invariant every period: Period, date: Date {
       taken = listed[..at].sum(done => if bought < done.key <= date { done.value.units } else { 0 })
-      cents_by(returned, period, date)
-        == cents_by(old returned, period, date) + if period.has(bought) { taken } else { 0 }
+      cents_posted_by(returned, period, date)
+        == cents_posted_by(old returned, period, date) + if period.has(bought) { taken } else { 0 }
     }
 
     (day, amount) = (part.key, part.value)

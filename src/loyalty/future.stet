@@ -22,11 +22,15 @@ pub spec fn Future.follows(self, member: Member, today: Day) -> Bool {
 }
 
 // The cents and the visits that new purchases would earn for a period.
-pub spec fn cents_in(purchases: [Purchase], period: Period) -> Int {
+pub spec fn cents_of_new_purchases(purchases: [Purchase], period: Period) -> Int {
   purchases.sum(purchase => if period.has(purchase.date) { purchase.amount.units } else { 0 })
 }
 
-pub spec fn visits_in(purchases: [Purchase], period: Period, visit_minimum: Amount) -> Int {
+pub spec fn visits_of_new_purchases(
+  purchases: [Purchase],
+  period: Period,
+  visit_minimum: Amount,
+) -> Int {
   purchases.count(purchase => purchase.amount >= visit_minimum and period.has(purchase.date))
 }
 
@@ -41,9 +45,9 @@ pub spec fn continues(
   visit_minimum: Amount,
 ) -> Bool {
   every period: Period {
-    after.cents(period, later) == before.cents(period, today) + cents_in(more, period)
+    after.cents(period, later) == before.cents(period, today) + cents_of_new_purchases(more, period)
       and after.visits(period, later)
-        == before.visits(period, today) + visits_in(more, period, visit_minimum)
+        == before.visits(period, today) + visits_of_new_purchases(more, period, visit_minimum)
   }
 }
 
@@ -74,8 +78,8 @@ pub spec fn Future.is_in_time_for(self, falls_on: Date) -> Bool {
 // The purchases on the route's days add up to its shortfall.
 pub spec fn completes(more: [Purchase], route: Route, program: Program) -> Bool {
   days = Period { first: route.opens, last: route.closes else all_time.last }
-  cents_in(more, days) >= route.shortfall.spend.units
-    and visits_in(more, days, program.visit_minimum()) >= route.shortfall.visits
+  cents_of_new_purchases(more, days) >= route.shortfall.spend.units
+    and visits_of_new_purchases(more, days, program.visit_minimum()) >= route.shortfall.visits
 }
 
 // For the rest of this qualifying year, the member earns a higher level exactly when they complete

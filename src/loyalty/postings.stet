@@ -42,36 +42,37 @@ pub fn Postings.new(ledger: Ledger) -> Postings {
 // refunds, it's less only what had been returned by the day before.
 pub spec fn is_posted_as(ledger: Ledger, bought: [Posting], returned: [Posting]) -> Bool {
   (every period: Period, day: Date {
-    ledger.cents(period, day) == cents_by(bought, period, day) - cents_by(returned, period, day)
+    ledger.cents(period, day)
+        == cents_posted_by(bought, period, day) - cents_posted_by(returned, period, day)
       and ledger.visits(period, day)
-        == visits_by(bought, period, day) - visits_by(returned, period, day)
+        == visits_posted_by(bought, period, day) - visits_posted_by(returned, period, day)
   })
     and every period: Period, eve: Date, day: Day {
       if is_eve(eve, day) {
         ledger.cents_unrefunded(period, day)
-            == cents_by(bought, period, day) - cents_by(returned, period, eve)
+            == cents_posted_by(bought, period, day) - cents_posted_by(returned, period, eve)
           and ledger.visits_unrefunded(period, day)
-            == visits_by(bought, period, day) - visits_by(returned, period, eve)
+            == visits_posted_by(bought, period, day) - visits_posted_by(returned, period, eve)
       }
     }
 }
 
 // The cents and the visits that have been posted by a day, for the purchases within a period.
-pub spec fn cents_by(postings: [Posting], period: Period, day: Date) -> Int {
+pub spec fn cents_posted_by(postings: [Posting], period: Period, day: Date) -> Int {
   postings.sum(posting => {
     if posting.day <= day and period.has(posting.bought_on) { posting.amount.units } else { 0 }
   })
 }
 
-pub spec fn visits_by(postings: [Posting], period: Period, day: Date) -> Int {
+pub spec fn visits_posted_by(postings: [Posting], period: Period, day: Date) -> Int {
   postings.count(
     posting => posting.has_visit and posting.day <= day and period.has(posting.bought_on)
   )
 }
 
-pub spec fn cents_posted(postings: [Posting]) -> Int {
+pub spec fn cents_in_all_postings(postings: [Posting]) -> Int {
   postings.sum(posting => posting.amount.units)
 }
 
 // The amounts can be added up without overflow.
-pub spec fn fits(postings: [Posting]) -> Bool { cents_posted(postings) <= Int.max_value() }
+pub spec fn fits(postings: [Posting]) -> Bool { cents_in_all_postings(postings) <= Int.max_value() }

@@ -2,7 +2,7 @@
 import time { Date }
 import ./calendar { Calendar, Period, Year }
 import ./credit { Credit }
-import ./postings { Posting, cents_by, fits, visits_by }
+import ./postings { Posting, cents_posted_by, fits, visits_posted_by }
 
 pub type Tally {
   pub readonly calendar: Calendar,
@@ -20,22 +20,28 @@ pub type Tally {
   }
   claim every period, total in @periods { is_total(total, @postings[..@counted], period) }
 
-spec fn cents_of(postings: [Posting], period: Period) -> Int {
+// The cents and the visits of the postings whose purchases are within a period, whatever their day.
+spec fn cents_posted_for(postings: [Posting], period: Period) -> Int {
   postings.sum(posting => if period.has(posting.bought_on) { posting.amount.units } else { 0 })
 }
 
-spec fn visits_of(postings: [Posting], period: Period) -> Int {
+spec fn visits_posted_for(postings: [Posting], period: Period) -> Int {
   postings.count(posting => posting.has_visit and period.has(posting.bought_on))
 }
 
 spec fn is_total(total: Credit, postings: [Posting], period: Period) -> Bool {
-  total.spend.units == cents_of(postings, period) and total.visits == visits_of(postings, period)
+  total.spend.units == cents_posted_for(postings, period)
+    and total.visits == visits_posted_for(postings, period)
 }
 
 // What has been counted so far toward a period.
-pub spec fn Tally.cents(self, period: Period) -> Int { cents_of(@postings[..@counted], period) }
+pub spec fn Tally.cents(self, period: Period) -> Int {
+  cents_posted_for(@postings[..@counted], period)
+}
 
-pub spec fn Tally.visits(self, period: Period) -> Int { visits_of(@postings[..@counted], period) }
+pub spec fn Tally.visits(self, period: Period) -> Int {
+  visits_posted_for(@postings[..@counted], period)
+}
 
 pub spec fn Tally.tracks(self, period: Period) -> Bool { @periods.has(period) }
 
@@ -51,8 +57,9 @@ pub fn Tally.new(calendar: Calendar, periods: [Period], take postings: List<Post
   claim result.calendar == calendar and every period in periods { result.tracks(period) }
   claim every day: Date { result.is_before(day) }
   claim every period: Period, day: Date {
-    cents_by(result.postings, period, day) == cents_by(old postings, period, day)
-      and visits_by(result.postings, period, day) == visits_by(old postings, period, day)
+    cents_posted_by(result.postings, period, day) == cents_posted_by(old postings, period, day)
+      and visits_posted_by(result.postings, period, day)
+        == visits_posted_by(old postings, period, day)
   }
 
   postings.sort_by(posting => posting.day)
@@ -73,8 +80,8 @@ pub fn Tally.count_through(edit self, day: Date) {
   claim every period: Period { @tracks(period) == (old self).tracks(period) }
   claim every later: Date { later <= day or @is_before(later) }
   claim every period: Period {
-    @cents(period) == cents_by(@postings, period, day)
-      and @visits(period) == visits_by(@postings, period, day)
+    @cents(period) == cents_posted_by(@postings, period, day)
+      and @visits(period) == visits_posted_by(@postings, period, day)
   }
 
   while @counted < @postings.size and @postings[@counted].day <= day { @count_next() }
@@ -124,8 +131,8 @@ proof fn has_room(postings: [Posting], at: Int) {
   require 0 <= at < postings.size and fits(postings)
 
   claim every period: Period {
-    cents_of(postings[..at], period) + postings[at].amount.units <= Int.max_value()
-      and visits_of(postings[..at], period) <= at
+    cents_posted_for(postings[..at], period) + postings[at].amount.units <= Int.max_value()
+      and visits_posted_for(postings[..at], period) <= at
   }
 }
 
@@ -135,7 +142,7 @@ proof fn splits_postings(postings: [Posting], counted: Int, day: Date) {
   require every posting in postings[counted..] { posting.day > day }
 
   claim every period: Period {
-    cents_of(postings[..counted], period) == cents_by(postings, period, day)
-      and visits_of(postings[..counted], period) == visits_by(postings, period, day)
+    cents_posted_for(postings[..counted], period) == cents_posted_by(postings, period, day)
+      and visits_posted_for(postings[..counted], period) == visits_posted_by(postings, period, day)
   }
 }

@@ -2,7 +2,7 @@
 import time { Date }
 import ./calendar { Calendar, Day, Period, Year }
 import ./credit { Credit, Target }
-import ./ledger { KeptPurchase, Ledger, cents_kept, visits_kept }
+import ./ledger { KeptPurchase, Ledger, cents_of_kept_purchases, visits_of_kept_purchases }
 
 // It remembers where its purchases came from, so that its claims can be about the ledger's credit.
 pub type Timeline {
@@ -34,8 +34,8 @@ pub fn Timeline.day_reached(self, period: Period, target: Target) -> Day? {
   var total = Credit {}
   for at in start..@purchases.size {
     invariant every done in @purchases[start..at] { period.has(done.date) }
-    invariant total.spend.units == cents_kept(@purchases[..at], period)
-    invariant total.visits == visits_kept(@purchases[..at], period)
+    invariant total.spend.units == cents_of_kept_purchases(@purchases[..at], period)
+    invariant total.visits == visits_of_kept_purchases(@purchases[..at], period)
     invariant not total.meets(target)
 
     purchase = @purchases[at]
@@ -72,12 +72,16 @@ proof fn splits_credit(purchases: [KeptPurchase], at: Int, period: Period) {
   }
 
   spec date = purchases[at].date
-  claim cents_kept(purchases, period.until(date)) >= cents_kept(purchases[..at + 1], period)
-  claim visits_kept(purchases, period.until(date)) >= visits_kept(purchases[..at + 1], period)
+  claim cents_of_kept_purchases(purchases, period.until(date))
+    >= cents_of_kept_purchases(purchases[..at + 1], period)
+  claim visits_of_kept_purchases(purchases, period.until(date))
+    >= visits_of_kept_purchases(purchases[..at + 1], period)
   claim every earlier: Date {
     if earlier < date {
-      cents_kept(purchases, period.until(earlier)) <= cents_kept(purchases[..at], period)
-        and visits_kept(purchases, period.until(earlier)) <= visits_kept(purchases[..at], period)
+      cents_of_kept_purchases(purchases, period.until(earlier))
+          <= cents_of_kept_purchases(purchases[..at], period)
+        and visits_of_kept_purchases(purchases, period.until(earlier))
+          <= visits_of_kept_purchases(purchases[..at], period)
     }
   }
 }

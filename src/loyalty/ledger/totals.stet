@@ -72,27 +72,29 @@ pub spec fn Ledger.first_meets(
 // The purchases give each period just the credit that it has on `today`.
 pub spec fn Ledger.adds_up_to(self, purchases: [KeptPurchase], today: Date) -> Bool {
   (every purchase in purchases { purchase.date <= today }) and every period: Period {
-    cents_kept(purchases, period) == @cents(period, today)
-      and visits_kept(purchases, period) == @visits(period, today)
+    cents_of_kept_purchases(purchases, period) == @cents(period, today)
+      and visits_of_kept_purchases(purchases, period) == @visits(period, today)
   }
 }
 
-pub spec fn cents_kept(purchases: [KeptPurchase], period: Period) -> Int {
+// The cents and the visits that refunds have left of the purchases within a period.
+pub spec fn cents_of_kept_purchases(purchases: [KeptPurchase], period: Period) -> Int {
   purchases.sum(purchase => if period.has(purchase.date) { purchase.amount.units } else { 0 })
 }
 
-pub spec fn visits_kept(purchases: [KeptPurchase], period: Period) -> Int {
+pub spec fn visits_of_kept_purchases(purchases: [KeptPurchase], period: Period) -> Int {
   purchases.count(purchase => purchase.is_visit and period.has(purchase.date))
 }
 
 spec fn lists_kept(purchases: [KeptPurchase], entries: [Entry], today: Date) -> Bool {
   (every purchase in purchases { purchase.date <= today }) and every period: Period {
-    cents_kept(purchases, period) == entries.sum(entry => if period.has(entry.purchase.date) {
-      entry.cents(today)
-    } else {
-      0
-    })
-      and visits_kept(purchases, period) == entries.count(
+    cents_of_kept_purchases(purchases, period)
+        == entries.sum(entry => if period.has(entry.purchase.date) {
+          entry.cents(today)
+        } else {
+          0
+        })
+      and visits_of_kept_purchases(purchases, period) == entries.count(
         entry => entry.is_visit and entry.counts_on(today) and period.has(entry.purchase.date)
       )
   }

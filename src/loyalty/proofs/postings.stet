@@ -2,19 +2,21 @@
 part of postings
 
 spec fn lists_purchases(postings: [Posting], entries: [Entry]) -> Bool {
-  cents_posted(postings) <= entries.sum(entry => entry.purchase.amount.units)
+  cents_in_all_postings(postings) <= entries.sum(entry => entry.purchase.amount.units)
     and every period: Period, day: Date {
-      cents_by(postings, period, day) == entries.sum(entry => entry.cents_bought_by(period, day))
-        and visits_by(postings, period, day)
+      cents_posted_by(postings, period, day)
+          == entries.sum(entry => entry.cents_bought_by(period, day))
+        and visits_posted_by(postings, period, day)
           == entries.count(entry => entry.gains_visit_by(period, day))
     }
 }
 
 spec fn lists_refunds(postings: [Posting], entries: [Entry]) -> Bool {
-  cents_posted(postings) <= entries.sum(entry => entry.purchase.amount.units)
+  cents_in_all_postings(postings) <= entries.sum(entry => entry.purchase.amount.units)
     and every period: Period, day: Date {
-      cents_by(postings, period, day) == entries.sum(entry => entry.cents_returned_by(period, day))
-        and visits_by(postings, period, day)
+      cents_posted_by(postings, period, day)
+          == entries.sum(entry => entry.cents_returned_by(period, day))
+        and visits_posted_by(postings, period, day)
           == entries.count(entry => entry.loses_visit_by(period, day))
     }
 }
@@ -26,7 +28,8 @@ proof fn postings_add_up(ledger: Ledger, bought: [Posting], returned: [Posting])
   claim is_posted_as(ledger, bought, returned)
 
   prove every period: Period, day: Date {
-    ledger.visits(period, day) == visits_by(bought, period, day) - visits_by(returned, period, day)
+    ledger.visits(period, day)
+      == visits_posted_by(bought, period, day) - visits_posted_by(returned, period, day)
   } by {
     prove every entry in ledger.entries.values() {
       (entry.is_visit and entry.counts_on(day) and period.has(entry.purchase.date))
@@ -39,9 +42,9 @@ proof fn postings_add_up(ledger: Ledger, bought: [Posting], returned: [Posting])
   prove every period: Period, eve: Date, day: Day {
     if is_eve(eve, day) {
       ledger.cents_unrefunded(period, day)
-          == cents_by(bought, period, day) - cents_by(returned, period, eve)
+          == cents_posted_by(bought, period, day) - cents_posted_by(returned, period, eve)
         and ledger.visits_unrefunded(period, day)
-          == visits_by(bought, period, day) - visits_by(returned, period, eve)
+          == visits_posted_by(bought, period, day) - visits_posted_by(returned, period, eve)
     }
   } by {
     prove every entry in ledger.entries.values() {
