@@ -17,6 +17,10 @@ pub data Claim {
   ends: Date?,  // the last day on which it holds, or none if it never ends
 }
 
+// A member has two tiers. Every claim counts toward the held one, and no loan toward the earned
+// one.
+pub type TierKind = held | earned
+
 // Every claim but a loan is earned.
 pub fn Claim.is_earned(self) -> Bool { @basis is not :trial(_) }
 

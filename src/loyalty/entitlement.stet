@@ -2,8 +2,9 @@
 // easier to compare two histories this way. None of this runs.
 import time { Date }
 import ./calendar { Calendar, Day, Year, all_time }
-import ./claims { Claim }
+import ./claims { Claim, TierKind }
 import ./member { Member }
+import ./program { Tier }
 import ./review { drops_gently, is_due }
 import ./rules
 
@@ -17,6 +18,32 @@ pub spec fn has_earned(member: Member, today: Day, level: Int, year: Int) -> Boo
   by_threshold(member, today, level, year)
     or by_trial(member, today, level, year)
     or for_life(member, today, level)
+}
+
+// What has happened by `today` gives the member's held or earned tier at least this level on
+// `date`.
+pub spec fn is_owed(member: Member, today: Day, kind: TierKind, level: Int, date: Date) -> Bool {
+  match kind {
+    :held => is_entitled(member, today, level, date)
+    :earned => has_earned(member, today, level, member.program.calendar().year_of(date))
+  }
+}
+
+// If nothing happens after `today`, this is just the held or earned tier that's owed on `date`.
+pub spec fn is_tier_owed(
+  tier: Tier,
+  member: Member,
+  today: Day,
+  kind: TierKind,
+  date: Date,
+) -> Bool {
+  tier.level <= member.program.top_level()
+    and tier == member.program.tier(tier.level)
+    and every level: Size {
+      if level >= 1 {
+        (tier.level >= level) == is_owed(member, today, kind, level, date)
+      }
+    }
 }
 
 // A level holds through the year after the one that earned it, and then drops by one each year.
@@ -76,17 +103,10 @@ pub proof fn credit_keeps_levels(member: Member, today: Day, richer: Member, lat
   }
 }
 
-// The member loses this level after `ends`, if they do nothing.
-pub spec fn runs_out(member: Member, today: Day, level: Int, ends: Date) -> Bool {
+// The member's held or earned tier loses this level after `ends`, if they do nothing.
+pub spec fn runs_out(member: Member, today: Day, kind: TierKind, level: Int, ends: Date) -> Bool {
   every later: Date {
-    later <= ends or not is_entitled(member, today, level, later)
-  }
-}
-
-// The same, where loans don't count.
-pub spec fn earned_runs_out(member: Member, today: Day, level: Int, ends: Date) -> Bool {
-  every later: Date {
-    later <= ends or not has_earned(member, today, level, member.program.calendar().year_of(later))
+    later <= ends or not is_owed(member, today, kind, level, later)
   }
 }
 
@@ -235,7 +255,7 @@ pub proof fn strongest_runs_out(
     }
   }
 
-  claim runs_out(member, today, level, ends)
+  claim runs_out(member, today, :held, level, ends)
 
   claims_match(claims, member, today, today)
   prove not is_entitled(member, today, level + 1, today)
@@ -280,7 +300,7 @@ pub proof fn strongest_earned_runs_out(best: Claim, claims: [Claim], member: Mem
     }
   }
 
-  claim if best.ends is some(ends) { earned_runs_out(member, today, level, ends) }
+  claim if best.ends is some(ends) { runs_out(member, today, :earned, level, ends) }
 
   ends = best.ends else return
   claims_match(claims, member, today, today)

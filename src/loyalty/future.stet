@@ -1,8 +1,9 @@
 // What a member might go on to buy, for claims about their routes. None of this runs.
 import time { Date }
 import ./calendar { Day, Period, all_time }
+import ./claims { TierKind }
 import ./credit { Amount, Credit }
-import ./entitlement { has_earned, is_entitled }
+import ./entitlement { is_owed }
 import ./ledger { Ledger, Purchase }
 import ./member { Member }
 import ./program { Program, Tier }
@@ -65,10 +66,8 @@ pub spec fn Future.meets(self, target: Credit, period: Period) -> Bool {
   @buyer.ledger.meets(target, period, @date)
 }
 
-pub spec fn Future.has_level(self, level: Int) -> Bool { is_entitled(@buyer, @date, level, @date) }
-
-pub spec fn Future.has_earned_level(self, level: Int) -> Bool {
-  has_earned(@buyer, @date, level, @buyer.program.calendar().year_of(@date))
+pub spec fn Future.has_level(self, kind: TierKind, level: Int) -> Bool {
+  is_owed(@buyer, @date, kind, level, @date)
 }
 
 pub spec fn Future.is_in_time_for(self, falls_on: Date) -> Bool {
@@ -90,36 +89,26 @@ pub spec fn are_exact_upgrades(routes: [Route], earned: Tier, member: Member, to
     if future.follows(member, today)
         and calendar.year_of(future.date) == calendar.year_of(today)
         and level > earned.level {
-      future.has_earned_level(level) == any route in routes {
+      future.has_level(:earned, level) == any route in routes {
         route.tier.level >= level and completes(future.more, route, member.program)
       }
     }
   }
 }
 
-// What the member buys by the tier's last day gives them at least that tier on the day after,
-// exactly when it completes one of the routes.
-pub spec fn is_exact_renewal(due: Renewal, tier: Tier, member: Member, today: Day) -> Bool {
-  every future: Future {
-    if future.follows(member, today) and future.is_in_time_for(due.falls_on) {
-      future.has_level(tier.level)
-        == any route in due.routes { completes(future.more, route, member.program) }
-    }
-  }
-}
-
-// The same for an earned tier, which no loan can keep.
-pub spec fn are_exact_for_earned(
-  routes: [Route],
+// What the member buys by the last day of their held or earned tier keeps it at least that high on
+// the day after, exactly when it completes one of the routes.
+pub spec fn is_exact_renewal(
+  due: Renewal,
+  kind: TierKind,
   tier: Tier,
-  falls_on: Date,
   member: Member,
   today: Day,
 ) -> Bool {
   every future: Future {
-    if future.follows(member, today) and future.is_in_time_for(falls_on) {
-      future.has_earned_level(tier.level)
-        == any route in routes { completes(future.more, route, member.program) }
+    if future.follows(member, today) and future.is_in_time_for(due.falls_on) {
+      future.has_level(kind, tier.level)
+        == any route in due.routes { completes(future.more, route, member.program) }
     }
   }
 }

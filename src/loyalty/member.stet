@@ -2,8 +2,8 @@
 // out afresh for each date, so that a late refund or a late record needs nothing undone.
 import time { Date }
 import ./calendar { Day, Year, all_time }
-import ./claims { Claim, strongest, strongest_earned }
-import ./entitlement { claims_match, has_earned, is_entitled }
+import ./claims { Claim, TierKind, strongest, strongest_earned }
+import ./entitlement { claims_match, is_tier_owed }
 import ./ledger { Ledger, LedgerError, PartRefund, Purchase }
 import ./program { Program, Tier }
 import ./review { drops_gently, review_years }
@@ -107,36 +107,21 @@ pub fn Member.claims(self, today: Day) -> List<Claim> {
   @claims_through(@program.calendar().year_of(today), today)
 }
 
-// Returns the tier that the member will have on a later date, if nothing happens after `today`.
-internal fn Member.tier_if_idle(self, today: Day, later: Date) -> Tier {
+// Returns the held or earned tier that the member will have on a later date, if nothing happens
+// after `today`.
+internal fn Member.tier_if_idle(self, kind: TierKind, today: Day, later: Date) -> Tier {
   proved require today <= later and @program.calendar().year_of(later) <= 9998
 
-  claim result == @program.tier(result.level)
-  claim every level: Size {
-    if level >= 1 {
-      (result.level >= level) == is_entitled(self, today, level, later)
-    }
-  }
+  claim is_tier_owed(result, self, today, kind, later)
 
   claims = @claims_through(@program.calendar().year_of(later), today)
   proof claims_match(claims, self, today, later)
-  strongest(claims, later)?.tier else @program.tier(0)
-}
-
-// Returns the earned tier that the member will have then, whatever is on loan.
-internal fn Member.earned_tier_if_idle(self, today: Day, later: Date) -> Tier {
-  proved require today <= later and @program.calendar().year_of(later) <= 9998
-
-  claim result == @program.tier(result.level)
-  claim every level: Size {
-    if level >= 1 {
-      (result.level >= level) == has_earned(self, today, level, @program.calendar().year_of(later))
-    }
+  best = match kind {
+    :held => strongest(claims, later)
+    :earned => strongest_earned(claims, later)
   }
 
-  claims = @claims_through(@program.calendar().year_of(later), today)
-  proof claims_match(claims, self, today, later)
-  strongest_earned(claims, later)?.tier else @program.tier(0)
+  best?.tier else @program.tier(0)
 }
 
 // Returns the claims from what has happened by `today`, with soft landings up to `last_year`.

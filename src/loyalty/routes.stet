@@ -3,12 +3,12 @@ part proofs/routes
 
 import time { Date }
 import ./calendar { Day, Period, Year, all_time }
+import ./claims { TierKind }
 import ./credit { Credit }
 import ./entitlement {
-  by_trial, earned_runs_out, for_life, has_earned, is_entitled, is_lent, level_left, qualifies,
-  runs_out,
+  by_trial, for_life, has_earned, is_tier_owed, level_left, qualifies, runs_out,
 }
-import ./future { Future, are_exact_for_earned, are_exact_upgrades, completes, is_exact_renewal }
+import ./future { Future, are_exact_upgrades, completes, is_exact_renewal }
 import ./member { Member }
 import ./program { Tier }
 import ./trial { Trial }
@@ -39,47 +39,28 @@ pub data Renewal {
   falls_on: Date,
 }
 
-// Returns what it takes to keep the member's current tier, whose last day is `ends`.
-pub fn renewal(member: Member, tier: Tier, ends: Date, today: Day) -> Renewal {
+// Returns what it takes to keep the member's held or earned tier, whose last day is `ends`.
+pub fn renewal(member: Member, kind: TierKind, tier: Tier, ends: Date, today: Day) -> Renewal {
   proved require today <= ends and member.program.has_tier(tier)
-  proved require runs_out(member, today, tier.level, ends)
+  proved require runs_out(member, today, kind, tier.level, ends)
   proved require member.program.calendar().year_of(ends) <= 9997
 
-  claim ends.plus_days(1) == result.falls_on and is_exact_renewal(result, tier, member, today)
-  claim every route in result.routes { route.closes is some(last) and last <= ends }
-  claim result.falls_to == member.program.tier(result.falls_to.level)
-  claim every level: Size {
-    if level >= 1 {
-      (result.falls_to.level >= level) == is_entitled(member, today, level, result.falls_on)
-    }
-  }
-
-  falls_on = day_after(ends)
-  routes = renewal_routes(member, tier, ends, falls_on, today)
-  Renewal { routes, falls_to: member.tier_if_idle(today, falls_on), falls_on }
-}
-
-// Returns what it takes to keep the member's earned tier, whatever is on loan.
-pub fn earned_renewal(member: Member, tier: Tier, ends: Date, today: Day) -> Renewal {
-  proved require today <= ends and member.program.has_tier(tier)
-  proved require earned_runs_out(member, today, tier.level, ends)
-  proved require member.program.calendar().year_of(ends) <= 9997
-
-  spec calendar = member.program.calendar()
   claim ends.plus_days(1) == result.falls_on
-  claim are_exact_for_earned(result.routes, tier, result.falls_on, member, today)
+  claim is_exact_renewal(result, kind, tier, member, today)
   claim every route in result.routes { route.closes is some(last) and last <= ends }
-  claim result.falls_to == member.program.tier(result.falls_to.level)
-  claim every level: Size {
-    if level >= 1 {
-      (result.falls_to.level >= level)
-        == has_earned(member, today, level, calendar.year_of(result.falls_on))
-    }
-  }
+  claim is_tier_owed(result.falls_to, member, today, kind, result.falls_on)
 
+  // Buying never lends a tier, so the routes are the same for either kind.
   falls_on = day_after(ends)
   routes = renewal_routes(member, tier, ends, falls_on, today)
-  Renewal { routes, falls_to: member.earned_tier_if_idle(today, falls_on), falls_on }
+  proof renewal_is_exact(routes, tier, ends, falls_on, member, today)
+  proof closing_changes_nothing(routes, ends, member)
+  Renewal {
+    // Credit that came later would only win the tier back, after a gap.
+    routes: routes.map(route => route.closing_by(ends)),
+    falls_to: member.tier_if_idle(kind, today, falls_on),
+    falls_on,
+  }
 }
 
 fn day_after(ends: Date) -> Date {
@@ -99,23 +80,15 @@ fn renewal_routes(
   today: Day,
 ) -> List<Route> {
   proved require member.program.has_tier(tier) and today <= ends and ends.plus_days(1) == falls_on
-  proved require earned_runs_out(member, today, tier.level, ends)
   proved require member.program.calendar().year_of(ends) <= 9997
 
-  claim are_exact_for_earned(result, tier, falls_on, member, today)
-  claim every route in result { route.closes is some(last) and last <= ends }
+  claim lists_renewals(result, tier, ends, falls_on, member, today)
 
   var routes = trial_routes(member, tier, falls_on, today)
   routes += yearly_renewals(member, tier, ends, falls_on, today)
   routes.sort_by(route => route.tier.level)
   if lifetime_renewal(member, tier, today) is some(route) { routes.push(route) }
-
-  prove every date: Date { (date < falls_on) == (date <= ends) }
-  proof renewal_is_exact(routes, tier, ends, falls_on, member, today)
-
-  // Credit that came later would only win the tier back, after a gap.
-  proof closing_changes_nothing(routes, ends, member)
-  routes.map(route => route.closing_by(ends))
+  routes
 }
 
 // Returns the routes to each tier above the member's earned one, lowest first. A tier's open trials

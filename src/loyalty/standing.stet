@@ -7,7 +7,7 @@ import ./credit { Credit }
 import ./entitlement {
   claims_match, has_earned, is_entitled, strongest_earned_runs_out, strongest_runs_out,
 }
-import ./future { are_exact_for_earned, are_exact_upgrades, is_exact_renewal }
+import ./future { are_exact_upgrades, is_exact_renewal }
 import ./losses { RefundLoss, are_all_losses, refund_losses }
 import ./member { Member }
 import ./program { Tier }
@@ -80,7 +80,7 @@ pub fn Standing.new(member: Member, today: Day) -> Standing {
   // A tier that ends is kept by the shortfall that's shown for it, and by nothing less.
   claim (result.renewal is not none) == (result.held_by?.ends is not none)
   claim if result.renewal is some(due) and result.held_by?.ends is some(ends) {
-    ends.plus_days(1) == due.falls_on and is_exact_renewal(due, result.tier, member, today)
+    ends.plus_days(1) == due.falls_on and is_exact_renewal(due, :held, result.tier, member, today)
   }
 
   // Doing nothing does lose it, and leaves the tier that's shown.
@@ -117,7 +117,7 @@ pub fn Standing.new(member: Member, today: Day) -> Standing {
 
   // That renewal is as exact as the other, and its day is the one after the earned tier's last.
   claim if result.earned_renewal is some(due) {
-    are_exact_for_earned(due.routes, result.earned_tier, due.falls_on, member, today)
+    is_exact_renewal(due, :earned, result.earned_tier, member, today)
       and any each in result.claims {
         each.is_earned()
           and each.holds_on(today)
@@ -176,7 +176,7 @@ pub fn Standing.new(member: Member, today: Day) -> Standing {
     held_by,
     renewal: if held_by?.ends is some(ends) {
       proof strongest_runs_out(tier.level, ends, claims, member, today)
-      routes.renewal(member, tier, ends, today)
+      routes.renewal(member, :held, tier, ends, today)
     } else {
       none
     },
@@ -185,7 +185,7 @@ pub fn Standing.new(member: Member, today: Day) -> Standing {
         and earned_by is some(best)
         and best.ends is some(ends) {
       proof strongest_earned_runs_out(best, claims, member, today)
-      routes.earned_renewal(member, earned_tier, ends, today)
+      routes.renewal(member, :earned, earned_tier, ends, today)
     } else {
       none
     },

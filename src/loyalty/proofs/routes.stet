@@ -90,7 +90,7 @@ proof fn upgrades_are_exact(routes: [Route], earned: Tier, member: Member, today
     if future.follows(member, today)
         and calendar.year_of(future.date) == calendar.year_of(today)
         and level > earned.level {
-      future.has_earned_level(level) == any route in routes {
+      future.has_level(:earned, level) == any route in routes {
         route.tier.level >= level and completes(future.more, route, member.program)
       }
     }
@@ -114,14 +114,14 @@ proof fn upgrade_is_exact(
   require future.follows(member, today) and member.program.calendar().year_of(future.date) == year
   require level > earned.level
 
-  claim future.has_earned_level(level) == any route in routes {
+  claim future.has_level(:earned, level) == any route in routes {
     route.tier.level >= level and completes(future.more, route, member.program)
   }
 
   past_is_settled(future, member, today)
   prove every route in routes {
     if route.tier.level >= level and completes(future.more, route, member.program) {
-      future.has_earned_level(level)
+      future.has_level(:earned, level)
     }
   }
 
@@ -255,13 +255,13 @@ proof fn renewal_is_exact(
   member: Member,
   today: Day,
 ) {
-  require member.program.has_tier(tier) and earned_runs_out(member, today, tier.level, ends)
+  require member.program.has_tier(tier) and runs_out(member, today, :earned, tier.level, ends)
   require today <= ends and every date: Date { (date < falls_on) == (date <= ends) }
   require lists_renewals(routes, tier, ends, falls_on, member, today)
 
   claim every future: Future {
     if future.follows(member, today) and future.is_in_time_for(falls_on) {
-      future.has_earned_level(tier.level)
+      future.has_level(:earned, tier.level)
         == any route in routes { completes(future.more, route, member.program) }
     }
   } by {
@@ -282,7 +282,7 @@ proof fn a_route_keeps_the_tier(
     and lists_renewals(routes, tier, ends, future.date, member, today)
 
   claim every route in routes {
-    if completes(future.more, route, member.program) { future.has_earned_level(tier.level) }
+    if completes(future.more, route, member.program) { future.has_level(:earned, tier.level) }
   } by {
     spec calendar = member.program.calendar()
     if route.way == :yearly {
@@ -308,12 +308,12 @@ proof fn nothing_else_keeps_the_tier(
   spec year = calendar.year_of(future.date)
   spec is_completed = any route in routes { completes(future.more, route, member.program) }
 
-  require member.program.has_tier(tier) and earned_runs_out(member, today, tier.level, ends)
+  require member.program.has_tier(tier) and runs_out(member, today, :earned, tier.level, ends)
   require today <= ends < future.date and every purchase in future.more { purchase.date <= ends }
   require future.follows(member, today)
     and lists_renewals(routes, tier, ends, future.date, member, today)
 
-  claim if future.has_earned_level(tier.level) { is_completed }
+  claim if future.has_level(:earned, tier.level) { is_completed }
 
   past_is_settled(future, member, today)
   prove not has_earned(member, today, tier.level, year)
