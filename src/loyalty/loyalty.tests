@@ -1,5 +1,6 @@
 // Tries the whole library on generated histories, against the rules in NOTES.md.
 import random { Rng }
+import ./claims { TierKind }
 import ./fixtures { worth }
 import ./histories { History, busy_days, shifted }
 
@@ -143,33 +144,81 @@ fn History.completes(self, more: [Purchase], route: Route) -> Bool {
     and counted.sum(each => each.amount.units) >= route.shortfall.spend.units
 }
 
-test "a renewal's shortfall keeps the tier, and less doesn't" (seed: u64) {
-  history = History.new(seed)
-  for today in history.days {
-    person = history.recorded_by(today)
-    now = Standing.new(person, today)
-    due = now.renewal else continue
-    ends = shifted(due.falls_on, -1)
-    expect now.held_by?.ends == ends
-    expect due.falls_to.level < now.tier.level
-    expect Standing.new(person, due.falls_on).tier == due.falls_to
-    expect not due.routes.is_empty()
-    expect due.routes.all(
-      route => route.closes is some(last) and today <= route.opens <= last <= ends
-    )
-    expect due.routes.all(route => route.shortfall != Credit {})
+// These purchases owe nothing to the routes, so they can find one that's missing.
+fn random_purchases(edit rng: Rng, dates: [Day]) -> List<Purchase> {
+  List.filled_by(rng.between(1, 8), _ => Purchase {
+    date: dates[rng.below(dates.size)],
+    amount: Money(50 * rng.below(7)),
+  })
+}
 
-    // Moving up can keep a tier too, so those routes are tried as well.
-    for route in due.routes + now.upgrades {
-      for date in [route.opens, min(route.closes else ends, ends)] {
-        for credit in near_misses(route.shortfall) + [route.shortfall] {
-          more = history.purchases_worth(credit, date)
-          is_kept = level_on(after_buying(person, more), due.falls_on) >= now.tier.level
-          expect is_kept == due.routes.any(listed => history.completes(more, listed))
-        }
+// Each route's shortfall and its near misses, on the route's first day and on its last by `ends`.
+fn History.tries_of_routes(self, routes: [Route], ends: Day) -> List<List<Purchase>> {
+  var tries = List<List<Purchase>>()
+  for route in routes {
+    for date in [min(route.opens, ends), min(route.closes else ends, ends)] {
+      for credit in near_misses(route.shortfall) + [route.shortfall] {
+        tries.push(@purchases_worth(credit, date))
       }
     }
   }
+
+  tries
+}
+
+fn all_routes(now: Standing) -> List<Route> {
+  (now.renewal?.routes else []) + (now.earned_renewal?.routes else []) + now.upgrades
+}
+
+fn tier_of(now: Standing, kind: TierKind) -> Tier {
+  if kind == :held { now.tier } else { now.earned_tier }
+}
+
+fn renewal_of(now: Standing, kind: TierKind) -> Renewal? {
+  if kind == :held { now.renewal } else { now.earned_renewal }
+}
+
+// The tier lasts until its fall, and each route asks for something and is open before then.
+fn check_fall_and_routes(due: Renewal, kind: TierKind, person: Member, now: Standing) {
+  ends = shifted(due.falls_on, -1)
+  if kind == :held { expect now.held_by?.ends == ends }
+  expect tier_of(Standing.new(person, ends), kind) == tier_of(now, kind)
+  expect tier_of(Standing.new(person, due.falls_on), kind) == due.falls_to
+  expect due.falls_to.level < tier_of(now, kind).level
+  expect not due.routes.is_empty()
+  expect due.routes.all(
+    route => route.closes is some(last) and now.date <= route.opens <= last <= ends
+  )
+  expect due.routes.all(route => route.shortfall != Credit {})
+}
+
+fn check_renewals(kind: TierKind, seed: u64) {
+  history = History.new(seed)
+  var rng = random.new(~seed)
+  for today in history.days {
+    person = history.recorded_by(today)
+    now = Standing.new(person, today)
+    due = renewal_of(now, kind) else continue
+    check_fall_and_routes(due, kind, person, now)
+
+    // Moving up or keeping the other tier may or may not be enough, so those routes are tried too.
+    var tries = history.tries_of_routes(all_routes(now), shifted(due.falls_on, -1))
+    dates = history.days.filter(date => today <= date < due.falls_on)
+    for _ in 0..8 { tries.push(random_purchases(edit rng, dates)) }
+    for more in tries {
+      then = Standing.new(after_buying(person, more), due.falls_on)
+      is_kept = tier_of(then, kind).level >= tier_of(now, kind).level
+      expect is_kept == due.routes.any(route => history.completes(more, route))
+    }
+  }
+}
+
+test "any purchases keep the tier exactly when they complete a renewal's route" (seed: u64) {
+  check_renewals(:held, seed)
+}
+
+test "any purchases keep the earned tier exactly when they complete one of its routes" (seed: u64) {
+  check_renewals(:earned, seed)
 }
 
 fn is_earned_by(basis: Basis, way: Way) -> Bool {
@@ -185,74 +234,13 @@ test "a route earns the tier that it names, in the way that it names" (seed: u64
   for today in history.days {
     person = history.recorded_by(today)
     now = Standing.new(person, today)
-    renewals = (now.renewal?.routes else []) + (now.earned_renewal?.routes else [])
-    for route in renewals + now.upgrades {
+    for route in all_routes(now) {
       buyer = after_buying(person, history.purchases_worth(route.shortfall, route.opens))
       expect Standing.new(buyer, route.opens).claims.any(each => {
         each.starts == route.opens
           and each.tier == route.tier
           and is_earned_by(each.basis, route.way)
       })
-    }
-  }
-}
-
-// These purchases owe nothing to the routes, so they can find one that's missing.
-fn random_purchases(edit rng: Rng, dates: [Day]) -> List<Purchase> {
-  List.filled_by(rng.between(1, 8), _ => Purchase {
-    date: dates[rng.below(dates.size)],
-    amount: Money(50 * rng.below(7)),
-  })
-}
-
-test "any purchases keep the tier exactly when they complete a renewal's route" (seed: u64) {
-  history = History.new(seed)
-  var rng = random.new(~seed)
-  for today in history.days {
-    person = history.recorded_by(today)
-    now = Standing.new(person, today)
-    due = now.renewal else continue
-    dates = history.days.filter(date => today <= date < due.falls_on)
-    for _ in 0..8 {
-      more = random_purchases(edit rng, dates)
-      is_kept = level_on(after_buying(person, more), due.falls_on) >= now.tier.level
-      expect is_kept == due.routes.any(route => history.completes(more, route))
-    }
-  }
-}
-
-test "any purchases keep the earned tier exactly when they complete one of its routes" (seed: u64) {
-  history = History.new(seed)
-  var rng = random.new(~seed)
-  for today in history.days {
-    person = history.recorded_by(today)
-    now = Standing.new(person, today)
-    due = now.earned_renewal else continue
-    ends = shifted(due.falls_on, -1)
-    expect Standing.new(person, ends).earned_tier == now.earned_tier
-    expect Standing.new(person, due.falls_on).earned_tier == due.falls_to
-    expect due.falls_to.level < now.earned_tier.level
-    expect due.routes.all(
-      route => route.closes is some(last) and today <= route.opens <= last <= ends
-    )
-    expect due.routes.all(route => route.shortfall != Credit {})
-
-    // The loan's own routes are tried too, since winning a trial may or may not be enough.
-    var tries = List<List<Purchase>>()
-    for route in due.routes + (now.renewal?.routes else []) + now.upgrades {
-      for date in [min(route.opens, ends), min(route.closes else ends, ends)] {
-        for credit in near_misses(route.shortfall) + [route.shortfall] {
-          tries.push(history.purchases_worth(credit, date))
-        }
-      }
-    }
-
-    dates = history.days.filter(date => today <= date <= ends)
-    for _ in 0..8 { tries.push(random_purchases(edit rng, dates)) }
-    for more in tries {
-      then = Standing.new(after_buying(person, more), due.falls_on)
-      is_kept = then.earned_tier.level >= now.earned_tier.level
-      expect is_kept == due.routes.any(route => history.completes(more, route))
     }
   }
 }
