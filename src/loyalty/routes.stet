@@ -84,8 +84,10 @@ fn renewal_routes(
 
   claim lists_renewals(result, tier, ends, falls_on, member, today)
 
-  var routes = trial_routes(member, tier, falls_on, today)
+  var routes = trial_renewals(member, tier, falls_on, today)
   routes += yearly_renewals(member, tier, ends, falls_on, today)
+
+  // The sort is stable, so a tier's trials stay in order of id, and ahead of its years.
   routes.sort_by(route => route.tier.level)
   if lifetime_renewal(member, tier, today) is some(route) { routes.push(route) }
   routes
@@ -103,12 +105,14 @@ pub fn upgrades(member: Member, earned: Tier, today: Day) -> List<Route> {
   claim lists_upgrades(result, earned, member, today)
 
   if earned.level >= member.program.top_level() { return [] }
-  var routes = trial_routes(member, member.program.tier(earned.level + 1), today, today)
+  var routes = trial_routes(member, today, trial => trial.tier.level > earned.level)
   prove every route in routes {
     is_open_trial(route, member, today) and route.leads_up(earned, member, today)
   }
 
   routes += threshold_upgrades(member, earned, today)
+
+  // The sort is stable, so a tier's trials stay in order of id, and ahead of its thresholds.
   routes.sort_by(route => route.tier.level)
   proof upgrades_are_exact(routes, earned, member, today)
   routes
@@ -130,6 +134,15 @@ fn threshold_upgrades(member: Member, earned: Tier, today: Day) -> List<Route> {
   }
 
   routes
+}
+
+// Returns a route for each open trial that, if won, would leave at least this tier on `falls_on`.
+fn trial_renewals(member: Member, tier: Tier, falls_on: Date, today: Day) -> List<Route> {
+  claim every route in result { is_trial_renewal(route, tier, falls_on, member, today) }
+  claim lists_trials(result, tier, falls_on, member, today)
+
+  calendar = member.program.calendar()
+  trial_routes(member, today, trial => trial.prize_level(calendar, falls_on) >= tier.level)
 }
 
 // Returns a route for each year whose credit could still support the tier on `falls_on`.
@@ -217,37 +230,40 @@ fn lifetime_route(member: Member, tier: Tier, today: Day) -> Route? {
   Route { tier, way: :lifetime, shortfall, opens: today, closes: none }
 }
 
-// Returns a route for each open trial that, if won, would leave at least this tier on `needed_on`.
-fn trial_routes(member: Member, tier: Tier, needed_on: Date, today: Day) -> List<Route> {
-  claim every route in result { is_trial_renewal(route, tier, needed_on, member, today) }
-  claim lists_trials(result, tier, needed_on, member, today)
+// Returns a route for each open trial that's wanted, in the byte order of their ids.
+fn trial_routes(member: Member, today: Day, is_wanted: fn(Trial) -> Bool) -> List<Route> {
+  claim every route in result {
+    is_open_trial(route, member, today) and route.way is :trial(id) and is_wanted(member.trials[id])
+  }
+
+  claim every id, trial in member.trials {
+    if trial.period().has(today) and is_wanted(trial) { has_trial(result, id) }
+  }
 
   ids = member.trial_ids()
   var routes = List<Route>()
   for at, id in ids {
     invariant every done in ids[..at] {
-      if can_renew(member.trials[done], tier, needed_on, member, today) {
-        any route in routes { route.way == :trial(done) }
+      if member.trials[done].period().has(today) and is_wanted(member.trials[done]) {
+        has_trial(routes, done)
       }
     }
 
-    if trial_route(member, id, tier, needed_on, today) is some(route) { routes.push(route) }
+    trial = member.trials[id]
+    if trial.period().has(today) and is_wanted(trial) {
+      routes.push(trial_route(member, id, today))
+    }
   }
 
   routes
 }
 
-fn trial_route(member: Member, id: Str, tier: Tier, needed_on: Date, today: Day) -> Route? {
-  proved require member.trials.has(id)
+fn trial_route(member: Member, id: Str, today: Day) -> Route {
+  proved require member.trials.has(id) and member.trials[id].period().has(today)
 
-  claim (result is not none) == can_renew(member.trials[id], tier, needed_on, member, today)
-  claim if result is some(route) {
-    route.way == :trial(id) and is_trial_renewal(route, tier, needed_on, member, today)
-  }
+  claim result.way == :trial(id) and is_open_trial(result, member, today)
 
   trial = member.trials[id]
-  if not trial.period().has(today) { return none }
-  if trial.prize_level(member.program.calendar(), needed_on) < tier.level { return none }
   shortfall = member.ledger.credit(trial.period(), today).shortfall(trial.offer.target)
   Route { tier: trial.tier, way: :trial(id), shortfall, opens: today, closes: trial.offer.ends }
 }

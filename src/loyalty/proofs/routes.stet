@@ -36,6 +36,8 @@ spec fn is_open_trial(route: Route, member: Member, today: Day) -> Bool {
     and member.trials.get(id) is some(trial)
     and route.tier == trial.tier
     and trial.offer.starts <= today <= trial.offer.ends
+    and route.opens == today
+    and route.closes == trial.offer.ends
     and aims_at(route, trial.offer.target, trial.period(), member, today)
 }
 
@@ -43,6 +45,10 @@ spec fn is_upgrade(route: Route, member: Member, today: Day) -> Bool {
   is_open_trial(route, member, today)
     or is_yearly(route, member.program.calendar().year_of(today), member, today)
     or is_lifetime(route, member, today)
+}
+
+spec fn has_trial(routes: [Route], id: Str) -> Bool {
+  any route in routes { route.way == :trial(id) }
 }
 
 spec fn has_routes(routes: [Route], level: Int, member: Member) -> Bool {
@@ -73,7 +79,7 @@ pub spec fn lists_upgrades(routes: [Route], earned: Tier, member: Member, today:
     })
     and every id, trial in member.trials {
       if trial.tier.level > earned.level and trial.offer.starts <= today <= trial.offer.ends {
-        any route in routes { route.way == :trial(id) }
+        has_trial(routes, id)
       }
     }
 }
@@ -185,6 +191,7 @@ spec fn lists_years(
   }
 }
 
+// The trial is open, and winning it would leave at least this tier on `falls_on`.
 spec fn can_renew(trial: Trial, tier: Tier, falls_on: Date, member: Member, today: Day) -> Bool {
   calendar = member.program.calendar()
   trial.offer.starts <= today <= trial.offer.ends
@@ -202,13 +209,10 @@ spec fn is_trial_renewal(
   member: Member,
   today: Day,
 ) -> Bool {
-  route.way is :trial(id)
+  is_open_trial(route, member, today)
+    and route.way is :trial(id)
     and member.trials.get(id) is some(trial)
-    and route.tier == trial.tier
-    and route.opens == today
-    and route.closes == trial.offer.ends
     and can_renew(trial, tier, falls_on, member, today)
-    and aims_at(route, trial.offer.target, trial.period(), member, today)
 }
 
 spec fn lists_trials(
@@ -219,9 +223,7 @@ spec fn lists_trials(
   today: Day,
 ) -> Bool {
   every id, trial in member.trials {
-    if can_renew(trial, tier, falls_on, member, today) {
-      any route in routes { route.way == :trial(id) }
-    }
+    if can_renew(trial, tier, falls_on, member, today) { has_trial(routes, id) }
   }
 }
 
