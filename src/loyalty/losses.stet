@@ -315,7 +315,7 @@ fn Balance.trial_level(self, member: Member, date: Day) -> Size {
 
     if trial.period().has(date) { best = max(best, trial.tier.level) }
     if @meets_in(trial.offer.target, trial.period()) {
-      best = max(best, trial.prize_level(member.program.calendar(), date))
+      best = max(best, trial.level_if_won(member.program.calendar(), date))
     }
   }
 

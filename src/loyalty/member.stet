@@ -134,6 +134,8 @@ fn Member.claims_through(self, last_year: Year, today: Day) -> List<Claim> {
   var claims = @earned_claims(timeline)
   review_years(edit claims, @program, last_year)
   claims += @loans(timeline, today)
+
+  // The sort is stable, so trials that start on the same day stay in order of id.
   claims.sort_by(each => each.starts)
   claims
 }
@@ -142,22 +144,16 @@ fn Member.claims_through(self, last_year: Year, today: Day) -> List<Claim> {
 fn Member.earned_claims(self, timeline: Timeline) -> List<Claim> {
   proved require identical(timeline.ledger, @ledger)
 
-  claim every each in result {
-    each.is_earned() and rules.is_backed(each, self, timeline.today)
-  }
-
+  claim rules.are_earned(result, self, timeline.today)
   claim rules.lists_earned(result, self, timeline.today)
 
-  @yearly_claims(timeline) + @lifetime_claims(timeline) + @prizes(timeline)
+  @yearly_claims(timeline) + @lifetime_claims(timeline) + @won_trials(timeline)
 }
 
 fn Member.yearly_claims(self, timeline: Timeline) -> List<Claim> {
   proved require identical(timeline.ledger, @ledger)
 
-  claim every each in result {
-    each.is_earned() and rules.is_backed(each, self, timeline.today)
-  }
-
+  claim rules.are_earned(result, self, timeline.today)
   claim every year: Year { rules.lists_year(result, self, year, timeline.today) }
 
   years = timeline.years(@program.calendar())
@@ -176,10 +172,7 @@ fn Member.claims_of_year(self, timeline: Timeline, year: Year) -> List<Claim> {
   proved require identical(timeline.ledger, @ledger)
   proved require year <= @program.calendar().year_of(timeline.today)
 
-  claim every each in result {
-    each.is_earned() and rules.is_backed(each, self, timeline.today)
-  }
-
+  claim rules.are_earned(result, self, timeline.today)
   claim rules.lists_year(result, self, year, timeline.today)
 
   calendar = @program.calendar()
@@ -196,10 +189,7 @@ fn Member.claims_of_year(self, timeline: Timeline, year: Year) -> List<Claim> {
 fn Member.lifetime_claims(self, timeline: Timeline) -> List<Claim> {
   proved require identical(timeline.ledger, @ledger)
 
-  claim every each in result {
-    each.is_earned() and rules.is_backed(each, self, timeline.today)
-  }
-
+  claim rules.are_earned(result, self, timeline.today)
   claim rules.lists_lifetime(result, self, timeline.today)
 
   var found = List<Claim>()
@@ -212,25 +202,19 @@ fn Member.lifetime_claims(self, timeline: Timeline) -> List<Claim> {
   found
 }
 
-fn Member.prizes(self, timeline: Timeline) -> List<Claim> {
+fn Member.won_trials(self, timeline: Timeline) -> List<Claim> {
   proved require identical(timeline.ledger, @ledger)
 
-  claim every each in result {
-    each.is_earned() and rules.is_backed(each, self, timeline.today)
-  }
-
-  claim rules.lists_prizes(result, self, timeline.today)
+  claim rules.are_earned(result, self, timeline.today)
+  claim rules.lists_won_trials(result, self, timeline.today)
 
   ids = @trial_ids()
   var found = List<Claim>()
   for at, id in ids {
-    invariant every each in found {
-      each.is_earned() and rules.is_backed(each, self, timeline.today)
-    }
+    invariant rules.are_earned(found, self, timeline.today)
+    invariant every done in ids[..at] { rules.lists_won_trial(found, self, done, timeline.today) }
 
-    invariant every done in ids[..at] { rules.lists_prize(found, self, done, timeline.today) }
-
-    if @trials[id].prize(id, timeline, @program.calendar()) is some(prize) { found.push(prize) }
+    if @trials[id].won_trial(id, timeline, @program.calendar()) is some(won) { found.push(won) }
   }
 
   found

@@ -142,7 +142,7 @@ fn trial_renewals(member: Member, tier: Tier, falls_on: Date, today: Day) -> Lis
   claim lists_trials(result, tier, falls_on, member, today)
 
   calendar = member.program.calendar()
-  trial_routes(member, today, trial => trial.prize_level(calendar, falls_on) >= tier.level)
+  trial_routes(member, today, trial => trial.level_if_won(calendar, falls_on) >= tier.level)
 }
 
 // Returns a route for each year whose credit could still support the tier on `falls_on`.

@@ -88,7 +88,7 @@ test "a loan that outlasts the earned tier neither keeps it nor breaks its fall"
   ]
 }
 
-test "a trial is a route to the earned tier only if its prize or a soft landing would keep that" {
+test "a trial is a route to the earned tier only if winning it or a soft landing would keep that" {
   var member = member_with([("2026-02-01", 150), ("2026-03-01", 150)])
   summer = platinum_offer("2026-05-01", "2026-07-31")
   member.offer_trial("higher", summer)

@@ -27,6 +27,11 @@ pub spec fn is_backed(held: Claim, member: Member, today: Day) -> Bool {
   }
 }
 
+// Each claim in the list is backed by the history, and none is a loan.
+pub spec fn are_earned(claims: [Claim], member: Member, today: Day) -> Bool {
+  every each in claims { each.is_earned() and is_backed(each, member, today) }
+}
+
 spec fn has_claim(claims: [Claim], level: Int, basis: Basis) -> Bool {
   any each in claims { each.tier.level == level and each.basis == basis }
 }
@@ -52,13 +57,13 @@ pub spec fn lists_lifetime(claims: [Claim], member: Member, today: Day) -> Bool 
 }
 
 // Each trial whose target has been met has its claim.
-pub spec fn lists_prizes(claims: [Claim], member: Member, today: Day) -> Bool {
+pub spec fn lists_won_trials(claims: [Claim], member: Member, today: Day) -> Bool {
   every id, trial in member.trials {
     if trial.is_won(member.ledger, today) { has_claim(claims, trial.tier.level, :won_trial(id)) }
   }
 }
 
-pub spec fn lists_prize(claims: [Claim], member: Member, id: Str, today: Day) -> Bool {
+pub spec fn lists_won_trial(claims: [Claim], member: Member, id: Str, today: Day) -> Bool {
   if member.trials.get(id) is some(trial) and trial.is_won(member.ledger, today) {
     has_claim(claims, trial.tier.level, :won_trial(id))
   }
@@ -80,7 +85,7 @@ pub spec fn lists_loans(claims: [Claim], member: Member, today: Day) -> Bool {
 pub spec fn lists_earned(claims: [Claim], member: Member, today: Day) -> Bool {
   (every year: Year { lists_year(claims, member, year, today) })
     and lists_lifetime(claims, member, today)
-    and lists_prizes(claims, member, today)
+    and lists_won_trials(claims, member, today)
 }
 
 // Every claim in the list is backed by the history, or is a soft landing that was due by `year`.

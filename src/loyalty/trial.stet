@@ -48,17 +48,12 @@ pub spec fn Trial.lends(self, loan: Claim, ledger: Ledger, today: Day) -> Bool {
     and if @is_won(ledger, today) { @is_won_on(last, ledger, today) } else { last == @offer.ends }
 }
 
-// A prize runs from the day it's won through the year after the one in which the offer ends.
-pub spec fn Trial.awards(
-  self,
-  prize: Claim,
-  ledger: Ledger,
-  calendar: Calendar,
-  today: Day,
-) -> Bool {
-  prize.tier == @tier
-    and @is_won_on(prize.starts, ledger, today)
-    and prize.ends == calendar.last_day(calendar.year_of(@offer.ends) + 1)
+// A won trial's claim runs from the day it's won through the year after the one in which the offer
+// ends.
+pub spec fn Trial.awards(self, won: Claim, ledger: Ledger, calendar: Calendar, today: Day) -> Bool {
+  won.tier == @tier
+    and @is_won_on(won.starts, ledger, today)
+    and won.ends == calendar.last_day(calendar.year_of(@offer.ends) + 1)
 }
 
 fn Trial.day_won(self, timeline: Timeline) -> Day? {
@@ -76,25 +71,25 @@ pub fn Trial.loan(self, id: Str, timeline: Timeline) -> Claim {
 }
 
 // Returns the claim that takes the loan's place, if the target has been met.
-pub fn Trial.prize(self, id: Str, timeline: Timeline, calendar: Calendar) -> Claim? {
+pub fn Trial.won_trial(self, id: Str, timeline: Timeline, calendar: Calendar) -> Claim? {
   claim (result is not none) == @is_won(timeline.ledger, timeline.today)
-  claim if result is some(prize) {
-    prize.basis == :won_trial(id)
-      and prize.starts.year >= 1
-      and prize.starts <= timeline.today
-      and @awards(prize, timeline.ledger, calendar, timeline.today)
+  claim if result is some(won) {
+    won.basis == :won_trial(id)
+      and won.starts.year >= 1
+      and won.starts <= timeline.today
+      and @awards(won, timeline.ledger, calendar, timeline.today)
   }
 
   starts = try @day_won(timeline)
-  Claim { tier: @tier, basis: :won_trial(id), starts, ends: @prize_ends(calendar) }
+  Claim { tier: @tier, basis: :won_trial(id), starts, ends: @won_trial_ends(calendar) }
 }
 
 // This counts from the offer's last day, so that winning early never shortens the claim.
-fn Trial.prize_ends(self, calendar: Calendar) -> Date {
+fn Trial.won_trial_ends(self, calendar: Calendar) -> Date {
   calendar.last_day(calendar.year_of(@offer.ends) + 1)
 }
 
-// Returns the level that winning leaves on a date. Once the prize has ended, each review takes one.
-pub fn Trial.prize_level(self, calendar: Calendar, date: Date) -> Int {
-  @tier.level - max(0, calendar.year_of(date) - calendar.year_of(@prize_ends(calendar)))
+// Returns the level that winning leaves on a date. Each review after the won trial's end takes one.
+pub fn Trial.level_if_won(self, calendar: Calendar, date: Date) -> Int {
+  @tier.level - max(0, calendar.year_of(date) - calendar.year_of(@won_trial_ends(calendar)))
 }
