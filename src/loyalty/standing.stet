@@ -2,16 +2,13 @@
 import json { Json }
 import time { Date }
 import ./calendar { Day, Period, all_time }
-import ./claims { Claim, strongest, strongest_earned }
+import ./claims { Claim, TierKind, strongest, strongest_earned }
 import ./credit { Credit }
-import ./entitlement {
-  claims_match, has_earned, is_entitled, strongest_earned_runs_out, strongest_runs_out,
-}
+import ./entitlement { claims_match, is_tier_owed, strongest_earned_runs_out, strongest_runs_out }
 import ./future { are_exact_upgrades, is_exact_renewal }
 import ./losses { RefundLoss, are_all_losses, refund_losses }
 import ./member { Member }
 import ./program { Tier }
-import ./review
 import ./routes { Renewal, Route }
 import ./rules
 
@@ -32,110 +29,34 @@ pub data Standing is Json {
 
 // Anything that's dated after `today` is left out, so a past date gives the standing as it was.
 pub fn Standing.new(member: Member, today: Day) -> Standing {
+  spec this_year = member.program.calendar().year_of(today)
+
   // Every member has a standing on every day, so the other claims leave no case out.
   claim never panics
 
-  // The tier is the highest that any unexpired claim supports, and otherwise the base tier.
-  claim every each in result.claims {
-    if each.holds_on(today) { each.tier.level <= result.tier.level }
-  }
+  // The claims are just those in README.md's table, each with the right dates, and no review so far
+  // has dropped an earned tier by more than one level.
+  claim rules.are_right(result.claims, member, today, this_year)
 
-  claim match result.held_by {
-    some(best) => result.claims.has(best) and best.holds_on(today) and result.tier == best.tier
-    none => result.tier.level == 0
-  }
+  // Each tier is the highest that its claims support, and so the one that the member is owed.
+  claim result.has_highest_tier(today)
+  claim is_tier_owed(result.tier, member, today, :held, today)
+  claim result.has_highest_earned_tier(today)
+  claim is_tier_owed(result.earned_tier, member, today, :earned, today)
 
-  // Its basis is the claim to it that lasts longest, and then an earned one before a loan.
-  claim if result.held_by is some(best) {
-    every each in result.claims {
-      if each.holds_on(today) and each.tier.level == best.tier.level { best.is_as_good_as(each) }
-    }
-  }
-
-  // Each threshold or target that's been met has its claim, and so does each offer that's begun.
-  claim rules.lists_earned(result.claims, member, today)
-  claim rules.lists_loans(result.claims, member, today)
-
-  // There's no other claim but the soft landings that were due, and each has the right dates.
-  claim rules.are_justified(result.claims, member, today, member.program.calendar().year_of(today))
-
-  // No review so far has dropped an earned tier by more than one level.
-  claim every past in 0..member.program.calendar().year_of(today) {
-    review.drops_gently(result.claims, member.program.calendar(), past)
-  }
-
-  // So the member has a level exactly when their credit, or an open trial, entitles them to it.
-  claim every level: Size {
-    if level >= 1 {
-      (result.tier.level >= level) == is_entitled(member, today, level, today)
-    }
-  }
-
-  claim every each in result.claims {
-    if each.is_earned() and each.holds_on(today) {
-      has_earned(member, today, each.tier.level, member.program.calendar().year_of(today))
-    }
-  }
-
-  // A tier that ends is kept by the shortfall that's shown for it, and by nothing less.
+  // A tier that ends has a renewal, which is due on the day after.
   claim (result.renewal is not none) == (result.held_by?.ends is not none)
   claim if result.renewal is some(due) and result.held_by?.ends is some(ends) {
-    ends.plus_days(1) == due.falls_on and is_exact_renewal(due, :held, result.tier, member, today)
+    ends.plus_days(1) == due.falls_on and is_right_renewal(due, :held, result.tier, member, today)
   }
 
-  // Doing nothing does lose it, and leaves the tier that's shown.
-  claim if result.renewal is some(due) {
-    due.falls_to.level < result.tier.level and every level: Size {
-      if level >= 1 {
-        (due.falls_to.level >= level) == is_entitled(member, today, level, due.falls_on)
-      }
-    }
-  }
-
-  // The earned tier is the highest that an unexpired claim other than a loan supports.
-  claim result.earned_tier == member.program.tier(result.earned_tier.level)
-  claim every level: Size {
-    if level >= 1 {
-      (result.earned_tier.level >= level) == any each in result.claims {
-        each.basis is not :trial(_) and each.holds_on(today) and each.tier.level >= level
-      }
-    }
-  }
-
-  claim every level: Size {
-    if level >= 1 {
-      (result.earned_tier.level >= level)
-        == has_earned(member, today, level, member.program.calendar().year_of(today))
-    }
-  }
-
-  // It has its own renewal just when a loan is above it, unless it's the base or held for life.
+  // The earned tier has its own just when a loan is above it, unless it's the base or held for
+  // life.
   claim (result.earned_renewal is not none)
-    == (0 < result.earned_tier.level < result.tier.level and not any each in result.claims {
-      each.tier == result.earned_tier and each.basis is :lifetime
-    })
-
-  // That renewal is as exact as the other, and its day is the one after the earned tier's last.
+    == (0 < result.earned_tier.level < result.tier.level and not result.has_earned_tier_for_life())
   claim if result.earned_renewal is some(due) {
-    is_exact_renewal(due, :earned, result.earned_tier, member, today)
-      and any each in result.claims {
-        each.is_earned()
-          and each.holds_on(today)
-          and each.tier == result.earned_tier
-          and each.ends is some(ends)
-          and ends.plus_days(1) == due.falls_on
-      }
-  }
-
-  claim if result.earned_renewal is some(due) {
-    due.falls_to == member.program.tier(due.falls_to.level)
-      and due.falls_to.level < result.earned_tier.level
-      and every level: Size {
-        if level >= 1 {
-          (due.falls_to.level >= level)
-            == has_earned(member, today, level, member.program.calendar().year_of(due.falls_on))
-        }
-      }
+    result.has_earned_tier_until(due.falls_on, today)
+      and is_right_renewal(due, :earned, result.earned_tier, member, today)
   }
 
   // A tier above the earned one comes with a shortfall that's shown for it, and with nothing less.
@@ -150,13 +71,10 @@ pub fn Standing.new(member: Member, today: Day) -> Standing {
   // There's a loss for each day on which refunds lowered the tier, and for no other.
   claim are_all_losses(result.refund_losses, member, today)
 
-  // The date and the tiers' names are right, and the credit that's shown is the ledger's.
+  // The date and the year are right, and the credit that's shown is the ledger's.
   claim result.date == today
-  claim if result.renewal is some(due) { due.falls_to == member.program.tier(due.falls_to.level) }
-  claim result.tier == member.program.tier(result.tier.level)
   claim every date: Date {
-    result.year.has(date)
-      == (member.program.calendar().year_of(date) == member.program.calendar().year_of(today))
+    result.year.has(date) == (member.program.calendar().year_of(date) == this_year)
   }
 
   claim member.ledger.has_credit(result.year_credit, result.year, today)
@@ -196,4 +114,63 @@ pub fn Standing.new(member: Member, today: Day) -> Standing {
     claims,
     refund_losses: refund_losses(member, today),
   }
+}
+
+// The tier is the highest that any unexpired claim supports, and otherwise the base tier. Its basis
+// is the claim to it that lasts longest, and then an earned one before a loan.
+spec fn Standing.has_highest_tier(self, today: Day) -> Bool {
+  (every each in @claims {
+    if each.holds_on(today) { each.tier.level <= @tier.level }
+  })
+    and match @held_by {
+      some(best) => @claims.has(best)
+        and best.holds_on(today)
+        and @tier == best.tier
+        and every each in @claims {
+          if each.holds_on(today) and each.tier.level == best.tier.level {
+            best.is_as_good_as(each)
+          }
+        }
+      none => @tier.level == 0
+    }
+}
+
+// The earned tier is the highest that an unexpired claim other than a loan supports.
+spec fn Standing.has_highest_earned_tier(self, today: Day) -> Bool {
+  every level: Size {
+    if level >= 1 {
+      (@earned_tier.level >= level) == any each in @claims {
+        each.basis is not :trial(_) and each.holds_on(today) and each.tier.level >= level
+      }
+    }
+  }
+}
+
+spec fn Standing.has_earned_tier_for_life(self) -> Bool {
+  any each in @claims { each.tier == @earned_tier and each.basis is :lifetime }
+}
+
+// An unexpired claim to the earned tier, other than a loan, ends on the day before `falls_on`.
+spec fn Standing.has_earned_tier_until(self, falls_on: Date, today: Day) -> Bool {
+  any each in @claims {
+    each.is_earned()
+      and each.holds_on(today)
+      and each.tier == @earned_tier
+      and each.ends is some(ends)
+      and ends.plus_days(1) == falls_on
+  }
+}
+
+// The tier is kept by a shortfall that's shown for it, and by nothing less. Doing nothing does lose
+// it, and leaves the tier that's shown.
+spec fn is_right_renewal(
+  due: Renewal,
+  kind: TierKind,
+  tier: Tier,
+  member: Member,
+  today: Day,
+) -> Bool {
+  is_exact_renewal(due, kind, tier, member, today)
+    and due.falls_to.level < tier.level
+    and is_tier_owed(due.falls_to, member, today, kind, due.falls_on)
 }
