@@ -247,23 +247,23 @@ pub proof fn lifetime_status_lasts(member: Member, held: Claim, today: Day, late
   }
 }
 
-// Unless a refund comes between two days, an earned tier loses at most one level for each review.
-pub proof fn a_review_takes_one_level_at_most(member: Member, held: Claim, today: Day, later: Day) {
+// Unless a refund comes between two days, the earned tier loses at most one level for each review.
+// The tier that's held is no lower.
+pub proof fn a_review_takes_one_level_at_most(member: Member, today: Day, later: Day) {
   require today <= later and not member.ledger.has_refund_between(today, later)
 
   spec calendar = member.program.calendar()
   spec reviews = calendar.year_of(later) - calendar.year_of(today)
   claim if Standing.new(member, today) returns first
       and Standing.new(member, later) returns second {
-    if first.claims.has(held) and held.is_earned() and held.holds_on(today) {
-      second.tier.level >= held.tier.level - reviews
-    }
+    second.tier.level >= second.earned_tier.level >= first.earned_tier.level - reviews
   }
 
   member.ledger.credit_only_grows(today, later)
-  prove if has_earned(member, today, held.tier.level, calendar.year_of(today))
-      and held.tier.level > reviews {
-    is_entitled(member, later, held.tier.level - reviews, later)
+  prove if Standing.new(member, today) returns first and first.earned_tier.level > reviews {
+    has_earned(member, later, first.earned_tier.level - reviews, calendar.year_of(later))
+  } by {
+    credit_keeps_levels(member, today, member, later)
   }
 }
 
@@ -283,7 +283,8 @@ pub fn an_upgrade_is_exact(
   claim if succeeds { result }
 
   now = Standing.new(member, today)
-  then = Standing.new(after_buying(member, today, ids, more, date), date)
+  buyer = after_buying(member, today, ids, more, date)
+  then = Standing.new(buyer, date)
   spec is_completed = any route in now.upgrades {
     route.tier.level >= level and completes(more, route, member.program)
   }
@@ -291,6 +292,11 @@ pub fn an_upgrade_is_exact(
   // Buying lends nothing, so a level above the one that's held can only be earned.
   prove if level > now.tier.level {
     (then.tier.level >= level) == (then.earned_tier.level >= level)
+  }
+
+  // This is the standing's own claim, for one future.
+  prove if now.year.has(date) and level > now.earned_tier.level {
+    Future { buyer, more, date }.has_level(:earned, level) == is_completed
   }
 
   proof_only(
