@@ -86,6 +86,26 @@ pub spec fn is_lent(member: Member, today: Day, level: Int, date: Date) -> Bool 
   }
 }
 
+// The member has just this level on a day.
+pub spec fn has_level(member: Member, date: Day, level: Int) -> Bool {
+  every other: Size {
+    if other >= 1 { (level >= other) == is_entitled(member, date, other, date) }
+  }
+}
+
+pub proof fn has_one_level(member: Member, date: Day, level: Size) {
+  require has_level(member, date, level)
+
+  claim every other: Size { other == level or not has_level(member, date, other) }
+}
+
+// `other` stands on `date` as the member would without that day's refunds.
+pub spec fn is_unrefunded(other: Member, member: Member, date: Day) -> Bool {
+  identical(other.program, member.program)
+    and identical(other.trials, member.trials)
+    and other.ledger.undoes_refunds(member.ledger, date)
+}
+
 // More credit, on the same day or a later one, takes nothing away that has been earned.
 pub proof fn credit_keeps_levels(member: Member, today: Day, richer: Member, later: Day) {
   require today <= later

@@ -3,10 +3,12 @@
 import ./calendar { Day, Period, is_eve }
 import ./claims { Claim }
 import ./credit { Amount }
-import ./entitlement { credit_keeps_levels, for_life, has_earned, is_entitled }
+import ./entitlement {
+  credit_keeps_levels, for_life, has_earned, has_one_level, is_entitled, is_unrefunded,
+}
 import ./future { Future, completes, continues, credit_stays }
 import ./ledger { PartRefund, Purchase }
-import ./losses { costs_nothing, has_level, has_one_level, is_at_stake, is_unrefunded }
+import ./losses { costs_nothing, is_at_stake }
 import ./member { Member }
 import ./rules
 import ./standing { Standing }

@@ -50,6 +50,11 @@ pub spec fn Tally.is_before(self, day: Date) -> Bool {
   every posting in @postings[..@counted] { posting.day < day }
 }
 
+// Nothing has been counted after this day.
+pub spec fn Tally.stops_by(self, day: Date) -> Bool {
+  every posting in @postings[..@counted] { posting.day <= day }
+}
+
 // It keeps a total for every qualifying year, and for each of these periods.
 pub fn Tally.new(calendar: Calendar, periods: [Period], take postings: List<Posting>) -> Tally {
   proved require fits(postings)
@@ -74,11 +79,11 @@ pub fn Tally.new(calendar: Calendar, periods: [Period], take postings: List<Post
 
 // Brings the totals forward to the end of a day.
 pub fn Tally.count_through(edit self, day: Date) {
-  proved require every posting in @postings[..@counted] { posting.day <= day }
+  proved require @stops_by(day)
 
   claim @calendar == old @calendar and @postings == old @postings
   claim every period: Period { @tracks(period) == (old self).tracks(period) }
-  claim every later: Date { later <= day or @is_before(later) }
+  claim @stops_by(day)
   claim every period: Period {
     @cents(period) == cents_posted_by(@postings, period, day)
       and @visits(period) == visits_posted_by(@postings, period, day)

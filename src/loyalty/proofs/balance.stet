@@ -1,5 +1,5 @@
 // What a balance stands for, as it moves through a member's history.
-part of losses
+part of balance
 
 // It has a total for each period that the member's tier can depend on.
 spec fn Balance.tracks(self, member: Member) -> Bool {
@@ -10,14 +10,6 @@ spec fn Balance.tracks(self, member: Member) -> Bool {
     and every _, trial in member.trials {
       @bought.tracks(trial.period()) and @returned.tracks(trial.period())
     }
-}
-
-spec fn Balance.is_of(self, member: Member) -> Bool {
-  @tracks(member) and is_posted_as(member.ledger, @bought.postings, @returned.postings)
-}
-
-spec fn Balance.is_before(self, date: Day) -> Bool {
-  @bought.is_before(date) and @returned.is_before(date)
 }
 
 spec fn Balance.meets(self, target: Credit, period: Period) -> Bool {
@@ -50,20 +42,4 @@ spec fn Balance.matches(self, other: Member, member: Member, date: Day) -> Bool 
       other.ledger.cents(period, date) == @bought.cents(period) - @returned.cents(period)
         and other.ledger.visits(period, date) == @bought.visits(period) - @returned.visits(period)
     }
-}
-
-proof fn no_refund_costs_nothing(member: Member, date: Day) {
-  require member.ledger.takes_nothing_back(date)
-
-  claim costs_nothing(member, date)
-
-  member.ledger.nothing_to_undo(date)
-  prove every other: Member, level: Size {
-    if level >= 1 and is_unrefunded(other, member, date) and is_entitled(other, date, level, date) {
-      is_entitled(member, date, level, date)
-    }
-  } by {
-    // With nothing to put back, both have the same credit, and so the same levels.
-    credit_keeps_levels(other, date, member, date)
-  }
 }
