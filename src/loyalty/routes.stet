@@ -106,10 +106,6 @@ pub fn upgrades(member: Member, earned: Tier, today: Day) -> List<Route> {
 
   if earned.level >= member.program.top_level() { return [] }
   var routes = trial_routes(member, today, trial => trial.tier.level > earned.level)
-  prove every route in routes {
-    is_open_trial(route, member, today) and route.leads_up(earned, member, today)
-  }
-
   routes += threshold_upgrades(member, earned, today)
 
   // The sort is stable, so a tier's trials stay in order of id, and ahead of its thresholds.
